@@ -1,0 +1,20 @@
+# Notes
+
+## Open questions about the spec
+- **What makes a sample wild?** Here, an exchange is wild if the clock's estimate can't explain it,
+  even after allowing for both round trips and for all that the oscillator may have drifted since.
+  A smaller lie can't be told from the truth, so rule 4 limits what one can do.
+- **Does the limit on the correction rate include the drift correction?** Here it does, which is the
+  stricter reading: it limits the whole difference between the corrected clock and the counter.
+- **Which ticks are past?** Those up to the highest that the caller has passed in. A later tick isn't
+  converted, since a correction could still change its time.
+
+## Rules that must always hold
+1. A later tick never gets an earlier time, unless I accepted a step between the two.
+2. A tick that has been converted never converts to any other time.
+3. One wild sample changes neither the frequency estimate nor the time.
+4. A false sample that's too subtle to be noticed can't take the frequency estimate anywhere that
+   the other samples wouldn't.
+5. Apart from steps, the clock never runs faster or slower than my limit allows.
+6. While the oscillator and the reference keep to my settings, the true time is within the
+   uncertainty that's reported.
