@@ -1,0 +1,57 @@
+// Turns the four timestamps of an exchange into a measurement of the reference's offset.
+
+import ./settings { Settings }
+import ./units { Margin, Offset, Tick, nanoticks_per_tick }
+
+// One request to the reference, and its reply. NTP calls these timestamps T1 to T4.
+pub data Exchange {
+  // The counter, just before the request left.
+  sent_tick: Tick,
+  // The reference's time when the request arrived.
+  reference_received_ns: Int,
+  // The reference's time when the reply left.
+  reference_replied_ns: Int,
+  // The counter, just after the reply arrived.
+  received_tick: Tick,
+}
+
+// When the counter turned to `tick`, the reference was ahead of it by `offset`, give or take
+// `margin`. The margin is about half the round trip, and holds however that was split.
+pub data Sample { sent_tick: Tick, tick: Tick, offset: Offset, margin: Margin }
+
+// Returns none if the timestamps contradict each other: the reference replied before it was asked,
+// or held the request for longer than the whole exchange took.
+pub fn Sample.of(exchange: Exchange, settings: Settings) -> Sample? {
+  require exchange.sent_tick <= exchange.received_tick
+
+  per_ns = i128(settings.ticks_per_second)
+  asked = per_ns * exchange.reference_received_ns
+  replied = per_ns * exchange.reference_replied_ns
+  reference_error = per_ns * settings.reference_error_ns
+  if asked - replied > 2 * reference_error { return none }
+
+  // The reply may have come at the very end of its tick.
+  ticks = i128(exchange.received_tick) + 1 - exchange.sent_tick
+  ticks_out = ticks / 2
+  middle = exchange.sent_tick + ticks_out
+
+  // Neither message arrived before it left, which bounds the reference's time at the middle tick.
+  longest_tick = nanoticks_per_tick + settings.max_drift_ppb
+  latest = asked + reference_error + ticks_out * longest_tick
+  earliest = replied - reference_error - (ticks - ticks_out) * longest_tick
+  if earliest > latest { return none }
+
+  margin = (latest - earliest + 1) / 2
+  Sample {
+    sent_tick: exchange.sent_tick,
+    tick: Int(middle),
+    offset: earliest + margin - middle * nanoticks_per_tick,
+    margin,
+  }
+}
+
+// Whether this comes from a later request. A second copy of a reply doesn't, though it arrives
+// later.
+pub fn Sample.is_after(self, other: Sample) -> Bool {
+  @sent_tick > other.sent_tick and @tick > other.tick
+}
