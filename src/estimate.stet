@@ -1,0 +1,32 @@
+// A belief about the reference's time: a line through one sample, with a margin that widens away
+// from it.
+
+import ./sample { Sample }
+import ./settings { Settings }
+import ./units { Rate, Tick }
+
+// In parts per billion. It's wide enough for the difference between any two rates.
+pub type RateMargin = Int where 0 <= it < 2_000_000_000
+
+// The reference runs faster than the counter by `rate`, give or take `margin`.
+pub data Frequency { rate: Rate, margin: RateMargin }
+
+// All that can be said before anything is measured.
+pub fn Frequency.unknown(settings: Settings) -> Frequency {
+  Frequency { rate: 0, margin: settings.max_drift_ppb }
+}
+
+pub data Estimate { anchor: Sample, frequency: Frequency }
+
+pub fn Estimate.offset_at(self, tick: Tick) -> i128 {
+  @anchor.offset + i128(tick - @anchor.tick) * @frequency.rate
+}
+
+pub fn Estimate.margin_at(self, tick: Tick) -> i128 {
+  @anchor.margin + i128(tick - @anchor.tick).abs() * @frequency.margin
+}
+
+// Whether the estimate and the sample can both be true.
+pub fn Estimate.explains(self, sample: Sample) -> Bool {
+  (sample.offset - @offset_at(sample.tick)).abs() <= sample.margin + @margin_at(sample.tick)
+}
