@@ -12,7 +12,13 @@ test "the offset is NTP's, and the margin is half the time in transit" {
 }
 
 test "the margin allows for drift during the exchange, and for the reference's own error" {
-  settings = Settings { ..exact, max_drift_ppb: 100_000_000, reference_error_ns: 7 }
+  settings = Settings {
+    ..exact,
+    max_drift_ppb: 100_000_000,
+    max_correction_ppb: 200_000_000,
+    reference_error_ns: 7,
+  }
+
   expect Sample.of(exchange(100, 5140, 5160, 199), settings)?.margin == (40 + 5 + 7) * ns
 }
 

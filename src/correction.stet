@@ -1,0 +1,52 @@
+// One stretch of the corrected clock, which closes in on an estimate and then follows it.
+
+import ./estimate { Estimate }
+import ./settings { Settings }
+import ./units { Rate, Tick }
+
+// The clock's offset is `offset` at the tick `start`. From there it's as near to the target as it
+// can get at rates between `slowest` and `fastest`.
+pub data Correction { start: Tick, offset: i128, slowest: Rate, fastest: Rate, target: Estimate }
+  where slowest <= target.frequency.rate <= fastest
+
+// Starts right on the target.
+pub fn Correction.jump(start: Tick, target: Estimate) -> Correction {
+  rate = target.frequency.rate
+  Correction { start, offset: target.offset_at(start), slowest: rate, fastest: rate, target }
+}
+
+// Starts where `previous` has got to, and spreads the distance to the target over the slew time.
+pub fn Correction.slew(
+  previous: Correction,
+  start: Tick,
+  target: Estimate,
+  settings: Settings,
+) -> Correction {
+  require target.frequency.rate.abs() <= settings.max_correction_ppb
+
+  offset = previous.offset_at(start)
+  distance = (target.offset_at(start) - offset).abs()
+  ticks = i128(settings.slew_seconds) * settings.ticks_per_second
+  speed = (distance + ticks - 1) / ticks
+  limit = i128(settings.max_correction_ppb)
+  slowest = Int(max(target.frequency.rate - speed, -limit))
+  fastest = Int(min(target.frequency.rate + speed, limit))
+  Correction { start, offset, slowest, fastest, target }
+}
+
+// Before its start, a correction is just its target. That dates ticks from before the first
+// contact.
+pub fn Correction.offset_at(self, tick: Tick) -> i128 {
+  wanted = @target.offset_at(tick)
+  if tick < @start { return wanted }
+  elapsed = i128(tick - @start)
+  wanted.clamp(@offset + elapsed * @slowest, @offset + elapsed * @fastest)
+}
+
+// How far the target is ahead of the clock, which is what's still to be corrected.
+pub fn Correction.lag_at(self, tick: Tick) -> i128 { @target.offset_at(tick) - @offset_at(tick) }
+
+// How far the clock may be from the reference.
+pub fn Correction.margin_at(self, tick: Tick) -> i128 {
+  @lag_at(tick).abs() + @target.margin_at(tick)
+}
