@@ -1,0 +1,42 @@
+// The corrected clock's whole history. It only ever changes after the latest tick.
+
+import ./correction { Correction }
+import ./estimate { Estimate }
+import ./settings { Settings }
+import ./units { Tick }
+
+pub type Timeline {
+  // The highest tick that the counter is known to have reached.
+  pub readonly latest: Tick,
+  // The ticks after which the clock jumped, in order.
+  pub readonly steps: List<Tick>,
+  // In order of their starts. Each governs the ticks after its start, up to and including the next
+  // one's start, and the first also governs all before it.
+  corrections: List<Correction>,
+} where corrections.size >= 1
+
+pub fn Timeline.new(tick: Tick, target: Estimate) -> Timeline {
+  Timeline { latest: tick, steps: [], corrections: [Correction.jump(tick, target)] }
+}
+
+pub fn Timeline.reach(edit self, tick: Tick) { @latest = max(@latest, tick) }
+
+// Heads for a new target, from the latest tick on.
+pub fn Timeline.steer(edit self, target: Estimate, settings: Settings) {
+  @corrections.push(Correction.slew(@current(), @latest, target, settings))
+}
+
+// Jumps to the current target, just after the latest tick.
+pub fn Timeline.step(edit self) {
+  @corrections.push(Correction.jump(@latest, @current().target))
+  @steps.push(@latest)
+}
+
+// The correction that governs the ticks after the latest.
+pub fn Timeline.current(self) -> Correction { @corrections[@corrections.size - 1] }
+
+pub fn Timeline.correction_at(self, tick: Tick) -> Correction { @corrections[@position_of(tick)] }
+
+fn Timeline.position_of(self, tick: Tick) -> Int {
+  max(@corrections.partition_point(correction => correction.start < tick) - 1, 0)
+}
