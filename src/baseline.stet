@@ -9,10 +9,12 @@ import ./units { Rate }
 const capacity = 16
 
 // Samples in order of their ticks. Those with short round trips are kept longest.
-pub type Baseline { samples: List<Sample> = [] }
+pub type Baseline { pub readonly samples: List<Sample> }
 
 // The average rate between two samples, give or take `margin`, in parts per billion.
 data Slope { rate: i128, margin: i128 }
+
+pub fn Baseline.new() -> Baseline { Baseline { samples: [] } }
 
 pub fn Baseline.newest(self) -> Sample? { @samples.last() }
 

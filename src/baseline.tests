@@ -10,7 +10,7 @@ fn steady(count: Size, rate: Int, margin: Margin = 0) -> List<Sample> {
 }
 
 fn baseline_of(samples: [Sample]) -> Baseline {
-  var baseline = Baseline {}
+  var baseline = Baseline.new()
   for sample in samples { baseline.add(sample, crystal) }
   baseline
 }
@@ -67,7 +67,7 @@ test "until then, samples are thinned out evenly, and the slower of two goes fir
 
 test "the baseline grows until it can measure a drift that's smaller than the wander" {
   precise = Settings { ..crystal, max_drift_ppb: 100, max_wander_ppb: 10_000 }
-  var baseline = Baseline {}
+  var baseline = Baseline.new()
   for sample in steady(200, 70, margin: 2_000_000) { baseline.add(sample, precise) }
   expect baseline.refine(Frequency.unknown(precise), precise).rate == 70
 }

@@ -1,0 +1,88 @@
+// Decides which samples to believe, and keeps the best estimate of the reference.
+
+import ./baseline { Baseline }
+import ./estimate { Estimate, Frequency }
+import ./sample { Sample }
+import ./settings { Settings }
+
+// What became of an exchange. Only `used` and `relocked` change the clock.
+pub type Verdict =
+  // The clock now steers by it.
+  | used
+  // It agrees with the estimate, but its round trip was too long to improve on it.
+  | slow
+  // It was sent no later than the exchange that the clock steers by, as a second copy would be.
+  | stale
+  // Its timestamps contradict each other.
+  | impossible
+  // It's further from the estimate than round trips and drift can explain.
+  | wild
+  // It's the second wild one in a row, and the two agree. So it's the estimate that was wrong, and
+  // the clock now steers by these.
+  | relocked
+
+pub type Tracker {
+  pub readonly estimate: Estimate,
+  // The earlier anchors. An anchor only joins them once a later one agrees with it, so a sample
+  // that slips in when the estimate is vague still can't count toward the frequency.
+  baseline: Baseline = Baseline.new(),
+  // The last sample that was judged, if it was wild.
+  suspect: Sample? = none,
+}
+
+pub fn Tracker.new(first: Sample, settings: Settings) -> Tracker {
+  Tracker { estimate: trusting(first, settings) }
+}
+
+pub fn Tracker.record(edit self, sample: Sample, settings: Settings) -> Verdict {
+  verdict = @judge(sample, settings)
+  match verdict {
+    :used => @follow(sample, settings)
+    :relocked => @relock(sample, settings)
+    :wild => @suspect = sample
+    :slow => @suspect = none
+    :stale | :impossible => {}
+  }
+
+  verdict
+}
+
+fn Tracker.judge(self, sample: Sample, settings: Settings) -> Verdict {
+  if not sample.is_after(@estimate.anchor) { return :stale }
+  if @estimate.explains(sample) {
+    return if sample.margin > @estimate.margin_at(sample.tick) { :slow } else { :used }
+  }
+
+  suspect = @suspect else return :wild
+  is_confirmed = sample.is_after(suspect) and trusting(suspect, settings).explains(sample)
+  if is_confirmed { :relocked } else { :wild }
+}
+
+fn Tracker.follow(edit self, sample: Sample, settings: Settings) {
+  @baseline.add(@estimate.anchor, settings)
+  @estimate = Estimate {
+    anchor: sample,
+    frequency: @baseline.refine(@estimate.frequency, settings),
+  }
+
+  @suspect = none
+}
+
+// Drops the anchor that two samples have contradicted. If they contradict the baseline too, then
+// the reference has jumped or the oscillator has changed, and measuring starts again. The old rate
+// is still the best guess until then.
+fn Tracker.relock(edit self, sample: Sample, settings: Settings) {
+  @estimate.anchor = sample
+  @suspect = none
+  if @baseline.newest() is some(anchor) and Estimate { ..@estimate, anchor }.explains(sample) {
+    return
+  }
+
+  @baseline = Baseline.new()
+  @estimate.frequency.margin = settings.max_drift_ppb + @estimate.frequency.rate.abs()
+}
+
+// What follows from one sample alone.
+fn trusting(sample: Sample, settings: Settings) -> Estimate {
+  Estimate { anchor: sample, frequency: Frequency.unknown(settings) }
+}

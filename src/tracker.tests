@@ -1,0 +1,101 @@
+import ./helpers { sample_at }
+import ./units { Margin, Offset, Tick }
+
+const crystal = Settings { ticks_per_second: 1000, max_wander_ppb: 100 }
+const far = 1_000_000_000_000
+
+// A sample of a reference that gains 70 parts per billion, and is `error` off that line.
+fn honest(tick: Tick, error: Int = 0, margin: Margin = 1000) -> Sample {
+  sample_at(tick, tick * 70 + error, margin)
+}
+
+// It has learned the rate, and its anchor is at tick 9000.
+fn locked() -> Tracker {
+  var tracker = Tracker.new(honest(0), crystal)
+  for n in 1..10 { _ = tracker.record(honest(n * 1000), crystal) }
+  tracker
+}
+
+fn Tracker.verdicts(edit self, samples: [Sample]) -> List<Verdict> {
+  var verdicts = List<Verdict>()
+  for sample in samples { verdicts.push(@record(sample, crystal)) }
+  verdicts
+}
+
+test "the fifth sample gives a frequency" {
+  var tracker = Tracker.new(honest(0), crystal)
+  for n in 1..=4 {
+    expect tracker.record(honest(n * 1000), crystal) == :used
+    expect tracker.estimate.frequency.rate == if n == 4 { 70 } else { 0 }
+  }
+}
+
+test "a slow sample is ignored, until the estimate has grown as vague as it is" {
+  var tracker = locked()
+  expect tracker.record(honest(10_000, error: 400_000, margin: 500_000), crystal) == :slow
+  expect tracker == locked()
+  expect tracker.record(honest(15_000, margin: 500_000), crystal) == :used
+}
+
+test "a sample from before the anchor is ignored" {
+  var tracker = locked()
+  expect tracker.record(honest(each(8000, 9000), error: each(0, far)), crystal) == :stale
+  expect tracker == locked()
+}
+
+test "a wild sample leaves no trace" {
+  var tracker = locked(), undisturbed = locked()
+  expect tracker.record(honest(10_000, error: each(110_000, -110_000, far)), crystal) == :wild
+  expect tracker.estimate == undisturbed.estimate
+  next = honest(11_000, margin: each(1000, 900_000))
+  expect tracker.record(next, crystal) == undisturbed.record(next, crystal)
+  expect tracker == undisturbed
+}
+
+test "a wild sample isn't confirmed by its own copy, or by one that disagrees with it" {
+  var tracker = locked()
+  wild = honest(10_000, error: far)
+  expect tracker.verdicts([wild, Sample { ..wild, tick: 10_005 }, honest(11_000, error: -far)])
+    == [:wild, :wild, :wild]
+  expect tracker.estimate == locked().estimate
+}
+
+test "a reference that jumps is followed, and the jump isn't taken for drift" {
+  var tracker = locked()
+  expect tracker.verdicts([honest(10_000, far), honest(11_000, far)]) == [:wild, :relocked]
+  expect tracker.estimate.anchor == honest(11_000, far)
+  expect tracker.estimate.frequency == Frequency { rate: 70, margin: 200_070 }
+  for n in 12..30 {
+    expect tracker.record(honest(n * 1000, far), crystal) == :used
+    expect tracker.estimate.frequency.rate == 70
+  }
+
+  expect tracker.estimate.frequency.margin < 110
+}
+
+test "a wild first sample is outvoted" {
+  var tracker = Tracker.new(honest(0, far), crystal)
+  expect tracker.verdicts(List.filled_by(6, n => honest((n + 1) * 1000)))
+    == [:wild, :relocked, :used, :used, :used, :used]
+  expect tracker.estimate.frequency.rate == 70
+}
+
+test "a false sample that slips in after a long silence is dropped, and the baseline is kept" {
+  var tracker = locked()
+  expect tracker.verdicts([
+    honest(1_000_000, error: 50_000_000),
+    honest(1_001_000),
+    honest(1_002_000),
+  ]) == [:used, :wild, :relocked]
+  expect tracker.estimate.frequency.rate == 70 and tracker.estimate.frequency.margin < 110
+  expect tracker.baseline.samples == List.filled_by(10, n => honest(n * 1000))
+}
+
+test "an oscillator that changes by more than its wander is measured again" {
+  var tracker = locked()
+  for n in 1..10 {
+    _ = tracker.record(honest(9000 + n * 1000, error: n * 5_000_000), crystal)
+  }
+
+  expect tracker.estimate.frequency.rate == 5070
+}
