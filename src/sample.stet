@@ -19,10 +19,10 @@ pub data Exchange {
 // `margin`. The margin is about half the round trip, and holds however that was split.
 pub data Sample { sent_tick: Tick, tick: Tick, offset: Offset, margin: Margin }
 
-// Returns none if the timestamps contradict each other: the reference replied before it was asked,
-// or held the request for longer than the whole exchange took.
+// Returns none if the timestamps contradict each other: the reply came before the request, on
+// either side, or the reference held the request for longer than the whole exchange took.
 pub fn Sample.of(exchange: Exchange, settings: Settings) -> Sample? {
-  require exchange.sent_tick <= exchange.received_tick
+  if exchange.received_tick < exchange.sent_tick { return none }
 
   per_ns = i128(settings.ticks_per_second)
   asked = per_ns * exchange.reference_received_ns

@@ -30,6 +30,7 @@ test "an exchange within one tick is good to half a tick" {
 }
 
 test "timestamps that contradict each other give no sample" {
+  expect Sample.of(exchange(100, 5000, 5000, 99), exact) is none
   expect Sample.of(exchange(100, 5000, 4999, 199), exact) is none
   expect Sample.of(exchange(100, 5000, 5101, 199), exact) is none
   expect Sample.of(exchange(100, 5000, 5100, 199), exact)?.margin == 0
