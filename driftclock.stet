@@ -83,6 +83,26 @@ pub fn DriftClock.frequency_ppb(self) -> Int {
   if @state is some(state) { state.tracker.estimate.frequency.rate } else { 0 }
 }
 
+// How far the reference is estimated to be ahead of the clock, just after the latest tick. That's
+// what is still to be slewed away, and how far `accept_step` would jump.
+pub fn DriftClock.offset_ns(self) -> Int fails ClockError {
+  state = @state else fail :not_set
+  to_ns(state.timeline.current().lag_at(state.timeline.latest), @settings)
+}
+
+// Jumps to the estimate of the reference's time, which may be backward. The latest tick keeps its
+// time, and the jump comes just after it.
+pub fn DriftClock.accept_step(edit self) fails ClockError {
+  edit state = @state else fail :not_set
+  state.timeline.step()
+}
+
+// Whether a step was accepted between two ticks, in which case the difference between their times
+// isn't the time that passed.
+pub fn DriftClock.has_step_between(self, a: Tick, b: Tick) -> Bool {
+  @state is some(state) and state.timeline.steps.any(step => min(a, b) <= step < max(a, b))
+}
+
 fn reading_at(timeline: Timeline, tick: Tick, settings: Settings) -> Reading {
   correction = timeline.correction_at(tick)
   time = tick * nanoticks_per_tick + correction.offset_at(tick)

@@ -99,3 +99,37 @@ test "a time before the epoch rounds down like any other" {
 
   expect clock.time_at(0).time_ns == -333_333_334 and clock.now(2).time_ns == 333_333_333
 }
+
+// The reference has gone back by an hour, and the clock has followed it since tick 2019.
+fn clock_an_hour_ahead() -> DriftClock {
+  var clock = clock_set_at(0)
+  expect clock.record(exchange(1000, ahead_ns: -3_600_000 * ms)) == :wild
+  expect clock.record(exchange(2000, ahead_ns: -3_600_000 * ms)) == :relocked
+  clock
+}
+
+test "without a step, even an hour is slewed away at the limit, and the uncertainty owns up" {
+  var clock = clock_an_hour_ahead()
+  expect clock.offset_ns() == -3_600_000 * ms
+  expect clock.ahead_ns(1_002_019) == -500 * ms
+  expect clock.offset_ns() == -3_599_500 * ms
+  expect clock.time_at(1_002_019).uncertainty_ns > 3_599_500 * ms
+  expect not clock.has_step_between(0, 1_002_019)
+}
+
+test "an accepted step jumps just after the latest tick" {
+  var clock = clock_an_hour_ahead()
+  before = clock.now(3000)
+  clock.accept_step()
+  expect clock.offset_ns() == 0 and clock.now(3000) == before
+  expect clock.ahead_ns(3001) == -3_600_000 * ms
+  expect clock.time_at(3001).uncertainty_ns < 12 * ms
+  expect clock.has_step_between(3000, 3001) and clock.has_step_between(3001, 0)
+  expect not clock.has_step_between(0, 3000) and not clock.has_step_between(3001, 4000)
+}
+
+test "a clock that isn't set has no offset, and can't step" {
+  var clock = DriftClock.new(millis)
+  expect clock.offset_ns() fails :not_set
+  expect clock.accept_step() fails :not_set
+}
