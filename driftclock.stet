@@ -23,7 +23,7 @@ pub type Verdict = tracker.Verdict
 // The reference's time during a tick was `time_ns`, give or take `uncertainty_ns`.
 pub data Reading { time_ns: Int, uncertainty_ns: Int }
 
-pub type ClockError = not_set | counter_went_back | not_reached | out_of_range
+pub type ClockError = not_set | counter_went_back | not_reached | forgotten | out_of_range
 
 ClockError is Shown {
   fn text(self) -> Text {
@@ -31,6 +31,7 @@ ClockError is Shown {
       :not_set => "the clock has had no exchange with its reference yet"
       :counter_went_back => "the counter is below a tick that it had already reached"
       :not_reached => "the counter isn't known to have reached that tick yet"
+      :forgotten => "the clock was told to forget that tick"
       :out_of_range => "the answer doesn't fit in 64 bits of nanoseconds"
     }
   }
@@ -74,6 +75,7 @@ pub fn DriftClock.now(edit self, tick: Tick) -> Reading fails ClockError {
 pub fn DriftClock.time_at(self, tick: Tick) -> Reading fails ClockError {
   state = @state else fail :not_set
   if tick > state.timeline.latest { fail :not_reached }
+  if tick < state.timeline.earliest { fail :forgotten }
   reading_at(state.timeline, tick, @settings)
 }
 
@@ -101,6 +103,12 @@ pub fn DriftClock.accept_step(edit self) fails ClockError {
 // isn't the time that passed.
 pub fn DriftClock.has_step_between(self, a: Tick, b: Tick) -> Bool {
   @state is some(state) and state.timeline.steps.any(step => min(a, b) <= step < max(a, b))
+}
+
+// Frees the history from before a tick, or before the latest tick if that's lower. `time_at` then
+// refuses those ticks. Without this, the history grows with each exchange that's used.
+pub fn DriftClock.forget_before(edit self, tick: Tick) {
+  if edit @state is some(state) { state.timeline.forget_before(tick) }
 }
 
 fn reading_at(timeline: Timeline, tick: Tick, settings: Settings) -> Reading {

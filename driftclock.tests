@@ -133,3 +133,19 @@ test "a clock that isn't set has no offset, and can't step" {
   expect clock.offset_ns() fails :not_set
   expect clock.accept_step() fails :not_set
 }
+
+test "a forgotten tick is refused, and the others keep their times" {
+  var clock = clock_an_hour_ahead()
+  kept = clock.now(5000)
+  clock.forget_before(5000)
+  clock.forget_before(0)
+  expect clock.time_at(4999) fails :forgotten
+  expect clock.time_at(5000) == kept
+}
+
+test "the latest tick can't be forgotten" {
+  var clock = clock_set_at(0)
+  latest = clock.now(5000)
+  clock.forget_before(Int.max_value())
+  expect clock.time_at(5000) == latest and clock.ahead_ns(5001) == 0
+}

@@ -6,6 +6,8 @@ import ./settings { Settings }
 import ./units { Tick }
 
 pub type Timeline {
+  // The lowest tick that hasn't been forgotten.
+  pub readonly earliest: Tick = 0,
   // The highest tick that the counter is known to have reached.
   pub readonly latest: Tick,
   // The ticks after which the clock jumped, in order.
@@ -30,6 +32,12 @@ pub fn Timeline.steer(edit self, target: Estimate, settings: Settings) {
 pub fn Timeline.step(edit self) {
   @corrections.push(Correction.jump(@latest, @current().target))
   @steps.push(@latest)
+}
+
+// Frees the corrections that only govern ticks before `tick`. The latest tick is always kept.
+pub fn Timeline.forget_before(edit self, tick: Tick) {
+  @earliest = max(@earliest, min(tick, @latest))
+  @corrections.remove_range(0, @position_of(@earliest))
 }
 
 // The correction that governs the ticks after the latest.

@@ -36,3 +36,16 @@ test "steering at the same tick as a step doesn't undo the step" {
   timeline.steer(line(9100), gentle)
   expect timeline.offsets([100, 101, 200]) == [0, 9001, 9100]
 }
+
+test "forgetting frees every correction that no kept tick needs" {
+  var timeline = Timeline.new(0, line(0))
+  for n in 1..=5 {
+    timeline.reach(n * 100)
+    timeline.steer(line(n * 1000), gentle)
+  }
+
+  timeline.forget_before(300)
+  expect timeline.corrections.map(correction => correction.start) == [200, 300, 400, 500]
+  timeline.forget_before(301)
+  expect timeline.corrections.map(correction => correction.start) == [300, 400, 500]
+}
