@@ -1,0 +1,128 @@
+// Compares the clock with the true time in a simulated world.
+
+import driftclock { DriftClock, Exchange, Settings }
+import ./world { Network, World, ms }
+
+const second = 1000 * ms
+const watch_crystal = Settings { ticks_per_second: 32_768 }
+const internet = Network { least_delay_ns: 10 * ms, jitter_ns: 4 * ms, jam_percent: 20 }
+
+const devices: List<Settings> = [
+  watch_crystal,
+  Settings { ticks_per_second: 1 },
+  Settings { ticks_per_second: 1_000_000, reference_error_ns: ms },
+  Settings { ticks_per_second: 3_000_000_000, max_wander_ppb: 0 },
+  Settings {
+    ticks_per_second: 8_000_000,
+    max_drift_ppb: 50_000_000,
+    max_wander_ppb: 5_000_000,
+    max_correction_ppb: 80_000_000,
+  },
+]
+
+const networks: List<Network> = [
+  internet,
+  Network { least_delay_ns: 0, jitter_ns: 0 },
+  Network { least_delay_ns: 0, jitter_ns: 200_000, jam_percent: 50 },
+]
+
+type Event = contact | wait_ms(u16) | wait_seconds(u16) | change_temperature | step
+
+test "in a world that keeps to the settings, the truth is always within the uncertainty" (
+  events: List<Event>,
+  drift_percent: u8,
+  seed: u64,
+) {
+  for settings in devices {
+    for network in networks {
+      room = 2 * settings.max_drift_ppb - settings.max_wander_ppb
+      drift = room * min(drift_percent, 100) / 100 - settings.max_drift_ppb
+      var world = World.new(settings, network, drift, seed), clock = DriftClock.new(settings)
+      world.wait(100 * second)
+      early = (world.tick, world.time_ns)
+      world.wait(100 * second)
+      expect clock.record(world.exchange()) == :used
+      expect (clock.time_at(early.0).time_ns - early.1).abs()
+        <= clock.time_at(early.0).uncertainty_ns
+
+      // The events are repeated so that the run is long enough to fill the baseline.
+      for _ in 0..10 {
+        for event in events {
+          act(edit world, edit clock, event)
+          reading = clock.now(world.tick)
+          expect (reading.time_ns - world.time_ns).abs() <= reading.uncertainty_ns
+        }
+      }
+    }
+  }
+}
+
+fn act(edit world: World, edit clock: DriftClock, event: Event) {
+  match event {
+    :contact => expect clock.record(world.exchange()) is :used | :slow | :stale
+    :wait_ms(n) => world.wait(n * ms)
+    :wait_seconds(n) => world.wait(n * second)
+    :change_temperature => world.change_temperature()
+    :step => clock.accept_step()
+  }
+}
+
+fn run(edit world: World, edit clock: DriftClock, seconds: Int, every_seconds: Int) {
+  for _ in 0..seconds / every_seconds {
+    _ = clock.record(world.exchange())
+    world.wait(every_seconds * second)
+  }
+}
+
+test "on a jammed network, it learns the drift to 1 ppm and the time to 3 ms" {
+  var world = World.new(watch_crystal, internet, each(-87_000, 150_000), u64(each(0..10)))
+  var clock = DriftClock.new(watch_crystal)
+  run(edit world, edit clock, 6 * 3600, every_seconds: each(2, 64, 600))
+  expect (clock.frequency_ppb() - world.drift_ppb).abs() < 1000
+  reading = clock.now(world.tick)
+  expect (reading.time_ns - world.time_ns).abs() < 3 * ms and reading.uncertainty_ns < 50 * ms
+}
+
+test "after a day without contact, it's far better than the bare counter, and says how sure it is" {
+  var world = World.new(watch_crystal, internet, -87_000, u64(each(0..10)))
+  var clock = DriftClock.new(watch_crystal)
+  run(edit world, edit clock, 6 * 3600, every_seconds: 64)
+  var uncertainty = clock.now(world.tick).uncertainty_ns
+  for _ in 0..24 {
+    world.wait(3600 * second)
+    expect clock.now(world.tick).uncertainty_ns > uncertainty
+    uncertainty = clock.now(world.tick).uncertainty_ns
+  }
+
+  // The counter has gained 7.5 seconds.
+  expect (clock.now(world.tick).time_ns - world.time_ns).abs() < 100 * ms
+  expect uncertainty < 1300 * ms
+}
+
+test "a wild exchange anywhere in a noisy run never shows in the frequency" {
+  var world = World.new(watch_crystal, internet, -87_000, 1), clock = DriftClock.new(watch_crystal)
+  var undisturbed = DriftClock.new(watch_crystal)
+  wild_at = each(1..60)
+  error = each(-10 * second, 86_400 * second)
+  for n in 0..80 {
+    exchange = world.exchange()
+    if n == wild_at {
+      expect clock.record(shifted(exchange, error)) == :wild
+    } else {
+      expect clock.record(exchange) == undisturbed.record(exchange)
+    }
+
+    expect clock.frequency_ppb() == undisturbed.frequency_ppb()
+    world.wait(64 * second)
+  }
+
+  expect (clock.frequency_ppb() - world.drift_ppb).abs() < 2000
+}
+
+fn shifted(exchange: Exchange, ns: Int) -> Exchange {
+  Exchange {
+    ..exchange,
+    reference_received_ns: exchange.reference_received_ns + ns,
+    reference_replied_ns: exchange.reference_replied_ns + ns,
+  }
+}
