@@ -7,6 +7,8 @@
 
 pub module
 
+must not panic
+
 import ./src/sample { Sample }
 import ./src/settings
 import ./src/timeline { Timeline }
@@ -38,6 +40,9 @@ ClockError is Shown {
 }
 
 pub type DriftClock { pub readonly settings: Settings, state: State? }
+  claim if @state is some(state) {
+    state.tracker.estimate.frequency.is_within(@settings.max_drift_ppb)
+  }
 
 // All that exists only once the first exchange has set the clock.
 type State { tracker: Tracker, timeline: Timeline }

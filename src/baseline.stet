@@ -10,16 +10,33 @@ const capacity = 16
 
 // Samples in order of their ticks. Those with short round trips are kept longest.
 pub type Baseline { pub readonly samples: List<Sample> }
+  claim is_in_order(@samples)
+
+spec fn is_in_order(samples: [Sample]) -> Bool {
+  every j in 0..samples.size {
+    every i in 0..j { samples[i].tick < samples[j].tick }
+  }
+}
+
+pub spec fn Baseline.ends_before(self, tick: Int) -> Bool {
+  every sample in @samples { sample.tick < tick }
+}
+
+type Parity = Int where 0 <= it <= 1
 
 // The average rate between two samples, give or take `margin`, in parts per billion.
-data Slope { rate: i128, margin: i128 }
+data Slope {
+  rate: i128 where -(1 << 106) <= it <= 1 << 106,
+  margin: i128 where 0 <= it <= 1 << 107,
+}
 
 pub fn Baseline.new() -> Baseline { Baseline { samples: [] } }
 
 pub fn Baseline.newest(self) -> Sample? { @samples.last() }
 
 pub fn Baseline.add(edit self, sample: Sample, settings: Settings) {
-  require @newest() is none or (@newest() is some(newest) and newest.tick < sample.tick)
+  proved require @ends_before(sample.tick)
+  claim @ends_before(sample.tick + 1)
 
   @samples.push(sample)
   if @samples.size > capacity { _ = @samples.remove(least_useful(@samples, settings)) }
@@ -29,7 +46,8 @@ pub fn Baseline.add(edit self, sample: Sample, settings: Settings) {
 // rest can measure well within the oscillator's wander. Until then, crowded samples are thinned
 // out.
 fn least_useful(samples: [Sample], settings: Settings) -> Int {
-  require samples.size >= 3
+  proved require samples.size >= 3 and is_in_order(samples)
+  claim 0 <= result < samples.size
 
   rest = slope(samples[1], samples[samples.size - 1])
   if rest.margin <= min(settings.max_wander_ppb, settings.max_drift_ppb) / 4 { return 0 }
@@ -42,7 +60,11 @@ fn least_useful(samples: [Sample], settings: Settings) -> Int {
   if samples[closest - 1].margin > samples[closest].margin { closest - 1 } else { closest }
 }
 
-fn gap_before(samples: [Sample], at: Int) -> Int { samples[at].tick - samples[at - 1].tick }
+fn gap_before(samples: [Sample], at: Int) -> Int {
+  require 1 <= at < samples.size
+
+  samples[at].tick - samples[at - 1].tick
+}
 
 // Returns a better frequency than `known`, or else `known` itself.
 //
@@ -50,6 +72,8 @@ fn gap_before(samples: [Sample], at: Int) -> Int { samples[at].tick - samples[at
 // far as both measurements ask. No sample is in both, so no sample can move the frequency by
 // itself.
 pub fn Baseline.refine(self, known: Frequency, settings: Settings) -> Frequency {
+  claim if known.is_within(settings.max_drift_ppb) { result.is_within(settings.max_drift_ppb) }
+
   even = best_slope(@samples, 0) else return known
   odd = best_slope(@samples, 1) else return known
 
@@ -58,13 +82,15 @@ pub fn Baseline.refine(self, known: Frequency, settings: Settings) -> Frequency 
   if max(even.margin, odd.margin) >= drift { return known }
 
   agreed = i128(known.rate).clamp(min(even.rate, odd.rate), max(even.rate, odd.rate))
-  rate = agreed.clamp(-drift, drift)
+  rate = Rate(agreed.clamp(-drift, drift))
   measured = max(even.furthest_from(rate), odd.furthest_from(rate)) + settings.max_wander_ppb
-  Frequency { rate: Rate(rate), margin: Int(min(measured, drift + rate.abs())) }
+  Frequency { rate, margin: Int(min(measured, drift + rate.abs())) }
 }
 
 // The most precise slope between two samples whose positions have the given parity.
-fn best_slope(samples: [Sample], parity: Int) -> Slope? {
+fn best_slope(samples: [Sample], parity: Parity) -> Slope? {
+  proved require is_in_order(samples)
+
   var best: Slope? = none
   for last in parity..samples.size by 2 {
     for first in parity..last by 2 {
@@ -90,4 +116,4 @@ fn slope(first: Sample, last: Sample) -> Slope {
 }
 
 // How far the true average rate may be from `rate`.
-fn Slope.furthest_from(self, rate: i128) -> i128 { (@rate - rate).abs() + @margin }
+fn Slope.furthest_from(self, rate: Rate) -> i128 { (@rate - rate).abs() + @margin }

@@ -6,8 +6,21 @@ import ./units { Rate, Tick }
 
 // The clock's offset is `offset` at the tick `start`. From there it's as near to the target as it
 // can get at rates between `slowest` and `fastest`.
-pub data Correction { start: Tick, offset: i128, slowest: Rate, fastest: Rate, target: Estimate }
-  where slowest <= target.frequency.rate <= fastest
+pub type Correction {
+  pub readonly start: Tick,
+  pub readonly offset: i128,
+  pub readonly slowest: Rate,
+  pub readonly fastest: Rate,
+  pub readonly target: Estimate,
+}
+  claim @slowest <= @target.frequency.rate <= @fastest
+  claim is_reachable(@offset, @start)
+
+// No offset strays further than a rate can take it from a sample's, so none of them overflows.
+spec fn is_reachable(offset: i128, tick: Tick) -> Bool {
+  reach = (i128(1) << 106) + i128(tick) * 1_000_000_000
+  -reach <= offset <= reach
+}
 
 // Starts right on the target.
 pub fn Correction.jump(start: Tick, target: Estimate) -> Correction {
@@ -22,7 +35,7 @@ pub fn Correction.slew(
   target: Estimate,
   settings: Settings,
 ) -> Correction {
-  require target.frequency.rate.abs() <= settings.max_correction_ppb
+  proved require target.frequency.is_within(settings.max_correction_ppb)
 
   offset = previous.offset_at(start)
   distance = (target.offset_at(start) - offset).abs()
@@ -37,6 +50,8 @@ pub fn Correction.slew(
 // Before its start, a correction is just its target. That dates ticks from before the first
 // contact.
 pub fn Correction.offset_at(self, tick: Tick) -> i128 {
+  claim is_reachable(result, tick)
+
   wanted = @target.offset_at(tick)
   if tick < @start { return wanted }
   elapsed = i128(tick - @start)

@@ -16,6 +16,8 @@ pub fn Frequency.unknown(settings: Settings) -> Frequency {
   Frequency { rate: 0, margin: settings.max_drift_ppb }
 }
 
+pub spec fn Frequency.is_within(self, limit: Int) -> Bool { -limit <= @rate <= limit }
+
 pub data Estimate { anchor: Sample, frequency: Frequency }
 
 pub fn Estimate.offset_at(self, tick: Tick) -> i128 {

@@ -25,6 +25,8 @@ pub fn Timeline.reach(edit self, tick: Tick) { @latest = max(@latest, tick) }
 
 // Heads for a new target, from the latest tick on.
 pub fn Timeline.steer(edit self, target: Estimate, settings: Settings) {
+  proved require target.frequency.is_within(settings.max_correction_ppb)
+
   @corrections.push(Correction.slew(@current(), @latest, target, settings))
 }
 

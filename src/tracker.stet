@@ -29,6 +29,7 @@ pub type Tracker {
   // The last sample that was judged, if it was wild.
   suspect: Sample? = none,
 }
+  claim @baseline.ends_before(@estimate.anchor.tick)
 
 pub fn Tracker.new(first: Sample, settings: Settings) -> Tracker {
   Tracker { estimate: trusting(first, settings) }
@@ -59,6 +60,8 @@ fn Tracker.judge(self, sample: Sample, settings: Settings) -> Verdict {
 }
 
 fn Tracker.follow(edit self, sample: Sample, settings: Settings) {
+  proved require sample.is_after(@estimate.anchor)
+
   @baseline.add(@estimate.anchor, settings)
   @estimate = Estimate {
     anchor: sample,
@@ -72,6 +75,8 @@ fn Tracker.follow(edit self, sample: Sample, settings: Settings) {
 // the reference has jumped or the oscillator has changed, and measuring starts again. The old rate
 // is still the best guess until then.
 fn Tracker.relock(edit self, sample: Sample, settings: Settings) {
+  proved require sample.is_after(@estimate.anchor)
+
   @estimate.anchor = sample
   @suspect = none
   if @baseline.newest() is some(anchor) and Estimate { ..@estimate, anchor }.explains(sample) {
