@@ -43,6 +43,12 @@ pub type DriftClock { pub readonly settings: Settings, state: State? }
   claim if @state is some(state) {
     state.tracker.estimate.frequency.is_within(@settings.max_drift_ppb)
   }
+  // A past tick always converts to the same time, until the caller has it forgotten.
+  claim every pub method except [forget_before] {
+    every tick: Tick {
+      if (old self).time_at(tick) returns reading { @time_at(tick) == reading }
+    }
+  }
 
 // All that exists only once the first exchange has set the clock.
 type State { tracker: Tracker, timeline: Timeline }
@@ -68,6 +74,8 @@ pub fn DriftClock.record(edit self, exchange: Exchange) -> Verdict {
 // Returns the time, given the counter's current value. That settles the times of all ticks up to
 // it.
 pub fn DriftClock.now(edit self, tick: Tick) -> Reading fails ClockError {
+  claim if succeeds { @time_at(tick) == result }
+
   edit state = @state else fail :not_set
   if tick < state.timeline.latest { fail :counter_went_back }
   reading = reading_at(state.timeline, tick, @settings)
@@ -113,6 +121,13 @@ pub fn DriftClock.has_step_between(self, a: Tick, b: Tick) -> Bool {
 // Frees the history from before a tick, or before the latest tick if that's lower. `time_at` then
 // refuses those ticks. Without this, the history grows with each exchange that's used.
 pub fn DriftClock.forget_before(edit self, tick: Tick) {
+  claim every past: Tick {
+    if (old self).time_at(past) returns reading {
+      @time_at(past) returns kept and kept == reading
+        or past < tick and @time_at(past) fails :forgotten
+    }
+  }
+
   if edit @state is some(state) { state.timeline.forget_before(tick) }
 }
 

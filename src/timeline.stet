@@ -16,28 +16,52 @@ pub type Timeline {
   // one's start, and the first also governs all before it.
   corrections: List<Correction>,
 } where corrections.size >= 1
+  claim @earliest <= @latest
+  claim is_in_order(@corrections) and @corrections[@corrections.size - 1].start <= @latest
+
+spec fn is_in_order(corrections: [Correction]) -> Bool {
+  every j in 0..corrections.size {
+    every i in 0..j { corrections[i].start <= corrections[j].start }
+  }
+}
+
+// Every tick that was settled before, and hasn't been forgotten, is under the same correction.
+pub spec fn Timeline.keeps_past_of(self, before: Timeline) -> Bool {
+  @latest >= before.latest and @earliest >= before.earliest and every tick: Tick {
+    if @earliest <= tick <= before.latest { @correction_at(tick) == before.correction_at(tick) }
+  }
+}
 
 pub fn Timeline.new(tick: Tick, target: Estimate) -> Timeline {
   Timeline { latest: tick, steps: [], corrections: [Correction.jump(tick, target)] }
 }
 
-pub fn Timeline.reach(edit self, tick: Tick) { @latest = max(@latest, tick) }
+pub fn Timeline.reach(edit self, tick: Tick) {
+  claim identical(self, Timeline { ..old self, latest: max(old @latest, tick) })
+
+  @latest = max(@latest, tick)
+}
 
 // Heads for a new target, from the latest tick on.
 pub fn Timeline.steer(edit self, target: Estimate, settings: Settings) {
   proved require target.frequency.is_within(settings.max_correction_ppb)
+  claim @keeps_past_of(old self)
 
   @corrections.push(Correction.slew(@current(), @latest, target, settings))
 }
 
 // Jumps to the current target, just after the latest tick.
 pub fn Timeline.step(edit self) {
+  claim @keeps_past_of(old self)
+
   @corrections.push(Correction.jump(@latest, @current().target))
   @steps.push(@latest)
 }
 
 // Frees the corrections that only govern ticks before `tick`. The latest tick is always kept.
 pub fn Timeline.forget_before(edit self, tick: Tick) {
+  claim @keeps_past_of(old self)
+
   @earliest = max(@earliest, min(tick, @latest))
   @corrections.remove_range(0, @position_of(@earliest))
 }
@@ -48,5 +72,9 @@ pub fn Timeline.current(self) -> Correction { @corrections[@corrections.size - 1
 pub fn Timeline.correction_at(self, tick: Tick) -> Correction { @corrections[@position_of(tick)] }
 
 fn Timeline.position_of(self, tick: Tick) -> Int {
+  claim 0 <= result < @corrections.size
+  claim result == 0 or @corrections[result].start < tick
+  claim result == @corrections.size - 1 or tick <= @corrections[result + 1].start
+
   max(@corrections.partition_point(correction => correction.start < tick) - 1, 0)
 }
