@@ -43,17 +43,32 @@ pub type DriftClock { pub readonly settings: Settings, state: State? }
   claim if @state is some(state) {
     state.tracker.estimate.frequency.is_within(@settings.max_drift_ppb)
   }
+  claim if @state is some(state) { state.timeline.is_smooth(@settings.max_correction_ppb) }
   // A past tick always converts to the same time, until the caller has it forgotten.
   claim every pub method except [forget_before] {
     every tick: Tick {
       if (old self).time_at(tick) returns reading { @time_at(tick) == reading }
     }
   }
+  claim every pub method { @settings == old @settings }
+  // Only the caller can make the clock jump.
+  claim every pub method except [accept_step] {
+    every a: Tick {
+      every b: Tick { @has_step_between(a, b) == (old self).has_step_between(a, b) }
+    }
+  }
 
 // All that exists only once the first exchange has set the clock.
 type State { tracker: Tracker, timeline: Timeline }
 
-pub fn DriftClock.new(settings: Settings) -> DriftClock { DriftClock { settings, state: none } }
+pub fn DriftClock.new(settings: Settings) -> DriftClock {
+  claim result.settings == settings
+  claim every a: Tick {
+    every b: Tick { not result.has_step_between(a, b) }
+  }
+
+  DriftClock { settings, state: none }
+}
 
 // Learns from an exchange. The first one sets the clock, and later ones only change its rate, from
 // the latest tick on. Whatever the verdict, a clock that's set takes `received_tick` as reached.
@@ -144,4 +159,30 @@ fn reading_at(timeline: Timeline, tick: Tick, settings: Settings) -> Reading {
 // Rounds down.
 fn to_ns(nanoticks: i128, settings: Settings) -> Int {
   Int.of(nanoticks.floor_div(settings.ticks_per_second)) else fail ClockError.out_of_range
+}
+
+// Between steps, a later tick never has an earlier time.
+pub proof fn never_runs_backward(clock: DriftClock, a: Tick, b: Tick) {
+  require a <= b and not clock.has_step_between(a, b)
+  claim if clock.time_at(a) returns earlier and clock.time_at(b) returns later {
+    earlier.time_ns <= later.time_ns
+  }
+
+  keeps_to_the_limit(clock, a, b)
+}
+
+// Between steps, the time that passes is what the counter says, give or take the limit and less
+// than a nanosecond of rounding. Both sides are multiplied by the ticks in a second.
+pub proof fn keeps_to_the_limit(clock: DriftClock, a: Tick, b: Tick) {
+  require a <= b and not clock.has_step_between(a, b)
+
+  spec per_second = clock.settings.ticks_per_second
+  spec allowed = (b - a) * clock.settings.max_correction_ppb + per_second
+  claim if clock.time_at(a) returns earlier and clock.time_at(b) returns later {
+    -allowed < (later.time_ns - earlier.time_ns) * per_second - (b - a) * 1_000_000_000 < allowed
+  }
+
+  if clock.state is some(state) and state.timeline.earliest <= a and b <= state.timeline.latest {
+    timeline.smooth_over_a_stretch(state.timeline, clock.settings.max_correction_ppb, a, b)
+  }
 }

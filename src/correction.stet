@@ -22,6 +22,10 @@ spec fn is_reachable(offset: i128, tick: Tick) -> Bool {
   -reach <= offset <= reach
 }
 
+pub spec fn Correction.is_within(self, limit: Int) -> Bool {
+  -limit <= @slowest and @fastest <= limit
+}
+
 // Starts right on the target.
 pub fn Correction.jump(start: Tick, target: Estimate) -> Correction {
   rate = target.frequency.rate
@@ -36,6 +40,9 @@ pub fn Correction.slew(
   settings: Settings,
 ) -> Correction {
   proved require target.frequency.is_within(settings.max_correction_ppb)
+  claim result.start == start and result.target == target
+  claim result.offset_at(start) == previous.offset_at(start)
+  claim result.is_within(settings.max_correction_ppb)
 
   offset = previous.offset_at(start)
   distance = (target.offset_at(start) - offset).abs()

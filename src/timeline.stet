@@ -3,7 +3,7 @@
 import ./correction { Correction }
 import ./estimate { Estimate }
 import ./settings { Settings }
-import ./units { Tick }
+import ./units { RateLimit, Tick }
 
 pub type Timeline {
   // The lowest tick that hasn't been forgotten.
@@ -32,12 +32,37 @@ pub spec fn Timeline.keeps_past_of(self, before: Timeline) -> Bool {
   }
 }
 
+// Except at a step, no tick changes the offset by more than the limit, and the next correction will
+// start where the clock has got to.
+pub spec fn Timeline.is_smooth(self, limit: Int) -> Bool {
+  @current().is_within(limit)
+    and (@steps.has(@latest) or @current().offset_at(@latest) == @offset_at(@latest))
+    and every tick: Tick {
+      if @earliest <= tick < @latest and not @steps.has(tick) {
+        -limit <= @offset_at(tick + 1) - @offset_at(tick) <= limit
+      }
+    }
+}
+
+pub spec fn Timeline.stays_smooth(self, before: Timeline) -> Bool {
+  every limit: RateLimit {
+    if before.is_smooth(limit) { @is_smooth(limit) }
+  }
+}
+
+pub spec fn Timeline.offset_at(self, tick: Tick) -> i128 { @correction_at(tick).offset_at(tick) }
+
 pub fn Timeline.new(tick: Tick, target: Estimate) -> Timeline {
+  claim every limit: RateLimit {
+    if target.frequency.is_within(limit) { result.is_smooth(limit) }
+  }
+
   Timeline { latest: tick, steps: [], corrections: [Correction.jump(tick, target)] }
 }
 
 pub fn Timeline.reach(edit self, tick: Tick) {
   claim identical(self, Timeline { ..old self, latest: max(old @latest, tick) })
+  claim @stays_smooth(old self)
 
   @latest = max(@latest, tick)
 }
@@ -45,14 +70,18 @@ pub fn Timeline.reach(edit self, tick: Tick) {
 // Heads for a new target, from the latest tick on.
 pub fn Timeline.steer(edit self, target: Estimate, settings: Settings) {
   proved require target.frequency.is_within(settings.max_correction_ppb)
-  claim @keeps_past_of(old self)
+  claim @keeps_past_of(old self) and @steps == old @steps
+  claim if (old self).is_smooth(settings.max_correction_ppb) {
+    @is_smooth(settings.max_correction_ppb)
+  }
 
   @corrections.push(Correction.slew(@current(), @latest, target, settings))
 }
 
 // Jumps to the current target, just after the latest tick.
 pub fn Timeline.step(edit self) {
-  claim @keeps_past_of(old self)
+  claim @keeps_past_of(old self) and @steps == old @steps + [@latest]
+  claim @stays_smooth(old self)
 
   @corrections.push(Correction.jump(@latest, @current().target))
   @steps.push(@latest)
@@ -61,6 +90,7 @@ pub fn Timeline.step(edit self) {
 // Frees the corrections that only govern ticks before `tick`. The latest tick is always kept.
 pub fn Timeline.forget_before(edit self, tick: Tick) {
   claim @keeps_past_of(old self)
+  claim @stays_smooth(old self)
 
   @earliest = max(@earliest, min(tick, @latest))
   @corrections.remove_range(0, @position_of(@earliest))
@@ -77,4 +107,14 @@ fn Timeline.position_of(self, tick: Tick) -> Int {
   claim result == @corrections.size - 1 or tick <= @corrections[result + 1].start
 
   max(@corrections.partition_point(correction => correction.start < tick) - 1, 0)
+}
+
+// What holds for each tick holds for a stretch of them.
+pub proof fn smooth_over_a_stretch(timeline: Timeline, limit: RateLimit, a: Tick, b: Tick) {
+  require timeline.is_smooth(limit) and timeline.earliest <= a <= b <= timeline.latest
+  require every step in timeline.steps { step < a or b <= step }
+  claim -limit * (b - a) <= timeline.offset_at(b) - timeline.offset_at(a) <= limit * (b - a)
+  decreases b - a
+
+  if a < b { smooth_over_a_stretch(timeline, limit, a, b - 1) }
 }
