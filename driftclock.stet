@@ -73,6 +73,18 @@ pub fn DriftClock.new(settings: Settings) -> DriftClock {
 // Learns from an exchange. The first one sets the clock, and later ones only change its rate, from
 // the latest tick on. Whatever the verdict, a clock that's set takes `received_tick` as reached.
 pub fn DriftClock.record(edit self, exchange: Exchange) -> Verdict {
+  claim if result is not :used { @frequency_ppb() == (old self).frequency_ppb() }
+  claim if old @state is some(before) and Sample.of(exchange, @settings) is some(measured) {
+    if tracker.is_wild(measured, before.tracker.estimate) { result is not :used }
+  }
+
+  // An exchange that's ignored doesn't steer the clock.
+  claim if result is not :used | :relocked and old @state is some(before) {
+    @state is some(after) and every tick: Tick {
+      after.timeline.correction_at(tick) == before.timeline.correction_at(tick)
+    }
+  }
+
   measured = Sample.of(exchange, @settings)
   if edit @state is some(state) {
     state.timeline.reach(exchange.received_tick)
@@ -81,8 +93,8 @@ pub fn DriftClock.record(edit self, exchange: Exchange) -> Verdict {
     return verdict
   }
 
-  tracker = Tracker.new(measured else return :impossible, @settings)
-  @state = State { timeline: Timeline.new(exchange.received_tick, tracker.estimate), tracker }
+  first = Tracker.new(measured else return :impossible, @settings)
+  @state = State { timeline: Timeline.new(exchange.received_tick, first.estimate), tracker: first }
   :used
 }
 

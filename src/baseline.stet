@@ -90,10 +90,15 @@ pub fn Baseline.refine(self, known: Frequency, settings: Settings) -> Frequency 
 // The most precise slope between two samples whose positions have the given parity.
 fn best_slope(samples: [Sample], parity: Parity) -> Slope? {
   proved require is_in_order(samples)
+  claim if result is some(found) { is_measured(found, samples, parity) }
 
   var best: Slope? = none
   for last in parity..samples.size by 2 {
+    invariant if best is some(found) { is_measured(found, samples, parity) }
+
     for first in parity..last by 2 {
+      invariant if best is some(found) { is_measured(found, samples, parity) }
+
       candidate = slope(samples[first], samples[last])
       if best is some(found) and found.margin <= candidate.margin { continue }
       best = candidate
@@ -117,3 +122,45 @@ fn slope(first: Sample, last: Sample) -> Slope {
 
 // How far the true average rate may be from `rate`.
 fn Slope.furthest_from(self, rate: Rate) -> i128 { (@rate - rate).abs() + @margin }
+
+// Whatever one sample says, the frequency stays in any range that holds both the old frequency and
+// every rate that the other samples show.
+pub proof fn one_sample_is_outvoted(
+  baseline: Baseline,
+  liar: Size,
+  known: Frequency,
+  low: Rate,
+  high: Rate,
+  settings: Settings,
+) {
+  require known.is_within(settings.max_drift_ppb) and low <= known.rate <= high
+  require others_agree(baseline.samples, liar, low, high)
+  claim low <= baseline.refine(known, settings).rate <= high
+
+  if best_slope(baseline.samples, 1 - liar % 2) is some(honest) { prove low <= honest.rate <= high }
+}
+
+// Leaving one sample out, the rate between any two of the others is in the range.
+spec fn others_agree(samples: [Sample], left_out: Int, low: Int, high: Int) -> Bool {
+  every j in 0..samples.size {
+    every i in 0..j {
+      if i != left_out and j != left_out { rate_is_between(samples[i], samples[j], low, high) }
+    }
+  }
+}
+
+spec fn rate_is_between(first: Sample, last: Sample, low: Int, high: Int) -> Bool {
+  ticks = i128(last.tick - first.tick)
+  low * ticks <= last.offset - first.offset <= high * ticks
+}
+
+spec fn is_measured(found: Slope, samples: [Sample], parity: Parity) -> Bool {
+  any j in 0..samples.size {
+    any i in 0..j {
+      i % 2 == parity
+        and j % 2 == parity
+        and samples[i].tick < samples[j].tick
+        and found == slope(samples[i], samples[j])
+    }
+  }
+}

@@ -31,11 +31,36 @@ pub type Tracker {
 }
   claim @baseline.ends_before(@estimate.anchor.tick)
 
+// The sample is further from the anchor, at the estimated rate, than both of their margins and the
+// doubt about that rate can explain.
+pub spec fn is_wild(sample: Sample, estimate: Estimate) -> Bool {
+  ticks = sample.tick - estimate.anchor.tick
+  surprise = sample.offset - estimate.anchor.offset - i128(ticks) * estimate.frequency.rate
+  allowed = sample.margin + estimate.anchor.margin + i128(ticks) * estimate.frequency.margin
+  surprise < -allowed or allowed < surprise
+}
+
 pub fn Tracker.new(first: Sample, settings: Settings) -> Tracker {
   Tracker { estimate: trusting(first, settings) }
 }
 
 pub fn Tracker.record(edit self, sample: Sample, settings: Settings) -> Verdict {
+  claim if is_wild(sample, old @estimate) {
+    result is :wild | :relocked | :stale
+      and @estimate.frequency.rate == old @estimate.frequency.rate
+  }
+
+  // It takes two wild samples in a row to change anything but the suspect.
+  claim if result is :relocked {
+    old @suspect is some(first) and first.sent_tick < sample.sent_tick
+  }
+
+  claim if result is not :used | :relocked {
+    identical(self, Tracker { ..old self, suspect: @suspect })
+  }
+
+  claim if result is :used | :slow | :relocked { @suspect is none }
+
   verdict = @judge(sample, settings)
   match verdict {
     :used => @follow(sample, settings)
@@ -90,4 +115,22 @@ fn Tracker.relock(edit self, sample: Sample, settings: Settings) {
 // What follows from one sample alone.
 fn trusting(sample: Sample, settings: Settings) -> Estimate {
   Estimate { anchor: sample, frequency: Frequency.unknown(settings) }
+}
+
+// Once an ordinary sample has followed a lone wild one, it's as if the wild one had never come.
+pub fn wild_leaves_no_trace(
+  tracker: Tracker,
+  wild: Sample,
+  next: Sample,
+  settings: Settings,
+) -> Bool {
+  proved require tracker.suspect is none and is_wild(wild, tracker.estimate)
+  proved require next.is_after(tracker.estimate.anchor) and not is_wild(next, tracker.estimate)
+  claim result
+
+  var disturbed = tracker, undisturbed = tracker
+  _ = disturbed.record(wild, settings)
+  _ = disturbed.record(next, settings)
+  _ = undisturbed.record(next, settings)
+  disturbed == undisturbed
 }
