@@ -96,16 +96,17 @@ fn Tracker.follow(edit self, sample: Sample, settings: Settings) {
   @suspect = none
 }
 
-// Drops the anchor that two samples have contradicted. If they contradict the baseline too, then
+// Drops the anchor that two samples have contradicted. If either contradicts the baseline too, then
 // the reference has jumped or the oscillator has changed, and measuring starts again. The old rate
 // is still the best guess until then.
 fn Tracker.relock(edit self, sample: Sample, settings: Settings) {
   proved require sample.is_after(@estimate.anchor)
 
+  suspect = @suspect.take()
   @estimate.anchor = sample
-  @suspect = none
-  if @baseline.newest() is some(anchor) and Estimate { ..@estimate, anchor }.explains(sample) {
-    return
+  if @baseline.newest() is some(anchor) and suspect is some(first) {
+    earlier = Estimate { ..@estimate, anchor }
+    if earlier.explains(first) and earlier.explains(sample) { return }
   }
 
   @baseline = Baseline.new()

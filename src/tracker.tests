@@ -99,3 +99,10 @@ test "an oscillator that changes by more than its wander is measured again" {
 
   expect tracker.estimate.frequency.rate == 5070
 }
+
+test "a jump is kept out of the baseline even if the sample that confirms it is vague" {
+  var tracker = locked()
+  vague = honest(11_000, error: 1_000_000, margin: 750_000)
+  expect tracker.verdicts([honest(10_000, error: 1_000_000), vague]) == [:wild, :relocked]
+  expect tracker.baseline.samples.is_empty()
+}
