@@ -15,9 +15,8 @@ import ./src/timeline { Timeline }
 import ./src/tracker { Tracker }
 import ./src/units { nanoticks_per_tick }
 
-pub type RateLimit = units.RateLimit
-
 pub type Exchange = sample.Exchange
+pub type RateLimit = units.RateLimit
 pub type Settings = settings.Settings
 pub type Tick = units.Tick
 pub type Verdict = tracker.Verdict
@@ -98,10 +97,12 @@ pub fn DriftClock.record(edit self, exchange: Exchange) -> Verdict {
   :used
 }
 
-// Returns the time, given the counter's current value. That settles the times of all ticks up to
-// it.
+// Returns the time, given the counter's current value. That settles every tick up to this one.
 pub fn DriftClock.now(edit self, tick: Tick) -> Reading fails ClockError {
-  claim if succeeds { @time_at(tick) == result }
+  claim if succeeds { @time_at(tick) == result } else { identical(self, old self) }
+  claim if old @state is some(before) and tick >= before.timeline.latest {
+    succeeds or fails :out_of_range
+  }
 
   edit state = @state else fail :not_set
   if tick < state.timeline.latest { fail :counter_went_back }

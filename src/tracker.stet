@@ -24,7 +24,7 @@ pub type Verdict =
 pub type Tracker {
   pub readonly estimate: Estimate,
   // The earlier anchors. An anchor only joins them once a later one agrees with it, so a sample
-  // that slips in when the estimate is vague still can't count toward the frequency.
+  // that slips in when the estimate is vague is dropped unused if the next two contradict it.
   baseline: Baseline = Baseline.new(),
   // The last sample that was judged, if it was wild.
   suspect: Sample? = none,
