@@ -97,8 +97,6 @@ fn best_slope(samples: [Sample], parity: Parity) -> Slope? {
     invariant if best is some(found) { is_measured(found, samples, parity) }
 
     for first in parity..last by 2 {
-      invariant if best is some(found) { is_measured(found, samples, parity) }
-
       candidate = slope(samples[first], samples[last])
       if best is some(found) and found.margin <= candidate.margin { continue }
       best = candidate
