@@ -12,9 +12,24 @@
 ## Rules that must always hold
 1. A later tick never gets an earlier time, unless I accepted a step between the two.
 2. A tick that has been converted never converts to any other time.
-3. One wild sample changes neither the frequency estimate nor the time.
+3. One wild sample changes neither the frequency estimate nor the time of a clock that's set.
 4. A false sample that's too subtle to be noticed can't take the frequency estimate anywhere that
    the other samples wouldn't.
 5. Apart from steps, the clock never runs faster or slower than my limit allows.
 6. While the oscillator and the reference keep to my settings, the true time is within the
    uncertainty that's reported.
+
+## Other rules
+- The local ticks in an exchange are trusted. Even one that's ignored moves the latest tick up to its
+  `received_tick`, once the clock is set.
+- A correction starts at the latest tick, so an exchange that's reported late changes nothing before it.
+- The first exchange is believed at once. Ticks from before it are dated at the counter's nominal speed.
+- A past tick keeps the uncertainty that it had then, even if the clock has since learned better.
+- A lone wild exchange doesn't widen the uncertainty.
+- The uncertainty covers the whole of a tick, and includes the offset that's still to be slewed away.
+- The frequency estimate never exceeds `max_drift_ppb`, and isn't measured until the exchanges are far
+  enough apart to say more than that setting does.
+- After a relock that contradicts the older exchanges, the uncertainty grows at the worst rate that
+  the settings allow, until the frequency has been measured again.
+- `accept_step` counts as a step even if there was nothing to correct.
+- `forget_before` never forgets the latest tick.
