@@ -10,7 +10,7 @@ const capacity = 16
 
 // Samples in order of their ticks. Those with short round trips are kept longest.
 pub type Baseline { pub readonly samples: List<Sample> }
-  claim is_in_order(@samples)
+  claim is_in_order(@samples) and @samples.size <= capacity
 
 spec fn is_in_order(samples: [Sample]) -> Bool {
   every j in 0..samples.size {
@@ -68,9 +68,9 @@ fn gap_before(samples: [Sample], at: Int) -> Int {
 
 // Returns a better frequency than `known`, or else `known` itself.
 //
-// It measures twice, from samples at even positions and from those at odd ones, and moves only as
-// far as both measurements ask. No sample is in both, so no sample can move the frequency by
-// itself.
+// It measures twice, from samples at even positions and from those at odd ones. No sample is in
+// both, so one of the two is right whatever any one sample says. Where they differ, `end_to_end`
+// decides. The known rate mustn't, or a false sample could stop the frequency partway to the truth.
 pub fn Baseline.refine(self, known: Frequency, settings: Settings) -> Frequency {
   claim if known.is_within(settings.max_drift_ppb) { result.is_within(settings.max_drift_ppb) }
 
@@ -81,11 +81,26 @@ pub fn Baseline.refine(self, known: Frequency, settings: Settings) -> Frequency 
   drift = i128(settings.max_drift_ppb)
   if max(even.margin, odd.margin) >= drift { return known }
 
-  agreed = i128(known.rate).clamp(min(even.rate, odd.rate), max(even.rate, odd.rate))
-  rate = Rate(agreed.clamp(-drift, drift))
+  rate = Rate(median(even.rate, odd.rate, end_to_end(@samples)).clamp(-drift, drift))
   measured = max(even.furthest_from(rate), odd.furthest_from(rate)) + settings.max_wander_ppb
   Frequency { rate, margin: Int(min(measured, drift + rate.abs())) }
 }
+
+// The middle one of the rates from the first three samples to the last three. It takes no account
+// of round trips, but no one sample can sway it: a sample that ends one pair and starts another
+// pulls their rates in opposite directions.
+fn end_to_end(samples: [Sample]) -> i128 {
+  proved require samples.size >= 4 and is_in_order(samples)
+
+  span = samples.size - 3
+  median(
+    slope(samples[0], samples[span]).rate,
+    slope(samples[1], samples[span + 1]).rate,
+    slope(samples[2], samples[span + 2]).rate,
+  )
+}
+
+fn median(a: i128, b: i128, c: i128) -> i128 { c.clamp(min(a, b), max(a, b)) }
 
 // The most precise slope between two samples whose positions have the given parity.
 fn best_slope(samples: [Sample], parity: Parity) -> Slope? {
@@ -121,8 +136,8 @@ fn slope(first: Sample, last: Sample) -> Slope {
 // How far the true average rate may be from `rate`.
 fn Slope.furthest_from(self, rate: Rate) -> i128 { (@rate - rate).abs() + @margin }
 
-// Whatever one sample says, the frequency stays in any range that holds both the old frequency and
-// every rate that the other samples show.
+// Whatever one sample says, the frequency either stays as it was or lands in any range that holds
+// every rate that the other samples show. The range has to reach the rates that the settings allow.
 pub proof fn one_sample_is_outvoted(
   baseline: Baseline,
   liar: Size,
@@ -131,11 +146,43 @@ pub proof fn one_sample_is_outvoted(
   high: Rate,
   settings: Settings,
 ) {
-  require known.is_within(settings.max_drift_ppb) and low <= known.rate <= high
+  require low <= settings.max_drift_ppb and -settings.max_drift_ppb <= high
   require others_agree(baseline.samples, liar, low, high)
-  claim low <= baseline.refine(known, settings).rate <= high
 
+  spec refined = baseline.refine(known, settings)
+  claim refined == known or low <= refined.rate <= high
+
+  if baseline.samples.size >= 4 { end_to_end_is_not_swayed(baseline.samples, liar, low, high) }
   if best_slope(baseline.samples, 1 - liar % 2) is some(honest) { prove low <= honest.rate <= high }
+}
+
+proof fn end_to_end_is_not_swayed(samples: [Sample], liar: Size, low: Rate, high: Rate) {
+  require 4 <= samples.size <= capacity and is_in_order(samples)
+  require others_agree(samples, liar, low, high)
+  claim low <= end_to_end(samples) <= high
+
+  span = samples.size - 3
+  rounds_into_range(samples[0], samples[span], low, high)
+  rounds_into_range(samples[1], samples[span + 1], low, high)
+  rounds_into_range(samples[2], samples[span + 2], low, high)
+
+  // With four or five samples, the false one may be in two of the pairs.
+  if span <= liar <= 2 {
+    pulls_both_ways(samples[liar - span], samples[liar], samples[liar + span], low, high)
+  }
+}
+
+// Rounding doesn't take a rate out of a range.
+proof fn rounds_into_range(first: Sample, last: Sample, low: Rate, high: Rate) {
+  require first.tick < last.tick
+  claim if rate_is_between(first, last, low, high) { low <= slope(first, last).rate <= high }
+}
+
+// The rates into and out of a sample can't both be above the rate across it, or both below.
+proof fn pulls_both_ways(first: Sample, middle: Sample, last: Sample, low: Rate, high: Rate) {
+  require first.tick < middle.tick < last.tick and rate_is_between(first, last, low, high)
+  claim low <= max(slope(first, middle).rate, slope(middle, last).rate)
+  claim min(slope(first, middle).rate, slope(middle, last).rate) <= high
 }
 
 // Leaving one sample out, the rate between any two of the others is in the range.

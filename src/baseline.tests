@@ -25,12 +25,12 @@ test "samples that are too close together for their round trips measure nothing"
   expect baseline_of(steady(4, 70, margin: 200_000_000)).refine(unknown, crystal) == unknown
 }
 
-test "the frequency moves only as far as both measurements ask" {
+test "where the two measurements differ, the old frequency has no say, and the margin covers both" {
   var samples = steady(4, 70)
   samples[3].offset += 2000 * 20
   baseline = baseline_of(samples)
   expect [0, 80, 200].map(rate => baseline.refine(Frequency { ..unknown, rate }, crystal).rate)
-    == [70, 80, 90]
+    == [70, 70, 70]
   expect baseline.refine(unknown, crystal).margin == 20 + 2 + 400
 }
 
@@ -51,6 +51,13 @@ test "no one sample moves a frequency that the rest agree with" (offset: Offset,
   at = each(0..8)
   samples[at] = sample_at(at * 1000, offset, margin)
   expect baseline_of(samples).refine(Frequency { ..unknown, rate: 70 }, crystal).rate == 70
+}
+
+test "no one sample stops the frequency short of what the rest show" (offset: Offset, known: Rate) {
+  var samples = steady(each(4..=8), 70, margin: 1000)
+  at = each(0..samples.size)
+  samples[at] = sample_at(at * 1000, offset, margin: 1000)
+  expect baseline_of(samples).refine(Frequency { ..unknown, rate: known }, crystal).rate == 70
 }
 
 test "old samples go once the rest are precise enough" {

@@ -1,0 +1,68 @@
+// Compares a whole run that has one false exchange with the same run without it.
+
+import driftclock { DriftClock, Exchange, Settings }
+import random
+import ./world { ms }
+
+const millis = Settings { ticks_per_second: 1000 }
+const drift_ppb = -87_000
+const day = 86_400_000
+
+// It takes 20 ticks of a counter that's 87 ppm fast, and the reference is off by `error_ns`.
+fn exchange(sent_tick: Int, error_ns: Int = 0) -> Exchange {
+  time = (sent_tick + 10) * (ms + drift_ppb / 1000) + error_ns
+  Exchange {
+    sent_tick,
+    reference_received_ns: time,
+    reference_replied_ns: time,
+    received_tick: sent_tick + 19,
+  }
+}
+
+test "a first exchange that's 10 s early is used, but doesn't bend the frequency" {
+  var clock = DriftClock.new(millis)
+  for n in 0..30 {
+    expect clock.record(exchange(n * day, if n == 0 { -10_000 * ms } else { 0 })) == :used
+    expect clock.frequency_ppb() == if n < 4 { 0 } else { drift_ppb }
+  }
+}
+
+test "wherever the false exchange is, the frequency goes straight from 0 to the truth" {
+  gap = each(600_000, day / 24, day)
+  false_at = each(0..20)
+
+  // From far less than the drift between two exchanges can hide, to far more.
+  error_ns = gap * each(1, 9, 60, 115, 280, 5000) * each(-1, 1)
+  var clock = DriftClock.new(millis), undisturbed = DriftClock.new(millis), frequency = 0
+  for n in 0..30 {
+    _ = clock.record(exchange(n * gap, if n == false_at { error_ns } else { 0 }))
+    if n != false_at { _ = undisturbed.record(exchange(n * gap)) }
+    expect undisturbed.frequency_ppb() == 0 or undisturbed.frequency_ppb() == drift_ppb
+    expect clock.frequency_ppb() == frequency or clock.frequency_ppb() == drift_ppb
+    frequency = clock.frequency_ppb()
+
+    // A relock can cost the three exchanges before it, and then measuring takes five more.
+    if n >= 8 {
+      expect frequency == drift_ppb and undisturbed.frequency_ppb() == drift_ppb
+    }
+  }
+}
+
+test "in a noisy run, a false exchange doesn't hold an early guess in place" (seed: u64) {
+  gap = 64_000
+  noise_ns = 2 * ms
+  false_at = each(0..4)
+  error_ns = each(-20 * ms, 20 * ms)
+  var clock = DriftClock.new(millis), undisturbed = DriftClock.new(millis), rng = random.new(seed)
+  for n in 0..60 {
+    noise = rng.between(-noise_ns, noise_ns)
+    _ = clock.record(exchange(n * gap, if n == false_at { error_ns } else { noise }))
+    if n != false_at { _ = undisturbed.record(exchange(n * gap, noise)) }
+    if n < 16 { continue }
+
+    // That's the most that the noise can do to a rate that's measured over half of the run.
+    allowed_ppb = 2 * noise_ns * 1000 / (n * gap / 2)
+    expect (clock.frequency_ppb() - drift_ppb).abs() <= allowed_ppb
+    expect (undisturbed.frequency_ppb() - drift_ppb).abs() <= allowed_ppb
+  }
+}
