@@ -3,6 +3,7 @@
 import ./estimate { Frequency }
 import ./sample { Sample }
 import ./settings { Settings }
+import ./truth { Truth, drift_adds_up }
 import ./units { Rate }
 
 // Enough to choose good samples from, and few enough to try every pair.
@@ -208,4 +209,41 @@ spec fn is_measured(found: Slope, samples: [Sample], parity: Parity) -> Bool {
         and found == slope(samples[i], samples[j])
     }
   }
+}
+
+// The true frequency stays within the margin, even if one sample is false.
+pub proof fn refined_frequency_holds(
+  baseline: Baseline,
+  liar: Size,
+  known: Frequency,
+  settings: Settings,
+  truth: Truth,
+) {
+  require truth.keeps_to(settings) and known.holds(truth)
+  require every at, sample in baseline.samples { at == liar or sample.holds(truth) }
+  claim baseline.refine(known, settings).holds(truth)
+
+  samples = baseline.samples
+  prove every j in 0..samples.size {
+    every i in 0..j {
+      if i != liar and j != liar { slope(samples[i], samples[j]).holds(truth) }
+    }
+  } by {
+    slope_holds(samples[i], samples[j], settings, truth)
+  }
+
+  if best_slope(samples, 1 - liar % 2) is some(honest) { prove honest.holds(truth) }
+}
+
+// The margin reaches the range over which the drift wanders.
+spec fn Slope.holds(self, truth: Truth) -> Bool {
+  @rate - @margin <= truth.most_drift and truth.least_drift <= @rate + @margin
+}
+
+proof fn slope_holds(first: Sample, last: Sample, settings: Settings, truth: Truth) {
+  require truth.keeps_to(settings) and first.tick < last.tick
+  require first.holds(truth) and last.holds(truth)
+  claim slope(first, last).holds(truth)
+
+  drift_adds_up(truth, settings, first.tick, last.tick)
 }

@@ -3,6 +3,7 @@
 
 import ./sample { Sample }
 import ./settings { Settings }
+import ./truth { Truth, drift_adds_up }
 import ./units { Rate, Tick }
 
 // In parts per billion. It's wide enough for the difference between any two rates.
@@ -18,7 +19,16 @@ pub fn Frequency.unknown(settings: Settings) -> Frequency {
 
 pub spec fn Frequency.is_within(self, limit: Int) -> Bool { -limit <= @rate <= limit }
 
+// No tick's drift is outside the margin, in the past or the future.
+pub spec fn Frequency.holds(self, truth: Truth) -> Bool {
+  @rate - @margin <= truth.least_drift and truth.most_drift <= @rate + @margin
+}
+
 pub data Estimate { anchor: Sample, frequency: Frequency }
+
+pub spec fn Estimate.holds(self, truth: Truth) -> Bool {
+  @anchor.holds(truth) and @frequency.holds(truth)
+}
 
 pub fn Estimate.offset_at(self, tick: Tick) -> i128 {
   @anchor.offset + i128(tick - @anchor.tick) * @frequency.rate
@@ -31,4 +41,14 @@ pub fn Estimate.margin_at(self, tick: Tick) -> i128 {
 // Whether the estimate and the sample can both be true.
 pub fn Estimate.explains(self, sample: Sample) -> Bool {
   (sample.offset - @offset_at(sample.tick)).abs() <= sample.margin + @margin_at(sample.tick)
+}
+
+// An estimate that holds the truth at its anchor holds it at every other tick.
+pub proof fn holds_at_any_tick(estimate: Estimate, tick: Tick, settings: Settings, truth: Truth) {
+  require truth.keeps_to(settings) and estimate.holds(truth)
+
+  spec margin = estimate.margin_at(tick)
+  claim -margin <= truth.offset_at(tick) - estimate.offset_at(tick) <= margin
+
+  drift_adds_up(truth, settings, min(tick, estimate.anchor.tick), max(tick, estimate.anchor.tick))
 }

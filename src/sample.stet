@@ -1,6 +1,7 @@
 // Turns the four timestamps of an exchange into a measurement of the reference's offset.
 
 import ./settings { Settings }
+import ./truth { Truth, drift_adds_up }
 import ./units { Margin, Offset, Tick, nanoticks_per_tick }
 
 // One request to the reference, and its reply. NTP calls these timestamps T1 to T4.
@@ -18,6 +19,10 @@ pub data Exchange {
 // When the counter turned to `tick`, the reference was ahead of it by `offset`, give or take
 // `margin`. The margin is about half the round trip, and holds however that was split.
 pub data Sample { sent_tick: Tick, tick: Tick, offset: Offset, margin: Margin }
+
+pub spec fn Sample.holds(self, truth: Truth) -> Bool {
+  -@margin <= truth.offset_at(@tick) - @offset <= @margin
+}
 
 // Returns none if the timestamps contradict each other: the reply came before the request, on
 // either side, or the reference held the request for longer than the whole exchange took.
@@ -54,4 +59,15 @@ pub fn Sample.of(exchange: Exchange, settings: Settings) -> Sample? {
 // later.
 pub fn Sample.is_after(self, other: Sample) -> Bool {
   @sent_tick > other.sent_tick and @tick > other.tick
+}
+
+// An honest exchange always gives a sample, and that holds the true time.
+pub proof fn honest_exchange_holds(exchange: Exchange, settings: Settings, truth: Truth) {
+  require truth.keeps_to(settings) and truth.allows(exchange, settings)
+  claim Sample.of(exchange, settings) is some(sample) and sample.holds(truth)
+
+  ticks = exchange.received_tick + 1 - exchange.sent_tick
+  middle = exchange.sent_tick + ticks / 2
+  drift_adds_up(truth, settings, exchange.sent_tick, middle)
+  drift_adds_up(truth, settings, middle, exchange.received_tick + 1)
 }

@@ -1,0 +1,53 @@
+// What really happened, for claims to compare the clock with. None of this is built.
+//
+// It's written from what the settings promise, and shares no arithmetic with the clock.
+
+import ./sample { Exchange }
+import ./settings { Settings }
+
+// One life of an oscillator. Times are the reference's, in nanoticks.
+pub spec data Truth {
+  // When tick 0 began.
+  origin: Int,
+  // How much longer than nominal each tick was. Those beyond the list had the least drift.
+  drifts: List<Int>,
+  least_drift: Int,
+  most_drift: Int,
+}
+
+pub spec fn Truth.keeps_to(self, settings: Settings) -> Bool {
+  -settings.max_drift_ppb <= @least_drift <= @most_drift <= settings.max_drift_ppb
+    and @most_drift - @least_drift <= settings.max_wander_ppb
+    and every drift in @drifts { @least_drift <= drift <= @most_drift }
+}
+
+// How far the reference was ahead of the counter when a tick began.
+pub spec fn Truth.offset_at(self, tick: Int) -> Int {
+  if tick <= 0 { return @origin }
+  @offset_at(tick - 1) + (@drifts.get(tick - 1) else @least_drift)
+}
+
+pub spec fn Truth.start_of(self, tick: Int) -> Int { tick * 1_000_000_000 + @offset_at(tick) }
+
+// Allowing for the reference's error, its timestamps are in order, and fall between the start of
+// the tick in which the request left and the end of the one in which the reply came. Either message
+// may have taken any time.
+pub spec fn Truth.allows(self, exchange: Exchange, settings: Settings) -> Bool {
+  asked = exchange.reference_received_ns * settings.ticks_per_second
+  replied = exchange.reference_replied_ns * settings.ticks_per_second
+  error = settings.reference_error_ns * settings.ticks_per_second
+  exchange.sent_tick <= exchange.received_tick
+    and @start_of(exchange.sent_tick) <= asked + error
+    and asked - error <= replied + error
+    and replied - error <= @start_of(exchange.received_tick + 1)
+}
+
+// What holds for each tick's drift holds for a stretch of them.
+pub proof fn drift_adds_up(truth: Truth, settings: Settings, a: Int, b: Int) {
+  require truth.keeps_to(settings) and 0 <= a <= b
+  claim truth.least_drift * (b - a) <= truth.offset_at(b) - truth.offset_at(a)
+  claim truth.offset_at(b) - truth.offset_at(a) <= truth.most_drift * (b - a)
+  decreases b - a
+
+  if a < b { drift_adds_up(truth, settings, a, b - 1) }
+}
