@@ -9,10 +9,12 @@ pub module
 
 must not panic
 
-import ./src/sample { Sample }
+import ./src/estimate { holds_at_any_tick }
+import ./src/sample { Sample, honest_exchange_holds }
 import ./src/settings
 import ./src/timeline { Timeline }
 import ./src/tracker { Tracker }
+import ./src/truth { Truth }
 import ./src/units { nanoticks_per_tick }
 
 pub type Exchange = sample.Exchange
@@ -23,6 +25,12 @@ pub type Verdict = tracker.Verdict
 
 // The reference's time during a tick was `time_ns`, give or take `uncertainty_ns`.
 pub data Reading { time_ns: Int, uncertainty_ns: Int }
+
+// The reading covers the whole of the tick.
+internal spec fn Reading.holds(self, tick: Tick, settings: Settings, truth: Truth) -> Bool {
+  (@time_ns - @uncertainty_ns) * settings.ticks_per_second <= truth.start_of(tick)
+    and truth.start_of(tick + 1) <= (@time_ns + @uncertainty_ns) * settings.ticks_per_second
+}
 
 pub type ClockError = not_set | counter_went_back | not_reached | forgotten | out_of_range
 
@@ -43,6 +51,7 @@ pub type DriftClock { pub readonly settings: Settings, state: State? }
     state.tracker.estimate.frequency.is_within(@settings.max_drift_ppb)
   }
   claim if @state is some(state) { state.timeline.is_smooth(@settings.max_correction_ppb) }
+  claim if @state is some(state) { state.timeline.current().target == state.tracker.estimate }
   // A past tick always converts to the same time, until the caller has it forgotten.
   claim every pub method except [forget_before] {
     every tick: Tick {
@@ -56,9 +65,27 @@ pub type DriftClock { pub readonly settings: Settings, state: State? }
       every b: Tick { @has_step_between(a, b) == (old self).has_step_between(a, b) }
     }
   }
+  // Only an exchange can mislead it.
+  claim every pub method except [record] {
+    every truth: Truth {
+      every false_tick: Int {
+        if (old self).holds_but_for(false_tick, truth) { @holds_but_for(false_tick, truth) }
+      }
+    }
+  }
 
 // All that exists only once the first exchange has set the clock.
 type State { tracker: Tracker, timeline: Timeline }
+
+// All that the clock believes is true, apart from any sample at one tick.
+internal spec fn DriftClock.holds_but_for(self, false_tick: Int, truth: Truth) -> Bool {
+  state = @state else return truth.keeps_to(@settings)
+  truth.keeps_to(@settings)
+    and state.tracker.holds_but_for(false_tick, truth)
+    and state.timeline.holds_but_for(false_tick, truth)
+}
+
+internal spec fn DriftClock.holds(self, truth: Truth) -> Bool { @holds_but_for(-1, truth) }
 
 pub fn DriftClock.new(settings: Settings) -> DriftClock {
   claim result.settings == settings
@@ -84,7 +111,34 @@ pub fn DriftClock.record(edit self, exchange: Exchange) -> Verdict {
     }
   }
 
+  // Only an exchange that's both false and believed can mislead it.
+  claim every truth: Truth {
+    every false_tick: Int {
+      if (old self).holds_but_for(false_tick, truth) {
+        @holds_but_for(false_tick, truth)
+          or result is :used | :relocked
+            and not truth.allows(exchange, @settings)
+            and Sample.of(exchange, @settings)?.tick != false_tick
+      }
+    }
+  }
+
+  // A clock that hasn't been misled never takes an honest exchange for a false one.
+  claim every truth: Truth {
+    if (old self).holds(truth) and truth.allows(exchange, @settings) {
+      result is :used | :slow | :stale
+    }
+  }
+
   measured = Sample.of(exchange, @settings)
+  prove every truth: Truth {
+    if truth.keeps_to(@settings) and truth.allows(exchange, @settings) {
+      measured is some(honest) and honest.holds(truth)
+    }
+  } by {
+    honest_exchange_holds(exchange, @settings, truth)
+  }
+
   if edit @state is some(state) {
     state.timeline.reach(exchange.received_tick)
     verdict = state.tracker.record(measured else return :impossible, @settings)
@@ -197,5 +251,15 @@ pub proof fn keeps_to_the_limit(clock: DriftClock, a: Tick, b: Tick) {
 
   if clock.state is some(state) and state.timeline.earliest <= a and b <= state.timeline.latest {
     timeline.smooth_over_a_stretch(state.timeline, clock.settings.max_correction_ppb, a, b)
+  }
+}
+
+// Every reading of a clock that hasn't been misled holds the true time.
+internal proof fn reading_holds(clock: DriftClock, tick: Tick, truth: Truth) {
+  require clock.holds(truth)
+  claim if clock.time_at(tick) returns reading { reading.holds(tick, clock.settings, truth) }
+
+  if clock.state is some(state) {
+    holds_at_any_tick(state.timeline.correction_at(tick).target, tick, clock.settings, truth)
   }
 }

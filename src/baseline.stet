@@ -38,6 +38,7 @@ pub fn Baseline.newest(self) -> Sample? { @samples.last() }
 pub fn Baseline.add(edit self, sample: Sample, settings: Settings) {
   proved require @ends_before(sample.tick)
   claim @ends_before(sample.tick + 1)
+  claim every kept in @samples { kept == sample or (old @samples).has(kept) }
 
   @samples.push(sample)
   if @samples.size > capacity { _ = @samples.remove(least_useful(@samples, settings)) }
@@ -211,19 +212,20 @@ spec fn is_measured(found: Slope, samples: [Sample], parity: Parity) -> Bool {
   }
 }
 
-// The true frequency stays within the margin, even if one sample is false.
+// The true frequency stays within the margin, even if the sample at one tick is false.
 pub proof fn refined_frequency_holds(
   baseline: Baseline,
-  liar: Size,
+  false_tick: Int,
   known: Frequency,
   settings: Settings,
   truth: Truth,
 ) {
   require truth.keeps_to(settings) and known.holds(truth)
-  require every at, sample in baseline.samples { at == liar or sample.holds(truth) }
+  require every sample in baseline.samples { sample.tick == false_tick or sample.holds(truth) }
   claim baseline.refine(known, settings).holds(truth)
 
   samples = baseline.samples
+  liar = samples.find_where(sample => sample.tick == false_tick) else samples.size
   prove every j in 0..samples.size {
     every i in 0..j {
       if i != liar and j != liar { slope(samples[i], samples[j]).holds(truth) }

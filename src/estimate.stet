@@ -30,6 +30,10 @@ pub spec fn Estimate.holds(self, truth: Truth) -> Bool {
   @anchor.holds(truth) and @frequency.holds(truth)
 }
 
+pub spec fn Estimate.holds_but_for(self, false_tick: Int, truth: Truth) -> Bool {
+  (@anchor.tick == false_tick or @anchor.holds(truth)) and @frequency.holds(truth)
+}
+
 pub fn Estimate.offset_at(self, tick: Tick) -> i128 {
   @anchor.offset + i128(tick - @anchor.tick) * @frequency.rate
 }

@@ -3,6 +3,7 @@
 import ./correction { Correction }
 import ./estimate { Estimate }
 import ./settings { Settings }
+import ./truth { Truth }
 import ./units { RateLimit, Tick }
 
 pub type Timeline {
@@ -51,6 +52,10 @@ pub spec fn Timeline.stays_smooth(self, before: Timeline) -> Bool {
 }
 
 pub spec fn Timeline.offset_at(self, tick: Tick) -> i128 { @correction_at(tick).offset_at(tick) }
+
+pub spec fn Timeline.holds_but_for(self, false_tick: Int, truth: Truth) -> Bool {
+  every correction in @corrections { correction.target.holds_but_for(false_tick, truth) }
+}
 
 pub fn Timeline.new(tick: Tick, target: Estimate) -> Timeline {
   claim every limit: RateLimit {

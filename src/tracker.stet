@@ -1,9 +1,10 @@
 // Decides which samples to believe, and keeps the best estimate of the reference.
 
-import ./baseline { Baseline }
-import ./estimate { Estimate, Frequency }
+import ./baseline { Baseline, refined_frequency_holds }
+import ./estimate { Estimate, Frequency, holds_at_any_tick }
 import ./sample { Sample }
 import ./settings { Settings }
+import ./truth { Truth }
 
 // What became of an exchange. Only `used` and `relocked` change the clock.
 pub type Verdict =
@@ -40,6 +41,12 @@ pub spec fn is_wild(sample: Sample, estimate: Estimate) -> Bool {
   surprise < -allowed or allowed < surprise
 }
 
+// The frequency holds the truth, and so does every sample that's kept, apart from any at one tick.
+pub spec fn Tracker.holds_but_for(self, false_tick: Int, truth: Truth) -> Bool {
+  @estimate.holds_but_for(false_tick, truth)
+    and every sample in @baseline.samples { sample.tick == false_tick or sample.holds(truth) }
+}
+
 pub fn Tracker.new(first: Sample, settings: Settings) -> Tracker {
   Tracker { estimate: trusting(first, settings) }
 }
@@ -60,6 +67,30 @@ pub fn Tracker.record(edit self, sample: Sample, settings: Settings) -> Verdict 
   }
 
   claim if result is :used | :slow | :relocked { @suspect is none }
+  claim if result is :used | :relocked { @estimate.anchor == sample }
+  claim every truth: Truth {
+    every false_tick: Int {
+      if truth.keeps_to(settings)
+          and (old self).holds_but_for(false_tick, truth)
+          and (sample.tick == false_tick or sample.holds(truth)) {
+        @holds_but_for(false_tick, truth)
+      }
+    }
+  }
+
+  claim every truth: Truth {
+    if truth.keeps_to(settings) and (old @estimate).holds(truth) and sample.holds(truth) {
+      result is :used | :slow | :stale
+    }
+  }
+
+  prove every truth: Truth {
+    if truth.keeps_to(settings) and @estimate.holds(truth) and sample.holds(truth) {
+      @estimate.explains(sample)
+    }
+  } by {
+    holds_at_any_tick(@estimate, sample.tick, settings, truth)
+  }
 
   verdict = @judge(sample, settings)
   match verdict {
@@ -88,6 +119,16 @@ fn Tracker.follow(edit self, sample: Sample, settings: Settings) {
   proved require sample.is_after(@estimate.anchor)
 
   @baseline.add(@estimate.anchor, settings)
+  prove every truth: Truth {
+    every false_tick: Int {
+      if truth.keeps_to(settings) and (old self).holds_but_for(false_tick, truth) {
+        @baseline.refine(@estimate.frequency, settings).holds(truth)
+      }
+    }
+  } by {
+    refined_frequency_holds(@baseline, false_tick, @estimate.frequency, settings, truth)
+  }
+
   @estimate = Estimate {
     anchor: sample,
     frequency: @baseline.refine(@estimate.frequency, settings),

@@ -51,3 +51,20 @@ pub proof fn drift_adds_up(truth: Truth, settings: Settings, a: Int, b: Int) {
 
   if a < b { drift_adds_up(truth, settings, a, b - 1) }
 }
+
+// The claims that suppose a Truth aren't empty: here's one, with an exchange that it allows.
+pub proof fn a_fast_crystal_is_possible() {
+  spec settings = Settings { ticks_per_second: 1000 }
+  spec truth = Truth { origin: 0, drifts: [], least_drift: -87_000, most_drift: -87_000 }
+  spec exchange = Exchange {
+    sent_tick: 1_000_000,
+    reference_received_ns: 999_923_000_000,
+    reference_replied_ns: 999_923_000_000,
+    received_tick: 1_000_019,
+  }
+
+  claim truth.keeps_to(settings) and truth.allows(exchange, settings)
+
+  drift_adds_up(truth, settings, 0, exchange.sent_tick)
+  drift_adds_up(truth, settings, 0, exchange.received_tick + 1)
+}
