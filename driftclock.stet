@@ -9,6 +9,7 @@ pub module
 
 must not panic
 
+import ./src/consensus { Consensus }
 import ./src/estimate { holds_at_any_tick }
 import ./src/sample { Sample, honest_exchange_holds }
 import ./src/settings
@@ -86,6 +87,11 @@ internal spec fn DriftClock.holds_but_for(self, false_tick: Int, truth: Truth) -
 }
 
 internal spec fn DriftClock.holds(self, truth: Truth) -> Bool { @holds_but_for(-1, truth) }
+
+// Every sample that the clock has kept is one of these, apart from any at one tick.
+internal spec fn DriftClock.rests_on(self, consensus: Consensus, false_tick: Int) -> Bool {
+  if @state is some(state) { state.tracker.rests_on(consensus, false_tick) } else { true }
+}
 
 pub fn DriftClock.new(settings: Settings) -> DriftClock {
   claim result.settings == settings

@@ -1,6 +1,8 @@
 // Laws about several calls. This file is only here for its proofs, and users can't import it.
 
 import ./driftclock { DriftClock, Exchange, Settings, Tick }
+import ./src/consensus { Consensus }
+import ./src/sample { Sample }
 import ./src/truth { Truth }
 
 // Every call that changes a clock.
@@ -15,19 +17,16 @@ fn make(edit clock: DriftClock, call: Call) {
   }
 }
 
-// A new clock, after some calls.
+// A new clock, after some calls. Every moment of a run is the end of a shorter one.
 fn run(settings: Settings, calls: [Call]) -> DriftClock {
   claim result.settings == settings
-  claim every truth: Truth {
-    if truth.keeps_to(settings) and are_honest(calls, settings, truth) { result.holds(truth) }
-  }
+  claim is_not_misled(result, calls) and is_with_the_consensus(result, calls)
 
   var clock = DriftClock.new(settings)
   for call in calls {
     invariant clock.settings == settings
-    invariant every truth: Truth {
-      if truth.keeps_to(settings) and are_honest(calls, settings, truth) { clock.holds(truth) }
-    }
+    invariant is_not_misled(clock, calls)
+    invariant is_with_the_consensus(clock, calls)
 
     make(edit clock, call)
   }
@@ -35,10 +34,42 @@ fn run(settings: Settings, calls: [Call]) -> DriftClock {
   clock
 }
 
-spec fn are_honest(calls: [Call], settings: Settings, truth: Truth) -> Bool {
-  every call in calls {
-    if call is :record(exchange) { truth.allows(exchange, settings) }
+spec fn is_not_misled(clock: DriftClock, calls: [Call]) -> Bool {
+  every truth: Truth {
+    every false_tick: Int {
+      if truth.keeps_to(clock.settings) and every call in calls {
+        call.is_honest(clock.settings, truth) or call.sample(clock.settings)?.tick == false_tick
+      } {
+        clock.holds_but_for(false_tick, truth)
+      }
+    }
   }
+}
+
+spec fn is_with_the_consensus(clock: DriftClock, calls: [Call]) -> Bool {
+  every consensus: Consensus {
+    every false_tick: Int {
+      if consensus.is_sound(clock.settings) and every call in calls {
+        call.is_in(consensus, clock.settings) or call.sample(clock.settings)?.tick == false_tick
+      } {
+        clock.rests_on(consensus, false_tick)
+          and (clock.frequency_ppb() == 0 or consensus.has_rate(clock.frequency_ppb()))
+      }
+    }
+  }
+}
+
+spec fn Call.sample(self, settings: Settings) -> Sample? {
+  if self is :record(exchange) { Sample.of(exchange, settings) } else { none }
+}
+
+// A call that gives no sample can't be false, and is in any consensus.
+spec fn Call.is_honest(self, settings: Settings, truth: Truth) -> Bool {
+  @sample(settings) is none or self is :record(exchange) and truth.allows(exchange, settings)
+}
+
+spec fn Call.is_in(self, consensus: Consensus, settings: Settings) -> Bool {
+  if @sample(settings) is some(sample) { consensus.samples.has(sample) } else { true }
 }
 
 // While the oscillator and the reference keep to the settings, every reading holds the true time.
@@ -48,12 +79,33 @@ pub proof fn truth_is_within_the_uncertainty(
   tick: Tick,
   truth: Truth,
 ) {
-  require truth.keeps_to(settings) and are_honest(calls, settings, truth)
+  require truth.keeps_to(settings) and every call in calls { call.is_honest(settings, truth) }
   claim if run(settings, calls).time_at(tick) returns reading {
     reading.holds(tick, settings, truth)
   }
 
   driftclock.reading_holds(run(settings, calls), tick, truth)
+}
+
+// With one false exchange or without it, the frequency is either still 0 or in any range that holds
+// the rates between the other exchanges.
+pub proof fn one_false_exchange_is_outvoted(
+  settings: Settings,
+  calls: [Call],
+  false_at: Size,
+  consensus: Consensus,
+) {
+  require false_at < calls.size and consensus.is_sound(settings)
+  require every at, call in calls { at == false_at or call.is_in(consensus, settings) }
+
+  spec with_it = run(settings, calls).frequency_ppb()
+  spec without_it = run(settings, calls.without(false_at)).frequency_ppb()
+  claim with_it == 0 or consensus.has_rate(with_it)
+  claim without_it == 0 or consensus.has_rate(without_it)
+
+  false_tick = calls[false_at].sample(settings)?.tick else -1
+  prove run(settings, calls).rests_on(consensus, false_tick)
+  prove run(settings, calls.without(false_at)).rests_on(consensus, -1)
 }
 
 // Whatever is recorded between two readings of the time, and whichever ticks they're given, the

@@ -1,5 +1,6 @@
 // Measures the frequency from samples that are far apart.
 
+import ./consensus { Consensus, rate_is_between }
 import ./estimate { Frequency }
 import ./sample { Sample }
 import ./settings { Settings }
@@ -158,6 +159,24 @@ pub proof fn one_sample_is_outvoted(
   if best_slope(baseline.samples, 1 - liar % 2) is some(honest) { prove low <= honest.rate <= high }
 }
 
+// The same, for samples that are known by their values and not by their positions.
+pub proof fn follows_the_consensus(
+  baseline: Baseline,
+  false_tick: Int,
+  known: Frequency,
+  settings: Settings,
+  consensus: Consensus,
+) {
+  require consensus.is_sound(settings)
+  require every sample in baseline.samples { consensus.admits(sample, false_tick) }
+
+  spec refined = baseline.refine(known, settings)
+  claim refined == known or consensus.has_rate(refined.rate)
+
+  liar = baseline.samples.find_where(sample => sample.tick == false_tick) else baseline.samples.size
+  one_sample_is_outvoted(baseline, liar, known, consensus.low, consensus.high, settings)
+}
+
 proof fn end_to_end_is_not_swayed(samples: [Sample], liar: Size, low: Rate, high: Rate) {
   require 4 <= samples.size <= capacity and is_in_order(samples)
   require others_agree(samples, liar, low, high)
@@ -194,11 +213,6 @@ spec fn others_agree(samples: [Sample], left_out: Int, low: Int, high: Int) -> B
       if i != left_out and j != left_out { rate_is_between(samples[i], samples[j], low, high) }
     }
   }
-}
-
-spec fn rate_is_between(first: Sample, last: Sample, low: Int, high: Int) -> Bool {
-  ticks = i128(last.tick - first.tick)
-  low * ticks <= last.offset - first.offset <= high * ticks
 }
 
 spec fn is_measured(found: Slope, samples: [Sample], parity: Parity) -> Bool {

@@ -1,6 +1,7 @@
 // Decides which samples to believe, and keeps the best estimate of the reference.
 
-import ./baseline { Baseline, refined_frequency_holds }
+import ./baseline { Baseline, follows_the_consensus, refined_frequency_holds }
+import ./consensus { Consensus }
 import ./estimate { Estimate, Frequency, holds_at_any_tick }
 import ./sample { Sample }
 import ./settings { Settings }
@@ -47,6 +48,11 @@ pub spec fn Tracker.holds_but_for(self, false_tick: Int, truth: Truth) -> Bool {
     and every sample in @baseline.samples { sample.tick == false_tick or sample.holds(truth) }
 }
 
+pub spec fn Tracker.rests_on(self, consensus: Consensus, false_tick: Int) -> Bool {
+  consensus.admits(@estimate.anchor, false_tick)
+    and every sample in @baseline.samples { consensus.admits(sample, false_tick) }
+}
+
 pub fn Tracker.new(first: Sample, settings: Settings) -> Tracker {
   Tracker { estimate: trusting(first, settings) }
 }
@@ -81,6 +87,16 @@ pub fn Tracker.record(edit self, sample: Sample, settings: Settings) -> Verdict 
   claim every truth: Truth {
     if truth.keeps_to(settings) and (old @estimate).holds(truth) and sample.holds(truth) {
       result is :used | :slow | :stale
+    }
+  }
+
+  claim every consensus: Consensus {
+    every false_tick: Int {
+      if consensus.is_sound(settings) and (old self).rests_on(consensus, false_tick) {
+        (@rests_on(consensus, false_tick) or not consensus.admits(sample, false_tick))
+          and (@estimate.frequency.rate == old @estimate.frequency.rate
+            or consensus.has_rate(@estimate.frequency.rate))
+      }
     }
   }
 
@@ -127,6 +143,17 @@ fn Tracker.follow(edit self, sample: Sample, settings: Settings) {
     }
   } by {
     refined_frequency_holds(@baseline, false_tick, @estimate.frequency, settings, truth)
+  }
+
+  prove every consensus: Consensus {
+    every false_tick: Int {
+      if consensus.is_sound(settings) and (old self).rests_on(consensus, false_tick) {
+        @baseline.refine(@estimate.frequency, settings) == @estimate.frequency
+          or consensus.has_rate(@baseline.refine(@estimate.frequency, settings).rate)
+      }
+    }
+  } by {
+    follows_the_consensus(@baseline, false_tick, @estimate.frequency, settings, consensus)
   }
 
   @estimate = Estimate {
