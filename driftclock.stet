@@ -74,6 +74,13 @@ pub type DriftClock { pub readonly settings: Settings, state: State? }
       }
     }
   }
+  claim every pub method except [record] {
+    every truth: Truth {
+      every since: Int {
+        if (old self).holds_after(since, truth) { @holds_after(since, truth) }
+      }
+    }
+  }
 
 // All that exists only once the first exchange has set the clock.
 type State { tracker: Tracker, timeline: Timeline }
@@ -87,6 +94,13 @@ internal spec fn DriftClock.holds_but_for(self, false_tick: Int, truth: Truth) -
 }
 
 internal spec fn DriftClock.holds(self, truth: Truth) -> Bool { @holds_but_for(-1, truth) }
+
+// Every tick after `since`, even one that's still to come, is steered by an estimate that's true.
+internal spec fn DriftClock.holds_after(self, since: Int, truth: Truth) -> Bool {
+  @state is some(state) and state.timeline.holds_after(since, truth)
+}
+
+internal spec fn DriftClock.latest(self) -> Int { @state?.timeline.latest else -1 }
 
 // Every sample that the clock has kept is one of these, apart from any at one tick.
 internal spec fn DriftClock.rests_on(self, consensus: Consensus, false_tick: Int) -> Bool {
@@ -133,6 +147,16 @@ pub fn DriftClock.record(edit self, exchange: Exchange) -> Verdict {
   claim every truth: Truth {
     if (old self).holds(truth) and truth.allows(exchange, @settings) {
       result is :used | :slow | :stale
+    }
+  }
+
+  // Once it's back on the true time, it takes another false exchange to put it off.
+  claim every truth: Truth {
+    every since: Int {
+      if (old self).holds_after(since, truth) {
+        @holds_after(since, truth)
+          or result is :used | :relocked and not (@state?.tracker.estimate.holds(truth) else false)
+      }
     }
   }
 
@@ -260,9 +284,10 @@ pub proof fn keeps_to_the_limit(clock: DriftClock, a: Tick, b: Tick) {
   }
 }
 
-// Every reading of a clock that hasn't been misled holds the true time.
+// A reading holds the true time, unless a false exchange was steering the clock at that tick.
 internal proof fn reading_holds(clock: DriftClock, tick: Tick, truth: Truth) {
-  require clock.holds(truth)
+  require truth.keeps_to(clock.settings)
+  require clock.holds(truth) or clock.holds_after(tick - 1, truth)
   claim if clock.time_at(tick) returns reading { reading.holds(tick, clock.settings, truth) }
 
   if clock.state is some(state) {

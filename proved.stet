@@ -2,7 +2,7 @@
 
 import ./driftclock { DriftClock, Exchange, Settings, Tick }
 import ./src/consensus { Consensus }
-import ./src/sample { Sample }
+import ./src/sample { Sample, honest_exchange_holds }
 import ./src/truth { Truth }
 
 // Every call that changes a clock.
@@ -85,6 +85,53 @@ pub proof fn truth_is_within_the_uncertainty(
   }
 
   driftclock.reading_holds(run(settings, calls), tick, truth)
+}
+
+// A false exchange spoils the uncertainty only until the next honest one steers the clock. Every
+// tick that's reached after that holds the true time again.
+pub fn uncertainty_recovers(
+  settings: Settings,
+  before: [Call],
+  false_at: Size,
+  next: Exchange,
+  after: [Call],
+  tick: Tick,
+  truth: ProofOnly<Truth>,
+) -> ProofOnly<Bool> {
+  proved require false_at < before.size and truth.keeps_to(settings)
+  proved require every at, call in before { at == false_at or call.is_honest(settings, truth) }
+  proved require truth.allows(next, settings)
+  proved require every call in after { call.is_honest(settings, truth) }
+  claim result
+
+  spec false_tick = before[false_at].sample(settings)?.tick else -1
+  var clock = run(settings, before)
+  prove clock.holds_but_for(false_tick, truth)
+  proof honest_exchange_holds(next, settings, truth)
+  if clock.record(next) is not :used | :relocked { return proof_only(true) }
+
+  spec since = clock.latest()
+  for call in after {
+    invariant clock.settings == settings and clock.latest() >= since
+    invariant clock.holds_but_for(false_tick, truth)
+    invariant clock.holds_after(since, truth)
+
+    proof {
+      if call is :record(exchange) and truth.allows(exchange, settings) {
+        honest_exchange_holds(exchange, settings, truth)
+      }
+    }
+
+    make(edit clock, call)
+    prove clock.holds_but_for(false_tick, truth)
+  }
+
+  reading = clock.time_at(tick) catch _ { return proof_only(true) }
+  prove if tick > since { reading.holds(tick, settings, truth) } by {
+    driftclock.reading_holds(clock, tick, truth)
+  }
+
+  proof_only(tick <= since or reading.holds(tick, settings, truth))
 }
 
 // With one false exchange or without it, the frequency is either still 0 or in any range that holds

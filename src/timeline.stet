@@ -57,6 +57,15 @@ pub spec fn Timeline.holds_but_for(self, false_tick: Int, truth: Truth) -> Bool 
   every correction in @corrections { correction.target.holds_but_for(false_tick, truth) }
 }
 
+// Every correction that governs a tick after `since` heads for an estimate that's true.
+pub spec fn Timeline.holds_after(self, since: Int, truth: Truth) -> Bool {
+  every at, correction in @corrections {
+    if at == @corrections.size - 1 or @corrections[at + 1].start > since {
+      correction.target.holds(truth)
+    }
+  }
+}
+
 pub fn Timeline.new(tick: Tick, target: Estimate) -> Timeline {
   claim every limit: RateLimit {
     if target.frequency.is_within(limit) { result.is_smooth(limit) }

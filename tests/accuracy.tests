@@ -126,3 +126,25 @@ fn shifted(exchange: Exchange, ns: Int) -> Exchange {
     reference_replied_ns: exchange.reference_replied_ns + ns,
   }
 }
+
+test "a false exchange spoils the uncertainty only until an honest one steers the clock" (
+  error_ms: i16,
+  seed: u64,
+) {
+  var world = World.new(watch_crystal, internet, -87_000, seed)
+  var clock = DriftClock.new(watch_crystal)
+  false_at = each(0, 1, 3, 20)
+  gap = each(64, 86_400) * second
+  var is_misled = false
+  for n in 0..40 {
+    exchange = world.exchange()
+    verdict = clock.record(if n == false_at { shifted(exchange, error_ms * ms) } else { exchange })
+    if verdict is :used | :relocked { is_misled = n == false_at }
+    world.change_temperature()
+    world.wait(gap)
+    reading = clock.now(world.tick)
+    expect is_misled or (reading.time_ns - world.time_ns).abs() <= reading.uncertainty_ns
+  }
+
+  expect not is_misled
+}
