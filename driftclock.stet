@@ -60,6 +60,7 @@ pub type DriftClock { pub readonly settings: Settings, state: State? }
     }
   }
   claim every pub method { @settings == old @settings }
+  claim every pub method except [record] { @has_suspect() == (old self).has_suspect() }
   // Only the caller can make the clock jump.
   claim every pub method except [accept_step] {
     every a: Tick {
@@ -107,8 +108,19 @@ internal spec fn DriftClock.rests_on(self, consensus: Consensus, false_tick: Int
   if @state is some(state) { state.tracker.rests_on(consensus, false_tick) } else { true }
 }
 
+// The last exchange that wasn't stale or impossible was wild.
+internal spec fn DriftClock.has_suspect(self) -> Bool { @state?.tracker.has_suspect() else false }
+
+internal spec fn DriftClock.is_same_but_for_suspect(self, other: DriftClock) -> Bool {
+  @settings == other.settings
+    and @state is some(ours)
+    and other.state is some(theirs)
+    and ours.timeline == theirs.timeline
+    and ours.tracker.is_same_but_for_suspect(theirs.tracker)
+}
+
 pub fn DriftClock.new(settings: Settings) -> DriftClock {
-  claim result.settings == settings
+  claim result.settings == settings and not result.has_suspect()
   claim every a: Tick {
     every b: Tick { not result.has_step_between(a, b) }
   }
@@ -123,6 +135,11 @@ pub fn DriftClock.record(edit self, exchange: Exchange) -> Verdict {
   claim if old @state is some(before) and Sample.of(exchange, @settings) is some(measured) {
     if tracker.is_wild(measured, before.tracker.estimate) { result is not :used }
   }
+
+  // It takes two wild exchanges in a row to relock.
+  claim if result is :relocked { (old self).has_suspect() }
+  claim @has_suspect()
+    == (result is :wild or result is :stale | :impossible and (old self).has_suspect())
 
   // An exchange that's ignored doesn't steer the clock.
   claim if result is not :used | :relocked and old @state is some(before) {

@@ -1,6 +1,6 @@
 // Laws about several calls. This file is only here for its proofs, and users can't import it.
 
-import ./driftclock { DriftClock, Exchange, Settings, Tick }
+import ./driftclock { DriftClock, Exchange, Reading, Settings, Tick, Verdict }
 import ./src/consensus { Consensus }
 import ./src/sample { Sample, honest_exchange_holds }
 import ./src/truth { Truth }
@@ -8,13 +8,15 @@ import ./src/truth { Truth }
 // Every call that changes a clock.
 pub type Call = record(Exchange) | now(Tick) | accept_step | forget_before(Tick)
 
-fn make(edit clock: DriftClock, call: Call) {
+fn make(edit clock: DriftClock, call: Call) -> Verdict? {
   match call {
-    :record(exchange) => _ = clock.record(exchange)
-    :now(tick) => _ = clock.now(tick) catch _ { return }
+    :record(exchange) => return clock.record(exchange)
+    :now(tick) => _ = clock.now(tick) catch _ { return none }
     :accept_step => clock.accept_step() catch _ {}
     :forget_before(tick) => clock.forget_before(tick)
   }
+
+  none
 }
 
 // A new clock, after some calls. Every moment of a run is the end of a shorter one.
@@ -28,7 +30,7 @@ fn run(settings: Settings, calls: [Call]) -> DriftClock {
     invariant is_not_misled(clock, calls)
     invariant is_with_the_consensus(clock, calls)
 
-    make(edit clock, call)
+    _ = make(edit clock, call)
   }
 
   clock
@@ -122,7 +124,7 @@ pub fn uncertainty_recovers(
       }
     }
 
-    make(edit clock, call)
+    _ = make(edit clock, call)
     prove clock.holds_but_for(false_tick, truth)
   }
 
@@ -155,6 +157,48 @@ pub proof fn one_false_exchange_is_outvoted(
   prove run(settings, calls.without(false_at)).rests_on(consensus, -1)
 }
 
+// A clock that's given a lone wild exchange can't be told from one that only read the counter then,
+// whatever calls follow. It's lone if an ordinary exchange comes before the next wild one.
+pub fn wild_exchange_leaves_no_trace(
+  clock: DriftClock,
+  wild: Exchange,
+  calls: [Call],
+  tick: Tick,
+) -> Bool {
+  claim if succeeds { result } else { fails :out_of_range }
+
+  var disturbed = clock, undisturbed = clock, was_lone = false
+  if disturbed.record(wild) is not :wild { return true }
+  _ = undisturbed.now(wild.received_tick) catch :counter_went_back {
+    Reading { time_ns: 0, uncertainty_ns: 0 }
+  }
+
+  for call in calls {
+    invariant disturbed.is_same_but_for_suspect(undisturbed)
+    invariant if was_lone { disturbed == undisturbed }
+
+    verdict = make(edit undisturbed, call)
+    if verdict is some(:wild | :relocked) and not was_lone { return true }
+    if make(edit disturbed, call) != verdict { return false }
+    if verdict is some(:used | :slow) { was_lone = true }
+  }
+
+  observe(disturbed, tick) == observe(undisturbed, tick)
+}
+
+// All that a caller can ask about a tick. A call that's refused gives none.
+data Observation { past: Reading?, now: Reading?, offset_ns: Int?, frequency_ppb: Int }
+
+fn observe(clock: DriftClock, tick: Tick) -> Observation {
+  var reader = copy clock
+  Observation {
+    past: clock.time_at(tick) catch _ { none },
+    now: reader.now(tick) catch _ { none },
+    offset_ns: clock.offset_ns() catch _ { none },
+    frequency_ppb: clock.frequency_ppb(),
+  }
+}
+
 // Whatever is recorded between two readings of the time, and whichever ticks they're given, the
 // second isn't earlier than the first. The first has to come after any step that was accepted.
 pub fn now_never_goes_back(edit clock: DriftClock, first: Tick, calls: [Call], last: Tick) -> Bool {
@@ -167,7 +211,7 @@ pub fn now_never_goes_back(edit clock: DriftClock, first: Tick, calls: [Call], l
     invariant clock.time_at(first) returns reading and reading == earlier
     invariant not clock.has_step_between(first, last)
 
-    make(edit clock, call)
+    _ = make(edit clock, call)
   }
 
   later = clock.now(last)

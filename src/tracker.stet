@@ -53,6 +53,12 @@ pub spec fn Tracker.rests_on(self, consensus: Consensus, false_tick: Int) -> Boo
     and every sample in @baseline.samples { consensus.admits(sample, false_tick) }
 }
 
+pub spec fn Tracker.has_suspect(self) -> Bool { @suspect is not none }
+
+pub spec fn Tracker.is_same_but_for_suspect(self, other: Tracker) -> Bool {
+  @estimate == other.estimate and @baseline == other.baseline
+}
+
 pub fn Tracker.new(first: Sample, settings: Settings) -> Tracker {
   Tracker { estimate: trusting(first, settings) }
 }

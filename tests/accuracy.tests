@@ -99,7 +99,7 @@ test "after a day without contact, it's far better than the bare counter, and sa
   expect uncertainty < 1300 * ms
 }
 
-test "a wild exchange anywhere in a noisy run never shows in the frequency" {
+test "a wild exchange anywhere in a noisy run never shows in the frequency or the time" {
   var world = World.new(watch_crystal, internet, -87_000, 1), clock = DriftClock.new(watch_crystal)
   var undisturbed = DriftClock.new(watch_crystal)
   wild_at = each(1..60)
@@ -114,6 +114,7 @@ test "a wild exchange anywhere in a noisy run never shows in the frequency" {
 
     expect clock.frequency_ppb() == undisturbed.frequency_ppb()
     world.wait(64 * second)
+    expect clock.now(world.tick) == undisturbed.now(world.tick)
   }
 
   expect (clock.frequency_ppb() - world.drift_ppb).abs() < 2000
