@@ -10,6 +10,7 @@ pub module
 must not panic
 
 import ./src/consensus { Consensus }
+import ./src/correction { lag_runs_out }
 import ./src/estimate { holds_at_any_tick }
 import ./src/sample { Sample, honest_exchange_holds }
 import ./src/settings
@@ -53,6 +54,7 @@ pub type DriftClock { pub readonly settings: Settings, state: State? }
   }
   claim if @state is some(state) { state.timeline.is_smooth(@settings.max_correction_ppb) }
   claim if @state is some(state) { state.timeline.current().target == state.tracker.estimate }
+  claim if @state is some(state) { state.timeline.current().is_closing_in(@settings) }
   // A past tick always converts to the same time, until the caller has it forgotten.
   claim every pub method except [forget_before] {
     every tick: Tick {
@@ -99,6 +101,17 @@ internal spec fn DriftClock.holds(self, truth: Truth) -> Bool { @holds_but_for(-
 // Every tick after `since`, even one that's still to come, is steered by an estimate that's true.
 internal spec fn DriftClock.holds_after(self, since: Int, truth: Truth) -> Bool {
   @state is some(state) and state.timeline.holds_after(since, truth)
+}
+
+// The reference's time when a tick begins, as the clock now estimates it, in nanoticks.
+internal spec fn DriftClock.estimate_at(self, tick: Tick) -> Int {
+  state = @state else return 0
+  estimate = state.tracker.estimate
+  tick * 1_000_000_000 + estimate.anchor.offset + (tick - estimate.anchor.tick) * @frequency_ppb()
+}
+
+internal spec fn DriftClock.has_step_after(self, tick: Tick) -> Bool {
+  @state is some(state) and state.timeline.steps.has(tick)
 }
 
 internal spec fn DriftClock.latest(self) -> Int { @state?.timeline.latest else -1 }
@@ -205,11 +218,36 @@ pub fn DriftClock.now(edit self, tick: Tick) -> Reading fails ClockError {
     succeeds or fails :out_of_range
   }
 
+  // The time and the offset add up to the estimate, unless a step has just been accepted here.
+  claim if succeeds and not @has_step_after(tick) and @offset_ns() returns offset {
+    0
+      <= @estimate_at(tick) - (result.time_ns + offset) * @settings.ticks_per_second
+      < 2 * @settings.ticks_per_second
+  }
+
+  // The offset is slewed away without overshooting. That takes the slew time, or as long as it must
+  // at the rate that the drift leaves over.
+  claim if succeeds and (old self).offset_ns() returns before {
+    @offset_ns() returns after and (0 <= after <= before or before <= after <= 0)
+  }
+
+  claim if succeeds and (old self).offset_ns() returns before {
+    if @is_time_to_slew(before, tick - (old self).latest()) { @offset_ns() == 0 }
+  }
+
   edit state = @state else fail :not_set
   if tick < state.timeline.latest { fail :counter_went_back }
+  proof lag_runs_out(state.timeline.current(), @settings, state.timeline.latest, tick)
   reading = reading_at(state.timeline, tick, @settings)
   state.timeline.reach(tick)
   reading
+}
+
+// The 1 is for the part of a nanosecond that `offset_ns` rounds away.
+internal spec fn DriftClock.is_time_to_slew(self, offset_ns: Int, ticks: Int) -> Bool {
+  spare_ppb = @settings.max_correction_ppb - @frequency_ppb().abs()
+  ticks >= @settings.slew_seconds * @settings.ticks_per_second
+    and ticks * spare_ppb >= (max(offset_ns, -offset_ns) + 1) * @settings.ticks_per_second
 }
 
 // Converts a tick that was recorded earlier, even before the first exchange. The answer never
@@ -237,6 +275,17 @@ pub fn DriftClock.offset_ns(self) -> Int fails ClockError {
 // Jumps to the estimate of the reference's time, which may be backward. The latest tick keeps its
 // time, and the jump comes just after it.
 pub fn DriftClock.accept_step(edit self) fails ClockError {
+  claim if old @state is none { fails :not_set } else { succeeds and @offset_ns() == 0 }
+  claim @frequency_ppb() == (old self).frequency_ppb() and @latest() == (old self).latest()
+
+  // It makes one step, and no other.
+  claim every a: Tick {
+    every b: Tick {
+      @has_step_between(a, b)
+        == ((old self).has_step_between(a, b) or min(a, b) <= @latest() < max(a, b))
+    }
+  }
+
   edit state = @state else fail :not_set
   state.timeline.step()
 }

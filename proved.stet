@@ -199,6 +199,31 @@ fn observe(clock: DriftClock, tick: Tick) -> Observation {
   }
 }
 
+// The clock heads for one line, which starts at its time plus its offset and runs at its frequency.
+// A step lands on that line at once, and slewing is off it by just the offset that's left. Both
+// sides are multiplied by the ticks in a second, and may differ by 2 ns of rounding.
+pub fn heads_for_its_estimate(
+  edit clock: DriftClock,
+  from: Tick,
+  is_stepping: Bool,
+  to: Tick,
+) -> Bool {
+  proved require from < to and not clock.has_step_between(from, to)
+  claim if succeeds { result }
+
+  per_second = i128(clock.settings.ticks_per_second)
+  start = i128(clock.now(from).time_ns) + clock.offset_ns()
+  line = start * per_second + i128(to - from) * (1_000_000_000 + clock.frequency_ppb())
+  spec aim = clock.estimate_at(to)
+  prove 0 <= aim - line < 2 * per_second
+  if is_stepping { clock.accept_step() }
+  prove not clock.has_step_after(to)
+  time = i128(clock.now(to).time_ns)
+  left = if is_stepping { 0 } else { clock.offset_ns() }
+  prove clock.estimate_at(to) == aim and clock.offset_ns() == left
+  ((time + left) * per_second - line).abs() < 2 * per_second
+}
+
 // Whatever is recorded between two readings of the time, and whichever ticks they're given, the
 // second isn't earlier than the first. The first has to come after any step that was accepted.
 pub fn now_never_goes_back(edit clock: DriftClock, first: Tick, calls: [Call], last: Tick) -> Bool {

@@ -26,6 +26,15 @@ pub spec fn Correction.is_within(self, limit: Int) -> Bool {
   -limit <= @slowest and @fastest <= limit
 }
 
+// It reaches the target within the slew time, or else it goes as fast as the limit allows.
+pub spec fn Correction.is_closing_in(self, settings: Settings) -> Bool {
+  lag = @target.offset_at(@start) - @offset
+  ticks = settings.slew_seconds * settings.ticks_per_second
+  rate = @target.frequency.rate
+  (lag <= ticks * (@fastest - rate) or @fastest == settings.max_correction_ppb)
+    and (-lag <= ticks * (rate - @slowest) or @slowest == -settings.max_correction_ppb)
+}
+
 // Starts right on the target.
 pub fn Correction.jump(start: Tick, target: Estimate) -> Correction {
   rate = target.frequency.rate
@@ -42,7 +51,7 @@ pub fn Correction.slew(
   proved require target.frequency.is_within(settings.max_correction_ppb)
   claim result.start == start and result.target == target
   claim result.offset_at(start) == previous.offset_at(start)
-  claim result.is_within(settings.max_correction_ppb)
+  claim result.is_within(settings.max_correction_ppb) and result.is_closing_in(settings)
 
   offset = previous.offset_at(start)
   distance = (target.offset_at(start) - offset).abs()
@@ -71,4 +80,27 @@ pub fn Correction.lag_at(self, tick: Tick) -> i128 { @target.offset_at(tick) - @
 // How far the clock may be from the reference.
 pub fn Correction.margin_at(self, tick: Tick) -> i128 {
   @lag_at(tick).abs() + @target.margin_at(tick)
+}
+
+// The lag only shrinks, and is gone once there's been time for it.
+pub proof fn lag_runs_out(correction: Correction, settings: Settings, a: Tick, b: Tick) {
+  require correction.is_closing_in(settings) and correction.start <= a <= b
+
+  spec before = correction.lag_at(a)
+  spec after = correction.lag_at(b)
+  spec spare_rate = settings.max_correction_ppb - correction.target.frequency.rate.abs()
+  claim 0 <= after <= before or before <= after <= 0
+  claim if b - a >= settings.slew_seconds * settings.ticks_per_second
+      and (b - a) * spare_rate >= before.abs() {
+    after == 0
+  }
+
+  // Each side closes at a steady speed, until it meets the target.
+  lag = correction.target.offset_at(correction.start) - correction.offset
+  up = correction.fastest - correction.target.frequency.rate
+  down = correction.target.frequency.rate - correction.slowest
+  prove before
+    == max(lag - (a - correction.start) * up, 0) + min(lag + (a - correction.start) * down, 0)
+  prove after
+    == max(lag - (b - correction.start) * up, 0) + min(lag + (b - correction.start) * down, 0)
 }

@@ -18,6 +18,7 @@ pub type Timeline {
   corrections: List<Correction>,
 } where corrections.size >= 1
   claim @earliest <= @latest
+  claim every step in @steps { step <= @latest }
   claim is_in_order(@corrections) and @corrections[@corrections.size - 1].start <= @latest
 
 spec fn is_in_order(corrections: [Correction]) -> Bool {
