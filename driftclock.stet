@@ -51,6 +51,7 @@ ClockError is Shown {
 pub type DriftClock { pub readonly settings: Settings, state: State? }
   claim if @state is some(state) {
     state.tracker.estimate.frequency.is_within(@settings.max_drift_ppb)
+      and state.tracker.estimate.frequency.is_no_vaguer_than(@settings.max_drift_ppb)
   }
   claim if @state is some(state) { state.timeline.is_smooth(@settings.max_correction_ppb) }
   claim if @state is some(state) { state.timeline.current().target == state.tracker.estimate }
@@ -110,6 +111,17 @@ internal spec fn DriftClock.estimate_at(self, tick: Tick) -> Int {
   tick * 1_000_000_000 + estimate.anchor.offset + (tick - estimate.anchor.tick) * @frequency_ppb()
 }
 
+// How far that estimate may be off, in nanoticks.
+internal spec fn DriftClock.doubt_at(self, tick: Tick) -> Int {
+  @state?.tracker.estimate.margin_at(tick) else 0
+}
+
+internal spec fn DriftClock.is_as_precise_as(self, given: Sample) -> Bool {
+  @state is some(state)
+    and state.tracker.estimate.anchor.tick <= given.tick
+    and @doubt_at(given.tick) <= given.margin
+}
+
 internal spec fn DriftClock.has_step_after(self, tick: Tick) -> Bool {
   @state is some(state) and state.timeline.steps.has(tick)
 }
@@ -147,6 +159,15 @@ pub fn DriftClock.record(edit self, exchange: Exchange) -> Verdict {
   claim if result is not :used { @frequency_ppb() == (old self).frequency_ppb() }
   claim if old @state is some(before) and Sample.of(exchange, @settings) is some(measured) {
     if tracker.is_wild(measured, before.tracker.estimate) { result is not :used }
+  }
+
+  claim if @state is not none {
+    @latest() == max((old self).latest(), exchange.received_tick)
+  }
+
+  // An exchange that's accepted leaves the estimate at least as precise as it is itself.
+  claim if result is :used | :slow | :relocked {
+    Sample.of(exchange, @settings) is some(accepted) and @is_as_precise_as(accepted)
   }
 
   // It takes two wild exchanges in a row to relock.
@@ -224,6 +245,14 @@ pub fn DriftClock.now(edit self, tick: Tick) -> Reading fails ClockError {
       <= @estimate_at(tick) - (result.time_ns + offset) * @settings.ticks_per_second
       < 2 * @settings.ticks_per_second
   }
+
+  // The uncertainty is just the estimate's doubt, the offset and the length of a tick.
+  claim if succeeds and tick > (old self).latest() and @offset_ns() returns offset {
+    (result.uncertainty_ns - max(offset, -offset) - 3) * @settings.ticks_per_second
+      <= @doubt_at(tick) + 1_000_000_000 + @settings.max_drift_ppb
+  }
+
+  claim every later: Tick { @doubt_at(later) == (old self).doubt_at(later) }
 
   // The offset is slewed away without overshooting. That takes the slew time, or as long as it must
   // at the rate that the drift leaves over.
@@ -358,5 +387,20 @@ internal proof fn reading_holds(clock: DriftClock, tick: Tick, truth: Truth) {
 
   if clock.state is some(state) {
     holds_at_any_tick(state.timeline.correction_at(tick).target, tick, clock.settings, truth)
+  }
+}
+
+// The doubt grows no faster than the settings alone would make it.
+internal proof fn doubt_grows_slowly(clock: DriftClock, given: Sample, since: Tick, tick: Tick) {
+  require clock.is_as_precise_as(given) and since <= given.tick <= tick
+
+  spec fastest = clock.settings.max_drift_ppb + clock.frequency_ppb().abs()
+  claim clock.doubt_at(tick) <= given.margin + (tick - since) * fastest
+
+  if clock.state is some(state) {
+    growth = state.tracker.estimate.frequency.margin
+    prove clock.doubt_at(tick) == clock.doubt_at(given.tick) + (tick - given.tick) * growth
+    prove (tick - given.tick) * growth <= (tick - given.tick) * fastest
+    prove (tick - given.tick) * fastest <= (tick - since) * fastest
   }
 }

@@ -224,6 +224,32 @@ pub fn heads_for_its_estimate(
   ((time + left) * per_second - line).abs() < 2 * per_second
 }
 
+// The uncertainty isn't just made large enough to be right. Once an exchange has been accepted,
+// it's at most that exchange's doubt, all the drift there can have been since, the offset that's
+// left and one tick, with 3 ns for rounding.
+pub fn uncertainty_is_small(
+  edit clock: DriftClock,
+  exchange: Exchange,
+  tick: Tick,
+) -> ProofOnly<Bool> {
+  claim if succeeds { result }
+
+  if clock.record(exchange) is not :used | :slow | :relocked { return proof_only(true) }
+  spec settings = clock.settings
+  spec is_new = tick > clock.latest()
+  spec drift = (tick - exchange.sent_tick) * (settings.max_drift_ppb + clock.frequency_ppb().abs())
+  spec allowed = exchange.doubt(settings) + drift + 1_000_000_000 + settings.max_drift_ppb
+  prove if is_new { clock.doubt_at(tick) <= exchange.doubt(settings) + drift } by {
+    if Sample.of(exchange, settings) is some(sample) {
+      driftclock.doubt_grows_slowly(clock, sample, exchange.sent_tick, tick)
+    }
+  }
+
+  uncertainty = clock.now(tick).uncertainty_ns
+  offset = i128(clock.offset_ns()).abs()
+  proof_only(not is_new or (uncertainty - offset - 3) * settings.ticks_per_second <= allowed)
+}
+
 // Whatever is recorded between two readings of the time, and whichever ticks they're given, the
 // second isn't earlier than the first. The first has to come after any step that was accepted.
 pub fn now_never_goes_back(edit clock: DriftClock, first: Tick, calls: [Call], last: Tick) -> Bool {

@@ -17,6 +17,11 @@ pub fn Frequency.unknown(settings: Settings) -> Frequency {
   Frequency { rate: 0, margin: settings.max_drift_ppb }
 }
 
+// The margin is no wider than the settings alone would make it.
+pub spec fn Frequency.is_no_vaguer_than(self, drift: Int) -> Bool {
+  @margin <= drift + max(@rate, -@rate)
+}
+
 pub spec fn Frequency.is_within(self, limit: Int) -> Bool { -limit <= @rate <= limit }
 
 // No tick's drift is outside the margin, in the past or the future.

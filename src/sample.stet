@@ -16,6 +16,13 @@ pub data Exchange {
   received_tick: Tick,
 }
 
+// Half of the longest that the two messages can have been in transit, plus the reference's error.
+pub spec fn Exchange.doubt(self, settings: Settings) -> Int {
+  longest = (@received_tick + 1 - @sent_tick) * (1_000_000_000 + settings.max_drift_ppb)
+  held = (@reference_replied_ns - @reference_received_ns) * settings.ticks_per_second
+  (longest - held + 1) / 2 + settings.reference_error_ns * settings.ticks_per_second
+}
+
 // When the counter turned to `tick`, the reference was ahead of it by `offset`, give or take
 // `margin`. The margin is about half the round trip, and holds however that was split.
 pub data Sample { sent_tick: Tick, tick: Tick, offset: Offset, margin: Margin }
@@ -27,6 +34,12 @@ pub spec fn Sample.holds(self, truth: Truth) -> Bool {
 // Returns none if the timestamps contradict each other: the reply came before the request, on
 // either side, or the reference held the request for longer than the whole exchange took.
 pub fn Sample.of(exchange: Exchange, settings: Settings) -> Sample? {
+  claim if result is some(sample) {
+    sample.sent_tick == exchange.sent_tick
+      and exchange.sent_tick <= sample.tick <= exchange.received_tick
+      and sample.margin <= exchange.doubt(settings)
+  }
+
   if exchange.received_tick < exchange.sent_tick { return none }
 
   per_ns = i128(settings.ticks_per_second)

@@ -80,6 +80,15 @@ pub fn Tracker.record(edit self, sample: Sample, settings: Settings) -> Verdict 
 
   claim if result is :used | :slow | :relocked { @suspect is none }
   claim if result is :used | :relocked { @estimate.anchor == sample }
+
+  // A sample that's new and isn't wild is used, unless the estimate is already more precise.
+  claim (result is :stale)
+    == (sample.sent_tick <= old @estimate.anchor.sent_tick
+      or sample.tick <= old @estimate.anchor.tick)
+  claim if result is not :stale and not is_wild(sample, old @estimate) {
+    result == if sample.margin <= (old @estimate).margin_at(sample.tick) { :used } else { :slow }
+  }
+
   claim every truth: Truth {
     every false_tick: Int {
       if truth.keeps_to(settings)
