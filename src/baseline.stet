@@ -24,6 +24,14 @@ pub spec fn Baseline.ends_before(self, tick: Int) -> Bool {
   every sample in @samples { sample.tick < tick }
 }
 
+// There's an even pair and an odd pair that are far enough apart for their round trips.
+pub spec fn Baseline.can_measure(self, settings: Settings) -> Bool {
+  @samples.size >= 4 and every first in 0..2 {
+    @samples[first].margin + @samples[first + 2].margin
+      < (@samples[first + 2].tick - @samples[first].tick) * (settings.max_drift_ppb - 2)
+  }
+}
+
 type Parity = Int where 0 <= it <= 1
 
 // The average rate between two samples, give or take `margin`, in parts per billion.
@@ -39,6 +47,8 @@ pub fn Baseline.newest(self) -> Sample? { @samples.last() }
 pub fn Baseline.add(edit self, sample: Sample, settings: Settings) {
   proved require @ends_before(sample.tick)
   claim @ends_before(sample.tick + 1)
+  claim if old @samples.size < capacity { @samples == old @samples + [sample] }
+  claim @samples.size >= old @samples.size
   claim every kept in @samples { kept == sample or (old @samples).has(kept) }
 
   @samples.push(sample)
@@ -76,6 +86,7 @@ fn gap_before(samples: [Sample], at: Int) -> Int {
 // decides. The known rate mustn't, or a false sample could stop the frequency partway to the truth.
 pub fn Baseline.refine(self, known: Frequency, settings: Settings) -> Frequency {
   claim if known.is_within(settings.max_drift_ppb) { result.is_within(settings.max_drift_ppb) }
+  claim if @samples.size < 4 { result == known }
 
   even = best_slope(@samples, 0) else return known
   odd = best_slope(@samples, 1) else return known
@@ -109,12 +120,20 @@ fn median(a: i128, b: i128, c: i128) -> i128 { c.clamp(min(a, b), max(a, b)) }
 fn best_slope(samples: [Sample], parity: Parity) -> Slope? {
   proved require is_in_order(samples)
   claim if result is some(found) { is_measured(found, samples, parity) }
+  claim is_best(result, samples, parity, samples.size)
 
   var best: Slope? = none
   for last in parity..samples.size by 2 {
     invariant if best is some(found) { is_measured(found, samples, parity) }
+    invariant is_best(best, samples, parity, last)
 
     for first in parity..last by 2 {
+      invariant if best is some(found) { is_measured(found, samples, parity) }
+      invariant is_best(best, samples, parity, last)
+      invariant every i in 0..min(first, last) {
+        if i % 2 == parity { is_as_good(best, samples[i], samples[last]) }
+      }
+
       candidate = slope(samples[first], samples[last])
       if best is some(found) and found.margin <= candidate.margin { continue }
       best = candidate
@@ -153,7 +172,12 @@ pub proof fn one_sample_is_outvoted(
   require others_agree(baseline.samples, liar, low, high)
 
   spec refined = baseline.refine(known, settings)
-  claim refined == known or low <= refined.rate <= high
+  claim low <= refined.rate <= high or refined == known and not baseline.can_measure(settings)
+
+  if baseline.can_measure(settings) {
+    is_precise_enough(baseline, 0, settings)
+    is_precise_enough(baseline, 1, settings)
+  }
 
   if baseline.samples.size >= 4 { end_to_end_is_not_swayed(baseline.samples, liar, low, high) }
   if best_slope(baseline.samples, 1 - liar % 2) is some(honest) { prove low <= honest.rate <= high }
@@ -171,10 +195,20 @@ pub proof fn follows_the_consensus(
   require every sample in baseline.samples { consensus.admits(sample, false_tick) }
 
   spec refined = baseline.refine(known, settings)
-  claim refined == known or consensus.has_rate(refined.rate)
+  claim consensus.has_rate(refined.rate) or refined == known and not baseline.can_measure(settings)
 
   liar = baseline.samples.find_where(sample => sample.tick == false_tick) else baseline.samples.size
   one_sample_is_outvoted(baseline, liar, known, consensus.low, consensus.high, settings)
+}
+
+proof fn is_precise_enough(baseline: Baseline, parity: Parity, settings: Settings) {
+  require baseline.can_measure(settings)
+  claim best_slope(baseline.samples, parity) is some(best) and best.margin < settings.max_drift_ppb
+
+  first = baseline.samples[parity]
+  last = baseline.samples[parity + 2]
+  prove slope(first, last).margin < settings.max_drift_ppb
+  prove is_as_good(best_slope(baseline.samples, parity), first, last)
 }
 
 proof fn end_to_end_is_not_swayed(samples: [Sample], liar: Size, low: Rate, high: Rate) {
@@ -213,6 +247,19 @@ spec fn others_agree(samples: [Sample], left_out: Int, low: Int, high: Int) -> B
       if i != left_out and j != left_out { rate_is_between(samples[i], samples[j], low, high) }
     }
   }
+}
+
+// No pair of that parity before `end` gives a more precise slope.
+spec fn is_best(best: Slope?, samples: [Sample], parity: Parity, end: Int) -> Bool {
+  every j in 0..min(end, samples.size) {
+    every i in 0..j {
+      if i % 2 == parity and j % 2 == parity { is_as_good(best, samples[i], samples[j]) }
+    }
+  }
+}
+
+spec fn is_as_good(best: Slope?, first: Sample, last: Sample) -> Bool {
+  first.tick < last.tick and best is some(found) and found.margin <= slope(first, last).margin
 }
 
 spec fn is_measured(found: Slope, samples: [Sample], parity: Parity) -> Bool {
