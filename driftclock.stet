@@ -56,6 +56,10 @@ pub type DriftClock { pub readonly settings: Settings, state: State? }
   claim if @state is some(state) { state.timeline.is_smooth(@settings.max_correction_ppb) }
   claim if @state is some(state) { state.timeline.current().target == state.tracker.estimate }
   claim if @state is some(state) { state.timeline.current().is_closing_in(@settings) }
+  // Until the frequency has been measured, it allows for all the drift that there may be.
+  claim if @state is some(state) and state.tracker.samples().size < 5 {
+    state.tracker.estimate.frequency.margin >= @settings.max_drift_ppb
+  }
   // A past tick always converts to the same time, until the caller has it forgotten.
   claim every pub method except [forget_before] {
     every tick: Tick {
@@ -133,6 +137,14 @@ internal spec fn DriftClock.rests_on(self, consensus: Consensus, false_tick: Int
   if @state is some(state) { state.tracker.rests_on(consensus, false_tick) } else { true }
 }
 
+internal spec fn DriftClock.samples(self) -> [Sample] {
+  if @state is some(state) { state.tracker.samples() } else { [] }
+}
+
+internal spec fn DriftClock.can_measure(self) -> Bool {
+  @state is some(state) and state.tracker.can_measure(@settings)
+}
+
 // The last exchange that wasn't stale or impossible was wild.
 internal spec fn DriftClock.has_suspect(self) -> Bool { @state?.tracker.has_suspect() else false }
 
@@ -168,6 +180,33 @@ pub fn DriftClock.record(edit self, exchange: Exchange) -> Verdict {
   // An exchange that's accepted leaves the estimate at least as precise as it is itself.
   claim if result is :used | :slow | :relocked {
     Sample.of(exchange, @settings) is some(accepted) and @is_as_precise_as(accepted)
+  }
+
+  // While it's still collecting samples, it uses any that's worth the wait and isn't wild.
+  claim if (old self).samples().size < 5 and Sample.of(exchange, @settings) is some(next) {
+    if result is :used {
+      @samples() == (old self).samples() + [next]
+    } else {
+      (old self).samples().last() is some(last)
+        and (result is :wild | :relocked
+          or next.sent_tick <= last.sent_tick
+          or next.tick <= last.tick
+          or next.margin > (next.tick - last.tick) * @settings.max_drift_ppb)
+    }
+  }
+
+  // The frequency only ever moves into the range that the other samples show, and does once it can.
+  claim every consensus: Consensus {
+    every false_tick: Int {
+      if consensus.is_sound(@settings) and (old self).rests_on(consensus, false_tick) {
+        (@rests_on(consensus, false_tick)
+            or Sample.of(exchange, @settings) is some(other)
+              and not consensus.admits(other, false_tick))
+          and (consensus.has_rate(@frequency_ppb())
+            or @frequency_ppb() == (old self).frequency_ppb()
+              and not (result is :used and @can_measure()))
+      }
+    }
   }
 
   // It takes two wild exchanges in a row to relock.

@@ -4,6 +4,7 @@ import ./driftclock { DriftClock, Exchange, Reading, Settings, Tick, Verdict }
 import ./src/consensus { Consensus }
 import ./src/sample { Sample, honest_exchange_holds }
 import ./src/truth { Truth }
+import ./src/units { Margin }
 
 // Every call that changes a clock.
 pub type Call = record(Exchange) | now(Tick) | accept_step | forget_before(Tick)
@@ -155,6 +156,108 @@ pub proof fn one_false_exchange_is_outvoted(
   false_tick = calls[false_at].sample(settings)?.tick else -1
   prove run(settings, calls).rests_on(consensus, false_tick)
   prove run(settings, calls.without(false_at)).rests_on(consensus, -1)
+}
+
+// Five exchanges give a frequency, if each waits for the drift to outgrow their doubt and none is
+// wild. From then on it's in the range of the rates between the exchanges, even if one is false.
+pub fn five_exchanges_give_the_frequency(
+  settings: Settings,
+  five: [Exchange],
+  later: [Call],
+  doubt: Margin,
+  false_tick: Int,
+  consensus: ProofOnly<Consensus>,
+) -> ProofOnly<Bool> {
+  proved require five.size == 5 and consensus.is_sound(settings) and settings.max_drift_ppb > 2
+  proved require every exchange in five {
+    Sample.of(exchange, settings) is some(sample)
+      and consensus.admits(sample, false_tick)
+      and exchange.doubt(settings) <= doubt
+  }
+
+  proved require every at in 1..5 {
+    is_long_enough(five[at].sent_tick - five[at - 1].received_tick, doubt, settings)
+  }
+
+  proved require every call in later {
+    call.is_in(consensus, settings) or call.sample(settings)?.tick == false_tick
+  }
+
+  claim result
+
+  var clock = DriftClock.new(settings)
+  for at, exchange in five {
+    invariant clock.settings == settings and clock.rests_on(consensus, false_tick)
+    invariant clock.samples().size == at and is_collecting(clock, doubt)
+    invariant at == 0 or clock.latest() == five[at - 1].received_tick
+    invariant if at == 5 { consensus.has_rate(clock.frequency_ppb()) }
+
+    if collect(edit clock, exchange, doubt, false_tick, consensus) is :wild {
+      return proof_only(true)
+    }
+  }
+
+  for call in later {
+    invariant clock.settings == settings and clock.rests_on(consensus, false_tick)
+    invariant consensus.has_rate(clock.frequency_ppb())
+
+    _ = make(edit clock, call)
+  }
+
+  proof_only(consensus.has_rate(clock.frequency_ppb()))
+}
+
+// Records one of those five.
+fn collect(
+  edit clock: DriftClock,
+  exchange: Exchange,
+  doubt: Margin,
+  false_tick: Int,
+  consensus: ProofOnly<Consensus>,
+) -> Verdict {
+  spec count = (old clock).samples().size
+  proved require clock.samples().size < 5
+    and is_collecting(clock, doubt)
+    and clock.settings.max_drift_ppb > 2
+  proved require consensus.is_sound(clock.settings) and clock.rests_on(consensus, false_tick)
+  proved require Sample.of(exchange, clock.settings) is some(sample)
+    and consensus.admits(sample, false_tick)
+    and sample.margin <= doubt
+  proved require clock.samples().size == 0
+    or is_long_enough(exchange.sent_tick - clock.latest(), doubt, clock.settings)
+  claim clock.settings == old clock.settings and clock.rests_on(consensus, false_tick)
+  claim clock.latest() == exchange.received_tick
+  claim result is :wild or clock.samples().size == count + 1 and is_collecting(clock, doubt)
+  claim result is :wild or count < 4 or consensus.has_rate(clock.frequency_ppb())
+
+  spec settings = clock.settings
+  spec before = clock.samples()
+  next = Sample.of(exchange, clock.settings) else return :impossible
+  prove if before.last() is some(last) {
+    exchange.sent_tick > clock.latest()
+      and is_long_enough(next.tick - last.tick, doubt, settings)
+      and next.margin <= (next.tick - last.tick) * settings.max_drift_ppb
+  }
+
+  verdict = clock.record(exchange)
+  prove verdict is :wild or verdict is :used and clock.samples() == before + [next]
+  prove verdict is :wild or is_collecting(clock, doubt)
+  prove verdict is :wild or count < 4 or clock.can_measure()
+  verdict
+}
+
+spec fn is_collecting(clock: DriftClock, doubt: Margin) -> Bool {
+  samples = clock.samples()
+  not clock.has_suspect() and every at, sample in samples {
+    sample.margin <= doubt
+      and sample.sent_tick <= sample.tick <= clock.latest()
+      and (at == 0 or is_long_enough(sample.tick - samples[at - 1].tick, doubt, clock.settings))
+  }
+}
+
+// The 2 is for rounding.
+spec fn is_long_enough(ticks: Int, doubt: Margin, settings: Settings) -> Bool {
+  ticks * (settings.max_drift_ppb - 2) > doubt
 }
 
 // A clock that's given a lone wild exchange can't be told from one that only read the counter then,

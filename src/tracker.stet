@@ -53,6 +53,13 @@ pub spec fn Tracker.rests_on(self, consensus: Consensus, false_tick: Int) -> Boo
     and every sample in @baseline.samples { consensus.admits(sample, false_tick) }
 }
 
+// All the samples that it has kept, oldest first.
+pub spec fn Tracker.samples(self) -> [Sample] { @baseline.samples + [@estimate.anchor] }
+
+pub spec fn Tracker.can_measure(self, settings: Settings) -> Bool {
+  @baseline.can_measure(settings)
+}
+
 pub spec fn Tracker.has_suspect(self) -> Bool { @suspect is not none }
 
 pub spec fn Tracker.is_same_but_for_suspect(self, other: Tracker) -> Bool {
@@ -80,6 +87,10 @@ pub fn Tracker.record(edit self, sample: Sample, settings: Settings) -> Verdict 
 
   claim if result is :used | :slow | :relocked { @suspect is none }
   claim if result is :used | :relocked { @estimate.anchor == sample }
+
+  claim if result is :used and (old self).samples().size < 5 {
+    @samples() == (old self).samples() + [sample]
+  }
 
   // A sample that's new and isn't wild is used, unless the estimate is already more precise.
   claim (result is :stale)
@@ -109,8 +120,9 @@ pub fn Tracker.record(edit self, sample: Sample, settings: Settings) -> Verdict 
     every false_tick: Int {
       if consensus.is_sound(settings) and (old self).rests_on(consensus, false_tick) {
         (@rests_on(consensus, false_tick) or not consensus.admits(sample, false_tick))
-          and (@estimate.frequency.rate == old @estimate.frequency.rate
-            or consensus.has_rate(@estimate.frequency.rate))
+          and (consensus.has_rate(@estimate.frequency.rate)
+            or @estimate.frequency.rate == old @estimate.frequency.rate
+              and not (result is :used and @can_measure(settings)))
       }
     }
   }
@@ -163,8 +175,9 @@ fn Tracker.follow(edit self, sample: Sample, settings: Settings) {
   prove every consensus: Consensus {
     every false_tick: Int {
       if consensus.is_sound(settings) and (old self).rests_on(consensus, false_tick) {
-        @baseline.refine(@estimate.frequency, settings) == @estimate.frequency
-          or consensus.has_rate(@baseline.refine(@estimate.frequency, settings).rate)
+        consensus.has_rate(@baseline.refine(@estimate.frequency, settings).rate)
+          or @baseline.refine(@estimate.frequency, settings) == @estimate.frequency
+            and not @can_measure(settings)
       }
     }
   } by {
