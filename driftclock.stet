@@ -66,6 +66,14 @@ pub type DriftClock { pub readonly settings: Settings, state: State? }
       if (old self).time_at(tick) returns reading { @time_at(tick) == reading }
     }
   }
+  // So does the latest tick, even if it's too large to convert.
+  claim every pub method {
+    every tick: Tick {
+      if tick == (old self).latest() {
+        @remembers(tick) and @exact_time(tick) == (old self).exact_time(tick)
+      }
+    }
+  }
   claim every pub method { @settings == old @settings }
   claim every pub method except [record] { @has_suspect() == (old self).has_suspect() }
   // Only the caller can make the clock jump.
@@ -128,6 +136,15 @@ internal spec fn DriftClock.is_as_precise_as(self, given: Sample) -> Bool {
 
 internal spec fn DriftClock.has_step_after(self, tick: Tick) -> Bool {
   @state is some(state) and state.timeline.steps.has(tick)
+}
+
+// A tick's time before it's rounded, in nanoticks.
+internal spec fn DriftClock.exact_time(self, tick: Tick) -> Int {
+  tick * 1_000_000_000 + (@state?.timeline.offset_at(tick) else 0)
+}
+
+internal spec fn DriftClock.remembers(self, tick: Int) -> Bool {
+  @state is some(state) and state.timeline.earliest <= tick <= state.timeline.latest
 }
 
 internal spec fn DriftClock.latest(self) -> Int { @state?.timeline.latest else -1 }
@@ -321,6 +338,11 @@ internal spec fn DriftClock.is_time_to_slew(self, offset_ns: Int, ticks: Int) ->
 // Converts a tick that was recorded earlier, even before the first exchange. The answer never
 // changes.
 pub fn DriftClock.time_at(self, tick: Tick) -> Reading fails ClockError {
+  claim @remembers(tick) == (succeeds or fails :out_of_range)
+  claim if succeeds {
+    result.time_ns == @exact_time(tick).floor_div(@settings.ticks_per_second)
+  }
+
   state = @state else fail :not_set
   if tick > state.timeline.latest { fail :not_reached }
   if tick < state.timeline.earliest { fail :forgotten }
@@ -374,6 +396,14 @@ pub fn DriftClock.forget_before(edit self, tick: Tick) {
     }
   }
 
+  // It forgets just those ticks, and doesn't steer the clock.
+  claim every past: Tick {
+    @remembers(past) == ((old self).remembers(past) and past >= min(tick, @latest()))
+  }
+
+  claim @state?.tracker == (old @state)?.tracker
+  claim @state?.timeline.current() == (old @state)?.timeline.current()
+
   if edit @state is some(state) { state.timeline.forget_before(tick) }
 }
 
@@ -389,6 +419,9 @@ fn reading_at(timeline: Timeline, tick: Tick, settings: Settings) -> Reading {
 
 // Rounds down.
 fn to_ns(nanoticks: i128, settings: Settings) -> Int {
+  spec limit = (1 << 63) * settings.ticks_per_second
+  claim succeeds == (-limit <= nanoticks < limit)
+
   Int.of(nanoticks.floor_div(settings.ticks_per_second)) else fail ClockError.out_of_range
 }
 
@@ -415,6 +448,17 @@ pub proof fn keeps_to_the_limit(clock: DriftClock, a: Tick, b: Tick) {
 
   if clock.state is some(state) and state.timeline.earliest <= a and b <= state.timeline.latest {
     timeline.smooth_over_a_stretch(state.timeline, clock.settings.max_correction_ppb, a, b)
+  }
+}
+
+// Without a step, the latest tick is no earlier than one that's remembered.
+internal proof fn time_moves_on(clock: DriftClock, since: Tick, latest: Tick) {
+  require clock.remembers(since) and latest == clock.latest()
+  require not clock.has_step_between(since, latest)
+  claim clock.exact_time(since) <= clock.exact_time(latest)
+
+  if clock.state is some(state) {
+    timeline.smooth_over_a_stretch(state.timeline, clock.settings.max_correction_ppb, since, latest)
   }
 }
 

@@ -353,22 +353,33 @@ pub fn uncertainty_is_small(
   proof_only(not is_new or (uncertainty - offset - 3) * settings.ticks_per_second <= allowed)
 }
 
-// Whatever is recorded between two readings of the time, and whichever ticks they're given, the
-// second isn't earlier than the first. The first has to come after any step that was accepted.
+// Whatever is recorded or forgotten between two readings of the time, and whichever ticks they're
+// given, the second isn't earlier than the first. The first has to come after any step that was
+// accepted.
 pub fn now_never_goes_back(edit clock: DriftClock, first: Tick, calls: [Call], last: Tick) -> Bool {
   proved require not clock.has_step_between(first, last)
-  proved require every call in calls { call is :record(_) | :now(_) }
+  proved require every call in calls { call is not :accept_step }
   claim if succeeds { result }
 
   earlier = clock.now(first)
+  spec per_second = clock.settings.ticks_per_second
+  spec since = clock.exact_time(first)
   for call in calls {
-    invariant clock.time_at(first) returns reading and reading == earlier
-    invariant not clock.has_step_between(first, last)
+    invariant clock.settings.ticks_per_second == per_second
+    invariant clock.latest() >= first and not clock.has_step_between(first, last)
+    invariant clock.latest() > last or clock.exact_time(clock.latest()) >= since
 
+    spec latest = clock.latest()
     _ = make(edit clock, call)
+    prove clock.remembers(latest) and not clock.has_step_between(first, last)
+    proof {
+      if clock.latest() <= last { driftclock.time_moves_on(clock, latest, clock.latest()) }
+    }
   }
 
+  spec latest = clock.latest()
   later = clock.now(last)
-  proof driftclock.never_runs_backward(clock, first, last)
+  proof driftclock.time_moves_on(clock, latest, last)
+  prove clock.exact_time(last) >= since
   earlier.time_ns <= later.time_ns
 }
