@@ -9,6 +9,8 @@ pub module
 
 must not panic
 
+part src/clock_proofs
+
 import ./src/consensus { Consensus }
 import ./src/correction { lag_runs_out }
 import ./src/estimate { holds_at_any_tick }
@@ -27,12 +29,6 @@ pub type Verdict = tracker.Verdict
 
 // The reference's time during a tick was `time_ns`, give or take `uncertainty_ns`.
 pub data Reading { time_ns: Int, uncertainty_ns: Int }
-
-// The reading covers the whole of the tick.
-internal spec fn Reading.holds(self, tick: Tick, settings: Settings, truth: Truth) -> Bool {
-  (@time_ns - @uncertainty_ns) * settings.ticks_per_second <= truth.start_of(tick)
-    and truth.start_of(tick + 1) <= (@time_ns + @uncertainty_ns) * settings.ticks_per_second
-}
 
 pub type ClockError = not_set | counter_went_back | not_reached | forgotten | out_of_range
 
@@ -100,78 +96,6 @@ pub type DriftClock { pub readonly settings: Settings, state: State? }
 
 // All that exists only once the first exchange has set the clock.
 type State { tracker: Tracker, timeline: Timeline }
-
-// All that the clock believes is true, apart from any sample at one tick.
-internal spec fn DriftClock.holds_but_for(self, false_tick: Int, truth: Truth) -> Bool {
-  state = @state else return truth.keeps_to(@settings)
-  truth.keeps_to(@settings)
-    and state.tracker.holds_but_for(false_tick, truth)
-    and state.timeline.holds_but_for(false_tick, truth)
-}
-
-internal spec fn DriftClock.holds(self, truth: Truth) -> Bool { @holds_but_for(-1, truth) }
-
-// Every tick after `since`, even one that's still to come, is steered by an estimate that's true.
-internal spec fn DriftClock.holds_after(self, since: Int, truth: Truth) -> Bool {
-  @state is some(state) and state.timeline.holds_after(since, truth)
-}
-
-// The reference's time when a tick begins, as the clock now estimates it, in nanoticks.
-internal spec fn DriftClock.estimate_at(self, tick: Tick) -> Int {
-  state = @state else return 0
-  estimate = state.tracker.estimate
-  tick * 1_000_000_000 + estimate.anchor.offset + (tick - estimate.anchor.tick) * @frequency_ppb()
-}
-
-// How far that estimate may be off, in nanoticks.
-internal spec fn DriftClock.doubt_at(self, tick: Tick) -> Int {
-  @state?.tracker.estimate.margin_at(tick) else 0
-}
-
-internal spec fn DriftClock.is_as_precise_as(self, given: Sample) -> Bool {
-  @state is some(state)
-    and state.tracker.estimate.anchor.tick <= given.tick
-    and @doubt_at(given.tick) <= given.margin
-}
-
-internal spec fn DriftClock.has_step_after(self, tick: Tick) -> Bool {
-  @state is some(state) and state.timeline.steps.has(tick)
-}
-
-// A tick's time before it's rounded, in nanoticks.
-internal spec fn DriftClock.exact_time(self, tick: Tick) -> Int {
-  tick * 1_000_000_000 + (@state?.timeline.offset_at(tick) else 0)
-}
-
-internal spec fn DriftClock.remembers(self, tick: Int) -> Bool {
-  @state is some(state) and state.timeline.earliest <= tick <= state.timeline.latest
-}
-
-internal spec fn DriftClock.latest(self) -> Int { @state?.timeline.latest else -1 }
-
-// Every sample that the clock has kept is one of these, apart from any at one tick.
-internal spec fn DriftClock.rests_on(self, consensus: Consensus, false_tick: Int) -> Bool {
-  if @state is some(state) { state.tracker.rests_on(consensus, false_tick) } else { true }
-}
-
-internal spec fn DriftClock.samples(self) -> [Sample] {
-  if @state is some(state) { state.tracker.samples() } else { [] }
-}
-
-internal spec fn DriftClock.can_measure(self) -> Bool {
-  @state is some(state) and state.tracker.can_measure(@settings)
-}
-
-// The last exchange that wasn't stale or impossible was wild.
-internal spec fn DriftClock.has_suspect(self) -> Bool { @state?.tracker.has_suspect() else false }
-
-internal spec fn DriftClock.is_same_but_for_suspect(self, other: DriftClock) -> Bool {
-  @settings == other.settings
-    and @state is some(ours)
-    and other.state is some(theirs)
-    and ours.timeline == theirs.timeline
-    and ours.tracker.is_same_but_for_suspect(theirs.tracker)
-}
 
 pub fn DriftClock.new(settings: Settings) -> DriftClock {
   claim result.settings == settings and not result.has_suspect()
@@ -328,13 +252,6 @@ pub fn DriftClock.now(edit self, tick: Tick) -> Reading fails ClockError {
   reading
 }
 
-// The 1 is for the part of a nanosecond that `offset_ns` rounds away.
-internal spec fn DriftClock.is_time_to_slew(self, offset_ns: Int, ticks: Int) -> Bool {
-  spare_ppb = @settings.max_correction_ppb - @frequency_ppb().abs()
-  ticks >= @settings.slew_seconds * @settings.ticks_per_second
-    and ticks * spare_ppb >= (max(offset_ns, -offset_ns) + 1) * @settings.ticks_per_second
-}
-
 // Converts a tick that was recorded earlier, even before the first exchange. The answer never
 // changes.
 pub fn DriftClock.time_at(self, tick: Tick) -> Reading fails ClockError {
@@ -448,42 +365,5 @@ pub proof fn keeps_to_the_limit(clock: DriftClock, a: Tick, b: Tick) {
 
   if clock.state is some(state) and state.timeline.earliest <= a and b <= state.timeline.latest {
     timeline.smooth_over_a_stretch(state.timeline, clock.settings.max_correction_ppb, a, b)
-  }
-}
-
-// Without a step, the latest tick is no earlier than one that's remembered.
-internal proof fn time_moves_on(clock: DriftClock, since: Tick, latest: Tick) {
-  require clock.remembers(since) and latest == clock.latest()
-  require not clock.has_step_between(since, latest)
-  claim clock.exact_time(since) <= clock.exact_time(latest)
-
-  if clock.state is some(state) {
-    timeline.smooth_over_a_stretch(state.timeline, clock.settings.max_correction_ppb, since, latest)
-  }
-}
-
-// A reading holds the true time, unless a false exchange was steering the clock at that tick.
-internal proof fn reading_holds(clock: DriftClock, tick: Tick, truth: Truth) {
-  require truth.keeps_to(clock.settings)
-  require clock.holds(truth) or clock.holds_after(tick - 1, truth)
-  claim if clock.time_at(tick) returns reading { reading.holds(tick, clock.settings, truth) }
-
-  if clock.state is some(state) {
-    holds_at_any_tick(state.timeline.correction_at(tick).target, tick, clock.settings, truth)
-  }
-}
-
-// The doubt grows no faster than the settings alone would make it.
-internal proof fn doubt_grows_slowly(clock: DriftClock, given: Sample, since: Tick, tick: Tick) {
-  require clock.is_as_precise_as(given) and since <= given.tick <= tick
-
-  spec fastest = clock.settings.max_drift_ppb + clock.frequency_ppb().abs()
-  claim clock.doubt_at(tick) <= given.margin + (tick - since) * fastest
-
-  if clock.state is some(state) {
-    growth = state.tracker.estimate.frequency.margin
-    prove clock.doubt_at(tick) == clock.doubt_at(given.tick) + (tick - given.tick) * growth
-    prove (tick - given.tick) * growth <= (tick - given.tick) * fastest
-    prove (tick - given.tick) * fastest <= (tick - since) * fastest
   }
 }

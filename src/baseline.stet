@@ -1,5 +1,7 @@
 // Measures the frequency from samples that are far apart.
 
+part baseline_proofs
+
 import ./consensus { Consensus, rate_is_between }
 import ./estimate { Frequency }
 import ./sample { Sample }
@@ -158,97 +160,6 @@ fn slope(first: Sample, last: Sample) -> Slope {
 // How far the true average rate may be from `rate`.
 fn Slope.furthest_from(self, rate: Rate) -> i128 { (@rate - rate).abs() + @margin }
 
-// Whatever one sample says, the frequency either stays as it was or lands in any range that holds
-// every rate that the other samples show. The range has to reach the rates that the settings allow.
-pub proof fn one_sample_is_outvoted(
-  baseline: Baseline,
-  liar: Size,
-  known: Frequency,
-  low: Rate,
-  high: Rate,
-  settings: Settings,
-) {
-  require low <= settings.max_drift_ppb and -settings.max_drift_ppb <= high
-  require others_agree(baseline.samples, liar, low, high)
-
-  spec refined = baseline.refine(known, settings)
-  claim low <= refined.rate <= high or refined == known and not baseline.can_measure(settings)
-
-  if baseline.can_measure(settings) {
-    is_precise_enough(baseline, 0, settings)
-    is_precise_enough(baseline, 1, settings)
-  }
-
-  if baseline.samples.size >= 4 { end_to_end_is_not_swayed(baseline.samples, liar, low, high) }
-  if best_slope(baseline.samples, 1 - liar % 2) is some(honest) { prove low <= honest.rate <= high }
-}
-
-// The same, for samples that are known by their values and not by their positions.
-pub proof fn follows_the_consensus(
-  baseline: Baseline,
-  false_tick: Int,
-  known: Frequency,
-  settings: Settings,
-  consensus: Consensus,
-) {
-  require consensus.is_sound(settings)
-  require every sample in baseline.samples { consensus.admits(sample, false_tick) }
-
-  spec refined = baseline.refine(known, settings)
-  claim consensus.has_rate(refined.rate) or refined == known and not baseline.can_measure(settings)
-
-  liar = baseline.samples.find_where(sample => sample.tick == false_tick) else baseline.samples.size
-  one_sample_is_outvoted(baseline, liar, known, consensus.low, consensus.high, settings)
-}
-
-proof fn is_precise_enough(baseline: Baseline, parity: Parity, settings: Settings) {
-  require baseline.can_measure(settings)
-  claim best_slope(baseline.samples, parity) is some(best) and best.margin < settings.max_drift_ppb
-
-  first = baseline.samples[parity]
-  last = baseline.samples[parity + 2]
-  prove slope(first, last).margin < settings.max_drift_ppb
-  prove is_as_good(best_slope(baseline.samples, parity), first, last)
-}
-
-proof fn end_to_end_is_not_swayed(samples: [Sample], liar: Size, low: Rate, high: Rate) {
-  require 4 <= samples.size <= capacity and is_in_order(samples)
-  require others_agree(samples, liar, low, high)
-  claim low <= end_to_end(samples) <= high
-
-  span = samples.size - 3
-  rounds_into_range(samples[0], samples[span], low, high)
-  rounds_into_range(samples[1], samples[span + 1], low, high)
-  rounds_into_range(samples[2], samples[span + 2], low, high)
-
-  // With four or five samples, the false one may be in two of the pairs.
-  if span <= liar <= 2 {
-    pulls_both_ways(samples[liar - span], samples[liar], samples[liar + span], low, high)
-  }
-}
-
-// Rounding doesn't take a rate out of a range.
-proof fn rounds_into_range(first: Sample, last: Sample, low: Rate, high: Rate) {
-  require first.tick < last.tick
-  claim if rate_is_between(first, last, low, high) { low <= slope(first, last).rate <= high }
-}
-
-// The rates into and out of a sample can't both be above the rate across it, or both below.
-proof fn pulls_both_ways(first: Sample, middle: Sample, last: Sample, low: Rate, high: Rate) {
-  require first.tick < middle.tick < last.tick and rate_is_between(first, last, low, high)
-  claim low <= max(slope(first, middle).rate, slope(middle, last).rate)
-  claim min(slope(first, middle).rate, slope(middle, last).rate) <= high
-}
-
-// Leaving one sample out, the rate between any two of the others is in the range.
-spec fn others_agree(samples: [Sample], left_out: Int, low: Int, high: Int) -> Bool {
-  every j in 0..samples.size {
-    every i in 0..j {
-      if i != left_out and j != left_out { rate_is_between(samples[i], samples[j], low, high) }
-    }
-  }
-}
-
 // No pair of that parity before `end` gives a more precise slope.
 spec fn is_best(best: Slope?, samples: [Sample], parity: Parity, end: Int) -> Bool {
   every j in 0..min(end, samples.size) {
@@ -271,42 +182,4 @@ spec fn is_measured(found: Slope, samples: [Sample], parity: Parity) -> Bool {
         and found == slope(samples[i], samples[j])
     }
   }
-}
-
-// The true frequency stays within the margin, even if the sample at one tick is false.
-pub proof fn refined_frequency_holds(
-  baseline: Baseline,
-  false_tick: Int,
-  known: Frequency,
-  settings: Settings,
-  truth: Truth,
-) {
-  require truth.keeps_to(settings) and known.holds(truth)
-  require every sample in baseline.samples { sample.tick == false_tick or sample.holds(truth) }
-  claim baseline.refine(known, settings).holds(truth)
-
-  samples = baseline.samples
-  liar = samples.find_where(sample => sample.tick == false_tick) else samples.size
-  prove every j in 0..samples.size {
-    every i in 0..j {
-      if i != liar and j != liar { slope(samples[i], samples[j]).holds(truth) }
-    }
-  } by {
-    slope_holds(samples[i], samples[j], settings, truth)
-  }
-
-  if best_slope(samples, 1 - liar % 2) is some(honest) { prove honest.holds(truth) }
-}
-
-// The margin reaches the range over which the drift wanders.
-spec fn Slope.holds(self, truth: Truth) -> Bool {
-  @rate - @margin <= truth.most_drift and truth.least_drift <= @rate + @margin
-}
-
-proof fn slope_holds(first: Sample, last: Sample, settings: Settings, truth: Truth) {
-  require truth.keeps_to(settings) and first.tick < last.tick
-  require first.holds(truth) and last.holds(truth)
-  claim slope(first, last).holds(truth)
-
-  drift_adds_up(truth, settings, first.tick, last.tick)
 }
