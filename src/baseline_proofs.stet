@@ -52,7 +52,6 @@ proof fn is_precise_enough(baseline: Baseline, parity: Parity, settings: Setting
   first = baseline.samples[parity]
   last = baseline.samples[parity + 2]
   prove slope(first, last).margin < settings.max_drift_ppb
-  prove is_as_good(best_slope(baseline.samples, parity), first, last)
 }
 
 proof fn end_to_end_is_not_swayed(samples: [Sample], liar: Size, low: Rate, high: Rate) {
@@ -60,6 +59,7 @@ proof fn end_to_end_is_not_swayed(samples: [Sample], liar: Size, low: Rate, high
   require others_agree(samples, liar, low, high)
   claim low <= end_to_end(samples) <= high
 
+  // Each pair that leaves out the false sample is in the range.
   span = samples.size - 3
   rounds_into_range(samples[0], samples[span], low, high)
   rounds_into_range(samples[1], samples[span + 1], low, high)

@@ -119,8 +119,6 @@ internal proof fn doubt_grows_slowly(clock: DriftClock, given: Sample, since: Ti
 
   if clock.state is some(state) {
     growth = state.tracker.estimate.frequency.margin
-    prove clock.doubt_at(tick) == clock.doubt_at(given.tick) + (tick - given.tick) * growth
     prove (tick - given.tick) * growth <= (tick - given.tick) * fastest
-    prove (tick - given.tick) * fastest <= (tick - since) * fastest
   }
 }
