@@ -106,3 +106,10 @@ test "a jump is kept out of the baseline even if the sample that confirms it is 
   expect tracker.verdicts([honest(10_000, error: 1_000_000), vague]) == [:wild, :relocked]
   expect tracker.baseline.samples.is_empty()
 }
+
+test "a jump is kept out of the baseline even if the first sample of it is vague" {
+  var tracker = locked()
+  vague = honest(10_000, error: 1_000_000, margin: 850_000)
+  expect tracker.verdicts([vague, honest(11_000, error: 1_000_000)]) == [:wild, :relocked]
+  expect tracker.baseline.samples.is_empty()
+}
