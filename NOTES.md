@@ -4,6 +4,11 @@
 - **What makes a sample wild?** Here, an exchange is wild if the clock's estimate can't explain it,
   even after allowing for both round trips and for all that the oscillator may have drifted since.
   A smaller lie can't be told from the truth, so rule 4 limits what one can do.
+- **How far must a run with a false exchange match the same run without it (rule 4)?** Here, the
+  frequency estimate of each is either unmeasured or among the rates that the other exchanges show.
+  The two needn't be equal, since a false exchange that's believed counts as one of the samples. So it
+  can bring the first estimate one exchange sooner, or put it off by making honest ones look wild or
+  slow.
 - **Does the limit on the correction rate include the drift correction?** Here it does, which is the
   stricter reading: it limits the whole difference between the corrected clock and the counter.
 - **Which ticks are past?** Those up to the highest that the caller has passed in. A later tick isn't
