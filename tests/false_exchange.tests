@@ -66,3 +66,14 @@ test "in a noisy run, a false exchange doesn't hold an early guess in place" (se
     expect (undisturbed.frequency_ppb() - drift_ppb).abs() <= allowed_ppb
   }
 }
+
+test "after a burst at startup, an exchange that's 8 s late doesn't set the frequency" {
+  var clock = DriftClock.new(millis)
+  for n in 0..4 { expect clock.record(exchange(n * 2000, n * 3 * ms)) == :used }
+  for n in 1..8 {
+    expect clock.record(exchange(n * day, if n == 1 { 8000 * ms } else { 0 })) == :used
+    if clock.frequency_ppb() != 0 { expect (clock.frequency_ppb() - drift_ppb).abs() < 100 }
+  }
+
+  expect clock.frequency_ppb() != 0
+}
