@@ -2,7 +2,7 @@
 
 part baseline_proofs
 
-import ./consensus { Consensus, rate_is_between }
+import ./consensus { Consensus, measurement_is_between, rate_is_between }
 import ./estimate { Frequency }
 import ./sample { Sample }
 import ./settings { Settings }

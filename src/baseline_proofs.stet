@@ -14,6 +14,7 @@ pub proof fn one_sample_is_outvoted(
 ) {
   require low <= settings.max_drift_ppb and -settings.max_drift_ppb <= high
   require others_agree(baseline.samples, liar, low, high)
+    or others_measure(baseline.samples, liar, low, high, settings)
 
   spec refined = baseline.refine(known, settings)
   claim low <= refined.rate <= high or refined == known and not baseline.can_measure(settings)
@@ -23,8 +24,12 @@ pub proof fn one_sample_is_outvoted(
     is_precise_enough(baseline, 1, settings)
   }
 
-  if baseline.samples.size >= 4 { end_to_end_is_not_swayed(baseline.samples, liar, low, high) }
-  if best_slope(baseline.samples, 1 - liar % 2) is some(honest) { prove low <= honest.rate <= high }
+  if others_agree(baseline.samples, liar, low, high) {
+    if baseline.samples.size >= 4 { end_to_end_is_not_swayed(baseline.samples, liar, low, high) }
+    if best_slope(baseline.samples, 1 - liar % 2) is some(honest) {
+      prove low <= honest.rate <= high
+    }
+  }
 }
 
 // The same, for samples that are known by their values and not by their positions.
@@ -89,6 +94,23 @@ spec fn others_agree(samples: [Sample], left_out: Int, low: Int, high: Int) -> B
   every j in 0..samples.size {
     every i in 0..j {
       if i != left_out and j != left_out { rate_is_between(samples[i], samples[j], low, high) }
+    }
+  }
+}
+
+// The same for the pairs that are far enough apart to count, with all that their margins allow.
+spec fn others_measure(
+  samples: [Sample],
+  left_out: Int,
+  low: Int,
+  high: Int,
+  settings: Settings,
+) -> Bool {
+  every j in 0..samples.size {
+    every i in 0..j {
+      if i != left_out and j != left_out {
+        measurement_is_between(samples[i], samples[j], low, high, settings)
+      }
     }
   }
 }

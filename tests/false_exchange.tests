@@ -77,3 +77,32 @@ test "after a burst at startup, an exchange that's 8 s late doesn't set the freq
 
   expect clock.frequency_ppb() != 0
 }
+
+test "however a run began, a false daily exchange only ever moves the frequency to the truth" (
+  burst_gap_seconds: u8,
+  error_ms: i16,
+  seed: u64,
+) {
+  burst_size = each(3..9)
+  false_at = each(1..5)
+  noise_ns = 2 * ms
+  var clock = DriftClock.new(millis), rng = random.new(seed), days_used = 0
+  for n in 0..burst_size {
+    _ = clock.record(
+      exchange(n * (Int(burst_gap_seconds) + 1) * 1000, rng.between(-noise_ns, noise_ns))
+    )
+  }
+
+  for n in 1..12 {
+    before = clock.frequency_ppb()
+    error_ns = if n == false_at { Int(error_ms) * ms } else { rng.between(-noise_ns, noise_ns) }
+    if clock.record(exchange(n * day, error_ns)) is :used { days_used += 1 }
+
+    // The first two can still bring a rough estimate from the burst itself.
+    if days_used > 2 and clock.frequency_ppb() != before {
+      expect (clock.frequency_ppb() - drift_ppb).abs() < millis.max_wander_ppb / 2
+    }
+  }
+
+  expect (clock.frequency_ppb() - drift_ppb).abs() < 100
+}
