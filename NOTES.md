@@ -34,6 +34,8 @@
 - The uncertainty covers the whole of a tick, and includes the offset that's still to be slewed away.
 - The frequency estimate never exceeds `max_drift_ppb`, and isn't measured until the exchanges are far
   enough apart to say more than that setting does.
+- Where the exchanges disagree about the frequency, and only ones that are close together or held up
+  could settle it, the frequency stays as it was until better ones come.
 - After a relock that contradicts the older exchanges, the uncertainty grows at the worst rate that
   the settings allow, until the frequency has been measured again.
 - `accept_step` counts as a step even if there was nothing to correct.

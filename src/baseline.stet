@@ -26,12 +26,26 @@ pub spec fn Baseline.ends_before(self, tick: Int) -> Bool {
   every sample in @samples { sample.tick < tick }
 }
 
-// There's an even pair and an odd pair that are far enough apart for their round trips.
+// There's an even pair and an odd pair that are far enough apart for their round trips, and so are
+// the three pairs that decide between them.
 pub spec fn Baseline.can_measure(self, settings: Settings) -> Bool {
-  @samples.size >= 4 and every first in 0..2 {
-    @samples[first].margin + @samples[first + 2].margin
-      < (@samples[first + 2].tick - @samples[first].tick) * (settings.max_drift_ppb - 2)
-  }
+  if @samples.size < 4 { return false }
+
+  span = @samples.size - 3
+  drift = settings.max_drift_ppb
+  deciding = @deciding_margin(settings)
+  (every at in 0..2 { are_apart(@samples[at], @samples[at + 2], drift) })
+    and every at in 0..3 { are_apart(@samples[at], @samples[at + span], deciding) }
+}
+
+spec fn Baseline.deciding_margin(self, settings: Settings) -> Int {
+  drift = settings.max_drift_ppb
+  2 * if @samples.size == 4 { drift } else { min(settings.max_wander_ppb, drift) }
+}
+
+// The two give a rate to better than `margin`. The 2 is for rounding.
+spec fn are_apart(first: Sample, last: Sample, margin: Int) -> Bool {
+  first.margin + last.margin < (last.tick - first.tick) * (margin - 2)
 }
 
 type Parity = Int where 0 <= it <= 1
@@ -81,7 +95,7 @@ fn gap_before(samples: [Sample], at: Int) -> Int {
   samples[at].tick - samples[at - 1].tick
 }
 
-// Returns a better frequency than `known`, or else `known` itself.
+// Returns the frequency that the samples show, or `known` if they don't settle it.
 //
 // It measures twice, from samples at even positions and from those at odd ones. No sample is in
 // both, so one of the two is right whatever any one sample says. Where they differ, `end_to_end`
@@ -95,25 +109,31 @@ pub fn Baseline.refine(self, known: Frequency, settings: Settings) -> Frequency 
 
   // Such a measurement says less than the settings do.
   drift = i128(settings.max_drift_ppb)
-  if max(even.margin, odd.margin) >= drift { return known }
+  doubt = max(even.margin, odd.margin)
+  if doubt >= drift { return known }
 
-  rate = Rate(median(even.rate, odd.rate, end_to_end(@samples)).clamp(-drift, drift))
+  // A third measurement that's far vaguer than these two would choose between them by its noise.
+  // The first four samples are held to less, so that there's a frequency as soon as there can be.
+  decider = end_to_end(@samples)
+  wanted = if @samples.size == 4 { drift } else { min(doubt + settings.max_wander_ppb, drift) }
+  if not even.agrees_with(odd) and decider.margin >= 2 * wanted { return known }
+
+  rate = Rate(median(even.rate, odd.rate, decider.rate).clamp(-drift, drift))
   measured = max(even.furthest_from(rate), odd.furthest_from(rate)) + settings.max_wander_ppb
   Frequency { rate, margin: Int(min(measured, drift + rate.abs())) }
 }
 
-// The middle one of the rates from the first three samples to the last three. It takes no account
-// of round trips, but no one sample can sway it: a sample that ends one pair and starts another
-// pulls their rates in opposite directions.
-fn end_to_end(samples: [Sample]) -> i128 {
+// The middle one of the rates from the first three samples to the last three, with the widest of
+// their margins. No one sample can sway it: a sample that ends one pair and starts another pulls
+// their rates in opposite directions.
+fn end_to_end(samples: [Sample]) -> Slope {
   proved require samples.size >= 4 and is_in_order(samples)
 
   span = samples.size - 3
-  median(
-    slope(samples[0], samples[span]).rate,
-    slope(samples[1], samples[span + 1]).rate,
-    slope(samples[2], samples[span + 2]).rate,
-  )
+  a = slope(samples[0], samples[span])
+  b = slope(samples[1], samples[span + 1])
+  c = slope(samples[2], samples[span + 2])
+  Slope { rate: median(a.rate, b.rate, c.rate), margin: max(a.margin, max(b.margin, c.margin)) }
 }
 
 fn median(a: i128, b: i128, c: i128) -> i128 { c.clamp(min(a, b), max(a, b)) }
@@ -155,6 +175,11 @@ fn slope(first: Sample, last: Sample) -> Slope {
     rate: (last.offset - first.offset) / ticks,
     margin: (first.margin + last.margin) / ticks + 2,
   }
+}
+
+// Each rate is within the other's margin, so either will do, even if one is false.
+fn Slope.agrees_with(self, other: Slope) -> Bool {
+  (@rate - other.rate).abs() <= min(@margin, other.margin)
 }
 
 // How far the true average rate may be from `rate`.

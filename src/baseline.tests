@@ -60,6 +60,13 @@ test "no one sample stops the frequency short of what the rest show" (offset: Of
   expect baseline_of(samples).refine(Frequency { ..unknown, rate: known }, crystal).rate == 70
 }
 
+test "with no precise third measurement, the other two give a frequency only if they agree" {
+  var samples = [0, 1, 2, 3, 100_000, 200_000].map(tick => sample_at(tick, tick * 70, 100_000))
+  expect baseline_of(samples).refine(unknown, crystal).rate == 70
+  samples[each(4, 5)].offset += 2_000_000
+  expect baseline_of(samples).refine(unknown, crystal) == unknown
+}
+
 test "old samples go once the rest are precise enough" {
   expect baseline_of(steady(100, 70)).samples == steady(100, 70)[84..]
 }

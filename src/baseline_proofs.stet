@@ -19,15 +19,28 @@ pub proof fn one_sample_is_outvoted(
   spec refined = baseline.refine(known, settings)
   claim low <= refined.rate <= high or refined == known and not baseline.can_measure(settings)
 
+  samples = baseline.samples
   if baseline.can_measure(settings) {
     is_precise_enough(baseline, 0, settings)
     is_precise_enough(baseline, 1, settings)
+    can_decide(baseline, settings)
   }
 
-  if others_agree(baseline.samples, liar, low, high) {
-    if baseline.samples.size >= 4 { end_to_end_is_not_swayed(baseline.samples, liar, low, high) }
-    if best_slope(baseline.samples, 1 - liar % 2) is some(honest) {
+  if samples.size >= 4 and best_slope(samples, 1 - liar % 2) is some(honest) {
+    if others_agree(samples, liar, low, high) {
+      end_to_end_is_not_swayed(samples, liar, low, high)
       prove low <= honest.rate <= high
+    } else {
+      precise_end_to_end_is_not_swayed(samples, liar, low, high, settings)
+      prove every j in 0..samples.size {
+        every i in 0..j {
+          if i != liar and j != liar { slope(samples[i], samples[j]).fits(low, high, settings) }
+        }
+      } by {
+        measurement_fits(samples[i], samples[j], low, high, settings)
+      }
+
+      prove honest.fits(low, high, settings)
     }
   }
 }
@@ -59,10 +72,30 @@ proof fn is_precise_enough(baseline: Baseline, parity: Parity, settings: Setting
   prove slope(first, last).margin < settings.max_drift_ppb
 }
 
+proof fn can_decide(baseline: Baseline, settings: Settings) {
+  require baseline.can_measure(settings)
+
+  spec margin = end_to_end(baseline.samples).margin
+  claim margin < 2 * settings.max_drift_ppb
+  claim baseline.samples.size == 4 or margin < 2 * settings.max_wander_ppb
+
+  samples = baseline.samples
+  span = samples.size - 3
+  deciding = baseline.deciding_margin(settings)
+  apart_is_precise(samples[0], samples[span], deciding)
+  apart_is_precise(samples[1], samples[span + 1], deciding)
+  apart_is_precise(samples[2], samples[span + 2], deciding)
+}
+
+proof fn apart_is_precise(first: Sample, last: Sample, margin: Int) {
+  require first.tick < last.tick
+  claim are_apart(first, last, margin) == (slope(first, last).margin < margin)
+}
+
 proof fn end_to_end_is_not_swayed(samples: [Sample], liar: Size, low: Rate, high: Rate) {
   require 4 <= samples.size <= capacity and is_in_order(samples)
   require others_agree(samples, liar, low, high)
-  claim low <= end_to_end(samples) <= high
+  claim low <= end_to_end(samples).rate <= high
 
   // Each pair that leaves out the false sample is in the range.
   span = samples.size - 3
@@ -74,6 +107,61 @@ proof fn end_to_end_is_not_swayed(samples: [Sample], liar: Size, low: Rate, high
   if span <= liar <= 2 {
     pulls_both_ways(samples[liar - span], samples[liar], samples[liar + span], low, high)
   }
+}
+
+// If it's precise enough to decide, then each of its pairs is far enough apart to count.
+proof fn precise_end_to_end_is_not_swayed(
+  samples: [Sample],
+  liar: Size,
+  low: Rate,
+  high: Rate,
+  settings: Settings,
+) {
+  require 4 <= samples.size <= capacity and is_in_order(samples)
+  require others_measure(samples, liar, low, high, settings)
+
+  spec decider = end_to_end(samples)
+  claim if decider.margin < 2 * settings.max_drift_ppb { low <= decider.rate <= high }
+
+  span = samples.size - 3
+  measurement_fits(samples[0], samples[span], low, high, settings)
+  measurement_fits(samples[1], samples[span + 1], low, high, settings)
+  measurement_fits(samples[2], samples[span + 2], low, high, settings)
+  if span <= liar <= 2 and decider.margin < 2 * settings.max_drift_ppb {
+    counts_across(samples[liar - span], samples[liar], samples[liar + span], low, high, settings)
+    pulls_both_ways(samples[liar - span], samples[liar], samples[liar + span], low, high)
+  }
+}
+
+// If it's precise enough to count, the range holds all of its margin.
+spec fn Slope.fits(self, low: Int, high: Int, settings: Settings) -> Bool {
+  @margin >= 2 * settings.max_drift_ppb or low <= @rate - @margin and @rate + @margin <= high
+}
+
+proof fn measurement_fits(first: Sample, last: Sample, low: Rate, high: Rate, settings: Settings) {
+  require first.tick < last.tick
+  claim if measurement_is_between(first, last, low, high, settings) {
+    slope(first, last).fits(low, high, settings)
+  }
+}
+
+// If the pairs into and out of a sample both count, so does the pair across it.
+proof fn counts_across(
+  first: Sample,
+  middle: Sample,
+  last: Sample,
+  low: Rate,
+  high: Rate,
+  settings: Settings,
+) {
+  require first.tick < middle.tick < last.tick
+  require max(slope(first, middle).margin, slope(middle, last).margin) < 2 * settings.max_drift_ppb
+  require measurement_is_between(first, last, low, high, settings)
+  claim rate_is_between(first, last, low, high)
+
+  apart_is_precise(first, middle, 2 * settings.max_drift_ppb)
+  apart_is_precise(middle, last, 2 * settings.max_drift_ppb)
+  prove first.margin + last.margin < (last.tick - first.tick) * 2 * settings.max_drift_ppb
 }
 
 // Rounding doesn't take a rate out of a range.
