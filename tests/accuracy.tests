@@ -149,3 +149,16 @@ test "a false exchange spoils the uncertainty only until an honest one steers th
 
   expect not is_misled
 }
+
+test "a few minutes of contact don't undo what a day has shown about the frequency" {
+  var world =
+    World.new(watch_crystal, Network { ..internet, jam_percent: 0 }, -87_000, u64(each(0..10)))
+  var clock = DriftClock.new(watch_crystal)
+  for day in 0..4 {
+    run(edit world, edit clock, 600, every_seconds: 10)
+    world.wait(86_400 * second)
+
+    // The wander alone accounts for 864 ms.
+    if day > 0 { expect clock.now(world.tick).uncertainty_ns < 1000 * ms }
+  }
+}
