@@ -48,6 +48,30 @@ spec fn are_apart(first: Sample, last: Sample, margin: Int) -> Bool {
   first.margin + last.margin < (last.tick - first.tick) * (margin - 2)
 }
 
+// The samples measure to any margin that `others` do, down to a quarter of the wander.
+spec fn is_as_sharp(samples: [Sample], others: [Sample], settings: Settings) -> Bool {
+  every margin: Int {
+    if 4 * margin > settings.max_wander_ppb and measures_to(others, margin) {
+      measures_to(samples, margin)
+    }
+  }
+}
+
+spec fn measures_to(samples: [Sample], margin: Int) -> Bool {
+  has_pair(samples, 0, margin) and has_pair(samples, 1, margin)
+}
+
+spec fn has_pair(samples: [Sample], parity: Parity, margin: Int) -> Bool {
+  any j in 0..samples.size {
+    any i in 0..j {
+      i % 2 == parity
+        and j % 2 == parity
+        and samples[i].tick < samples[j].tick
+        and slope(samples[i], samples[j]).margin < margin
+    }
+  }
+}
+
 type Parity = Int where 0 <= it <= 1
 
 // The average rate between two samples, give or take `margin`, in parts per billion.
@@ -66,6 +90,9 @@ pub fn Baseline.add(edit self, sample: Sample, settings: Settings) {
   claim if old @samples.size < capacity { @samples == old @samples + [sample] }
   claim @samples.size >= old @samples.size
   claim every kept in @samples { kept == sample or (old @samples).has(kept) }
+
+  // Making room never makes the measurement vaguer, unless it stays well within the wander.
+  claim if old @samples.size == capacity { is_as_sharp(@samples, old @samples, settings) }
 
   @samples.push(sample)
   if @samples.size > capacity { _ = @samples.remove(least_useful(@samples, settings)) }

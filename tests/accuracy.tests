@@ -162,3 +162,26 @@ test "a few minutes of contact don't undo what a day has shown about the frequen
     if day > 0 { expect clock.now(world.tick).uncertainty_ns < 1000 * ms }
   }
 }
+
+data Contact { exchanges: u8, gap_seconds: u8 }
+
+test "however each day's contact goes, a frequency that's well measured stays so" (
+  contacts: List<Contact>,
+  seed: u64,
+) {
+  var world = World.new(watch_crystal, Network { ..internet, jam_percent: 0 }, -87_000, seed)
+  var clock = DriftClock.new(watch_crystal)
+  for _ in 0..2 {
+    run(edit world, edit clock, 3600, every_seconds: 600)
+    world.wait(86_400 * second)
+  }
+
+  for contact in contacts {
+    gap = Int(contact.gap_seconds) + 1
+    run(edit world, edit clock, (Int(contact.exchanges) + 1) * gap, every_seconds: gap)
+    world.wait(86_400 * second)
+
+    // That's the wander and half as much again.
+    expect clock.now(world.tick).uncertainty_ns < 1300 * ms
+  }
+}
