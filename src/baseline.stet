@@ -100,20 +100,43 @@ pub fn Baseline.add(edit self, sample: Sample, settings: Settings) {
 
 // A longer baseline gives a finer measurement, but a staler one. So the oldest sample goes once the
 // rest can measure well within the oscillator's wander. Until then, crowded samples are thinned
-// out.
+// out, apart from any that the measurement needs. It can always do without the one that's just
+// come.
 fn least_useful(samples: [Sample], settings: Settings) -> Int {
-  proved require samples.size >= 3 and is_in_order(samples)
+  proved require samples.size >= 5 and is_in_order(samples)
   claim 0 <= result < samples.size
+  claim is_as_sharp(samples.without(result), samples.without(samples.size - 1), settings)
 
-  rest = slope(samples[1], samples[samples.size - 1])
-  if rest.margin <= min(settings.max_wander_ppb, settings.max_drift_ppb) / 4 { return 0 }
+  fine = min(settings.max_wander_ppb, settings.max_drift_ppb) / 4
+  if doubt_without(samples, 0) <= fine { return 0 }
 
-  var closest = 1
-  for at in 2..samples.size {
-    if gap_before(samples, at) < gap_before(samples, closest) { closest = at }
+  var choice = samples.size - 1, least_gap = Int.max_value()
+  allowed = doubt_without(samples, choice)
+  for at in 1..samples.size {
+    invariant 0 <= choice < samples.size and doubt_without(samples, choice) <= allowed
+
+    slower = if samples[at - 1].margin > samples[at].margin { at - 1 } else { at }
+    gap = gap_before(samples, at)
+    if gap < least_gap and doubt_without(samples, slower) <= allowed {
+      choice = slower
+      least_gap = gap
+    }
   }
 
-  if samples[closest - 1].margin > samples[closest].margin { closest - 1 } else { closest }
+  choice
+}
+
+// The margin of the vaguer of the two measurements that the other samples would give.
+fn doubt_without(samples: [Sample], at: Int) -> i128 {
+  proved require samples.size >= 5 and 0 <= at < samples.size and is_in_order(samples)
+  claim every margin: Int {
+    measures_to(samples.without(at), margin) == (result < margin)
+  }
+
+  rest = samples[..at] + samples[at + 1..]
+  even = best_slope(rest, 0) else panic("four samples have an even pair")
+  odd = best_slope(rest, 1) else panic("four samples have an odd pair")
+  max(even.margin, odd.margin)
 }
 
 fn gap_before(samples: [Sample], at: Int) -> Int {
