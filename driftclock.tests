@@ -149,3 +149,11 @@ test "the latest tick can't be forgotten" {
   clock.forget_before(Int.max_value())
   expect clock.time_at(5000) == latest and clock.ahead_ns(5001) == 0
 }
+
+test "a quick exchange is used even if a held-up one that was sent just before it is recorded first" {
+  var clock = DriftClock.new(millis)
+  expect clock.record(Exchange { ..exchange(0), received_tick: 2000 }) == :used
+  expect clock.record(exchange(5)) == :used
+  clock.accept_step()
+  expect clock.ahead_ns(3000) == 0 and clock.time_at(3000).uncertainty_ns < 12 * ms
+}
