@@ -185,3 +185,34 @@ test "however each day's contact goes, a frequency that's well measured stays so
     expect clock.now(world.tick).uncertainty_ns < 1300 * ms
   }
 }
+
+// A request that leaves `wait_ms` after the one before, without waiting for its reply.
+data Trip { wait_ms: u8, out_ms: u8, back_ms: u8 }
+
+test "exchanges that overlap leave the clock as sure as the best of them would alone" (
+  trips: [Trip; 8],
+) {
+  var exchanges = List<Exchange>(), sent_tick = 0
+  for trip in trips {
+    sent_tick += trip.wait_ms
+    arrived = sent_tick + trip.out_ms
+    exchanges.push(Exchange {
+      sent_tick,
+      reference_received_ns: arrived * ms,
+      reference_replied_ns: arrived * ms,
+      received_tick: arrived + trip.back_ms,
+    })
+  }
+
+  // They're recorded in the order that they were sent, or in the order that the replies came.
+  if each(false, true) { exchanges.sort_by(one => one.received_tick) }
+  uncertainty = uncertainty_after(exchanges)
+  for one in exchanges { expect uncertainty <= uncertainty_after([one]) }
+}
+
+fn uncertainty_after(exchanges: [Exchange]) -> Int {
+  var clock = DriftClock.new(Settings { ticks_per_second: 1000 })
+  for one in exchanges { expect clock.record(one) is :used | :slow | :stale }
+  clock.accept_step()
+  clock.now(10_000).uncertainty_ns
+}
