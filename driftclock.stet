@@ -14,7 +14,7 @@ part src/clock_proofs
 import ./src/consensus { Consensus }
 import ./src/correction { lag_runs_out }
 import ./src/estimate { holds_at_any_tick }
-import ./src/sample { Sample, honest_exchange_holds }
+import ./src/sample { Sample, are_in_turn, honest_exchange_holds }
 import ./src/settings
 import ./src/timeline { Timeline }
 import ./src/tracker { Tracker }
@@ -123,10 +123,11 @@ pub fn DriftClock.record(edit self, exchange: Exchange) -> Verdict {
     Sample.of(exchange, @settings) is some(accepted) and @is_as_precise_as(accepted)
   }
 
-  // While it's still collecting samples, it uses any that's worth the wait and isn't wild.
+  // While it's still collecting samples, it uses any that's worth the wait and isn't wild. It keeps
+  // them all, unless they overlap.
   claim if (old self).samples().size < 5 and Sample.of(exchange, @settings) is some(next) {
     if result is :used {
-      @samples() == (old self).samples() + [next]
+      @samples() == (old self).samples() + [next] or not are_in_turn((old self).samples() + [next])
     } else {
       (old self).samples().last() is some(last)
         and (result is :wild | :relocked

@@ -2,7 +2,7 @@
 
 import ./driftclock { DriftClock, Exchange, Reading, Settings, Tick, Verdict }
 import ./src/consensus { Consensus }
-import ./src/sample { Sample, honest_exchange_holds }
+import ./src/sample { Sample, are_in_turn, honest_exchange_holds }
 import ./src/truth { Truth }
 import ./src/units { Margin }
 
@@ -245,7 +245,7 @@ fn collect(
 
 spec fn is_collecting(clock: DriftClock, doubt: Margin) -> Bool {
   samples = clock.samples()
-  not clock.has_suspect() and every at, sample in samples {
+  not clock.has_suspect() and are_in_turn(samples) and every at, sample in samples {
     sample.margin <= doubt
       and sample.sent_tick <= sample.tick <= clock.latest()
       and (at == 0 or is_long_enough(sample.tick - samples[at - 1].tick, doubt, clock.settings))

@@ -7,7 +7,7 @@ import ./estimate { Frequency }
 import ./sample { Sample }
 import ./settings { Settings }
 import ./truth { Truth, drift_adds_up }
-import ./units { Rate }
+import ./units { Rate, Tick }
 
 // Enough to choose good samples from, and few enough to try every pair.
 const capacity = 16
@@ -20,10 +20,6 @@ spec fn is_in_order(samples: [Sample]) -> Bool {
   every j in 0..samples.size {
     every i in 0..j { samples[i].tick < samples[j].tick }
   }
-}
-
-pub spec fn Baseline.ends_before(self, tick: Int) -> Bool {
-  every sample in @samples { sample.tick < tick }
 }
 
 // There's an even pair and an odd pair that are far enough apart for their round trips, and so are
@@ -84,9 +80,10 @@ pub fn Baseline.new() -> Baseline { Baseline { samples: [] } }
 
 pub fn Baseline.newest(self) -> Sample? { @samples.last() }
 
+pub fn Baseline.ends_before(self, tick: Tick) -> Bool { @samples.all(sample => sample.tick < tick) }
+
 pub fn Baseline.add(edit self, sample: Sample, settings: Settings) {
   proved require @ends_before(sample.tick)
-  claim @ends_before(sample.tick + 1)
   claim if old @samples.size < capacity { @samples == old @samples + [sample] }
   claim @samples.size >= old @samples.size
   claim every kept in @samples { kept == sample or (old @samples).has(kept) }

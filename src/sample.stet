@@ -74,6 +74,10 @@ pub fn Sample.is_after(self, other: Sample) -> Bool {
   @sent_tick > other.sent_tick and @tick > other.tick
 }
 
+pub spec fn are_in_turn(samples: [Sample]) -> Bool {
+  every at in 1..samples.size { samples[at].is_after(samples[at - 1]) }
+}
+
 // An honest exchange always gives a sample, and that holds the true time.
 pub proof fn honest_exchange_holds(exchange: Exchange, settings: Settings, truth: Truth) {
   require truth.keeps_to(settings) and truth.allows(exchange, settings)

@@ -3,7 +3,7 @@
 import ./baseline { Baseline, follows_the_consensus, refined_frequency_holds }
 import ./consensus { Consensus }
 import ./estimate { Estimate, Frequency, holds_at_any_tick }
-import ./sample { Sample }
+import ./sample { Sample, are_in_turn }
 import ./settings { Settings }
 import ./truth { Truth }
 
@@ -13,7 +13,8 @@ pub type Verdict =
   | used
   // It agrees with the estimate, but its round trip was too long to improve on it.
   | slow
-  // It was sent no later than the exchange that the clock steers by, as a second copy would be.
+  // It was sent before the exchange that the clock steers by, or it overlaps that one and doesn't
+  // improve on it, as a second copy wouldn't.
   | stale
   // Its timestamps contradict each other.
   | impossible
@@ -31,14 +32,13 @@ pub type Tracker {
   // The last sample that was judged, if it was wild.
   suspect: Sample? = none,
 }
-  claim @baseline.ends_before(@estimate.anchor.tick)
 
 // The sample is further from the anchor, at the estimated rate, than both of their margins and the
 // doubt about that rate can explain.
 pub spec fn is_wild(sample: Sample, estimate: Estimate) -> Bool {
   ticks = sample.tick - estimate.anchor.tick
   surprise = sample.offset - estimate.anchor.offset - i128(ticks) * estimate.frequency.rate
-  allowed = sample.margin + estimate.anchor.margin + i128(ticks) * estimate.frequency.margin
+  allowed = sample.margin + estimate.anchor.margin + i128(ticks).abs() * estimate.frequency.margin
   surprise < -allowed or allowed < surprise
 }
 
@@ -90,14 +90,23 @@ pub fn Tracker.record(edit self, sample: Sample, settings: Settings) -> Verdict 
 
   claim if result is :used and (old self).samples().size < 5 {
     @samples() == (old self).samples() + [sample]
+      or not are_in_turn((old self).samples() + [sample])
   }
 
   // A sample that's new and isn't wild is used, unless the estimate is already more precise.
-  claim (result is :stale)
-    == (sample.sent_tick <= old @estimate.anchor.sent_tick
-      or sample.tick <= old @estimate.anchor.tick)
-  claim if result is not :stale and not is_wild(sample, old @estimate) {
+  spec anchor = old @estimate.anchor
+  spec is_new = sample.sent_tick > anchor.sent_tick and sample.tick > anchor.tick
+  claim if is_new and not is_wild(sample, old @estimate) {
     result == if sample.margin <= (old @estimate).margin_at(sample.tick) { :used } else { :slow }
+  }
+
+  // Any other is stale, unless it overlaps the anchor and is the more precise of the two.
+  spec drift = (sample.tick - anchor.tick).abs() * old @estimate.frequency.margin
+  spec is_better = sample.sent_tick >= anchor.sent_tick and sample.margin + drift < anchor.margin
+  claim if is_new {
+    result is not :stale
+  } else {
+    result == if is_better and not is_wild(sample, old @estimate) { :used } else { :stale }
   }
 
   claim every truth: Truth {
@@ -148,7 +157,10 @@ pub fn Tracker.record(edit self, sample: Sample, settings: Settings) -> Verdict 
 }
 
 fn Tracker.judge(self, sample: Sample, settings: Settings) -> Verdict {
-  if not sample.is_after(@estimate.anchor) { return :stale }
+  if not sample.is_after(@estimate.anchor) {
+    return if @has_worse_anchor_than(sample) { :used } else { :stale }
+  }
+
   if @estimate.explains(sample) {
     return if sample.margin > @estimate.margin_at(sample.tick) { :slow } else { :used }
   }
@@ -158,10 +170,21 @@ fn Tracker.judge(self, sample: Sample, settings: Settings) -> Verdict {
   if is_confirmed { :relocked } else { :wild }
 }
 
-fn Tracker.follow(edit self, sample: Sample, settings: Settings) {
-  proved require sample.is_after(@estimate.anchor)
+// A quick exchange can be over before the middle of a slow one that was sent no later.
+fn Tracker.has_worse_anchor_than(self, sample: Sample) -> Bool {
+  anchor = @estimate.anchor
+  sample.sent_tick >= anchor.sent_tick
+    and @estimate.explains(sample)
+    and Estimate { ..@estimate, anchor: sample }.margin_at(anchor.tick) < anchor.margin
+}
 
-  @baseline.add(@estimate.anchor, settings)
+// An anchor that overlaps its successor is just dropped, and so is one that overlaps the baseline.
+fn Tracker.follow(edit self, sample: Sample, settings: Settings) {
+  anchor = @estimate.anchor
+  if sample.is_after(anchor) and @baseline.ends_before(anchor.tick) {
+    @baseline.add(anchor, settings)
+  }
+
   prove every truth: Truth {
     every false_tick: Int {
       if truth.keeps_to(settings) and (old self).holds_but_for(false_tick, truth) {
@@ -196,8 +219,6 @@ fn Tracker.follow(edit self, sample: Sample, settings: Settings) {
 // the reference has jumped or the oscillator has changed, and measuring starts again. The old rate
 // is still the best guess until then.
 fn Tracker.relock(edit self, sample: Sample, settings: Settings) {
-  proved require sample.is_after(@estimate.anchor)
-
   suspect = @suspect.take()
   @estimate.anchor = sample
   if @baseline.newest() is some(anchor) and suspect is some(first) {

@@ -113,3 +113,21 @@ test "a jump is kept out of the baseline even if the first sample of it is vague
   expect tracker.verdicts([vague, honest(11_000, error: 1_000_000)]) == [:wild, :relocked]
   expect tracker.baseline.samples.is_empty()
 }
+
+test "a better sample that overlaps the anchor takes its place, unless it's wild" {
+  var tracker = locked()
+  slow = Sample { ..honest(20_000, margin: 500_000), sent_tick: 19_000 }
+  quick = honest(19_500)
+  expect tracker.verdicts([slow, honest(19_500, error: far), quick, quick, slow])
+    == [:used, :stale, :used, :stale, :stale]
+  expect tracker.estimate.anchor == quick and not tracker.baseline.samples.has(slow)
+}
+
+test "the baseline stays in order when the anchor has moved back past its end" {
+  var tracker = locked()
+  first = Sample { ..honest(20_000, margin: 500_000), sent_tick: 19_000 }
+  second = Sample { ..honest(20_050, margin: 500_000), sent_tick: 19_050 }
+  expect tracker.verdicts([first, second, honest(19_500), honest(21_000), honest(22_000)])
+    == [:used, :used, :used, :used, :used]
+  expect tracker.baseline.samples.last_items(2) == [first, honest(21_000)]
+}
