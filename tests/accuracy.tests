@@ -216,3 +216,22 @@ fn uncertainty_after(exchanges: [Exchange]) -> Int {
   clock.accept_step()
   clock.now(10_000).uncertainty_ns
 }
+
+// An exchange of 20 ms at that hour. From the hour `changed_at`, the counter loses `ppm`.
+fn hourly(hour: Int, changed_at: Int, ppm: Int) -> Exchange {
+  sent_tick = hour * 3_600_000
+  time = (sent_tick + 10) * ms + max(hour - changed_at, 0) * 3600 * 1000 * ppm
+  Exchange {
+    sent_tick,
+    reference_received_ns: time,
+    reference_replied_ns: time,
+    received_tick: sent_tick + 19,
+  }
+}
+
+test "an oscillator that changes just after a month offline is measured again within hours" {
+  var clock = DriftClock.new(Settings { ticks_per_second: 1000 })
+  for hour in 0..20 { _ = clock.record(hourly(hour, 740, 30)) }
+  for hour in 740..750 { _ = clock.record(hourly(hour, 740, 30)) }
+  expect clock.frequency_ppb() == 30_000
+}
