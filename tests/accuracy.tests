@@ -235,3 +235,14 @@ test "an oscillator that changes just after a month offline is measured again wi
   for hour in 740..750 { _ = clock.record(hourly(hour, 740, 30)) }
   expect clock.frequency_ppb() == 30_000
 }
+
+test "after any silence, any change in the oscillator is measured within a day of hourly contact" (
+  hours_offline: u16,
+  ppm: i8,
+) {
+  back_at = 20 + Int(hours_offline)
+  var clock = DriftClock.new(Settings { ticks_per_second: 1000 })
+  for hour in 0..20 { _ = clock.record(hourly(hour, back_at, ppm)) }
+  for hour in back_at..back_at + 24 { _ = clock.record(hourly(hour, back_at, ppm)) }
+  expect clock.frequency_ppb() == Int(ppm) * 1000
+}
