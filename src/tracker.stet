@@ -215,15 +215,15 @@ fn Tracker.follow(edit self, sample: Sample, settings: Settings) {
   @suspect = none
 }
 
-// Drops the anchor that two samples have contradicted. If either contradicts the baseline too, then
-// the reference has jumped or the oscillator has changed, and measuring starts again. The old rate
-// is still the best guess until then.
+// Drops the anchor that two samples have contradicted. If either contradicts the baseline too, or
+// the rate between them contradicts the frequency, then the reference has jumped or the oscillator
+// has changed, and measuring starts again. The old rate is still the best guess until then.
 fn Tracker.relock(edit self, sample: Sample, settings: Settings) {
   suspect = @suspect.take()
   @estimate.anchor = sample
   if @baseline.newest() is some(anchor) and suspect is some(first) {
     earlier = Estimate { ..@estimate, anchor }
-    if earlier.explains(first) and earlier.explains(sample) { return }
+    if earlier.explains(first) and earlier.explains(sample) and @estimate.explains(first) { return }
   }
 
   @baseline = Baseline.new()
