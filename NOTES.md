@@ -9,6 +9,16 @@
   The two needn't be equal, since a false exchange that's believed counts as one of the samples. So it
   can bring the first estimate one exchange sooner, or put it off by making honest ones look wild or
   slow.
+- **Should the first frequency come early, or wait until it's precise?** Here it comes with the fifth
+  exchange, if they're far enough apart to say more than `max_drift_ppb` does, and the same goes after
+  a relock. So it can be rough until more exchanges come. In simulation it was up to 25 ppm off with
+  exchanges a minute apart, even where it replaced a good one after a jump in the reference, and up to
+  140 ppm off where messages were held up. A false exchange can move it about that far too. Waiting
+  would leave a device with few contacts uncorrected for longer.
+- **Should an exchange that's ignored still move the latest tick?** Here it does, since local ticks are
+  trusted. So one `received_tick` that's far too high makes `now` refuse every real tick, and puts off
+  every correction, until the counter gets there. If it didn't, `time_at` would refuse a recent tick
+  after a slow exchange, and a bad tick that's given to `now` would still do the same harm.
 - **Does the limit on the correction rate include the drift correction?** Here it does, which is the
   stricter reading: it limits the whole difference between the corrected clock and the counter.
 - **Which ticks are past?** Those up to the highest that the caller has passed in. A later tick isn't
@@ -36,7 +46,7 @@
   enough apart to say more than that setting does.
 - Where the exchanges disagree about the frequency, and only ones that are close together or held up
   could settle it, the frequency stays as it was until better ones come.
-- After a relock that contradicts the older exchanges, the uncertainty grows at the worst rate that
-  the settings allow, until the frequency has been measured again.
+- After a relock that contradicts the older exchanges or the frequency, the uncertainty grows at the
+  worst rate that the settings allow, until the frequency has been measured again.
 - `accept_step` counts as a step even if there was nothing to correct.
 - `forget_before` never forgets the latest tick.

@@ -157,3 +157,19 @@ test "a quick exchange is used even if a held-up one that was sent just before i
   clock.accept_step()
   expect clock.ahead_ns(3000) == 0 and clock.time_at(3000).uncertainty_ns < 12 * ms
 }
+
+test "an offset that doesn't fit is refused, but a step still corrects it" {
+  var clock = DriftClock.new(millis)
+  garbage = Int.min_value()
+  _ = clock.record(Exchange {
+    ..exchange(0),
+    reference_received_ns: garbage,
+    reference_replied_ns: garbage,
+  })
+
+  expect clock.record(exchange(1000)) == :wild
+  expect clock.record(exchange(2000)) == :relocked
+  expect clock.offset_ns() fails :out_of_range
+  clock.accept_step()
+  expect clock.ahead_ns(3000) == 0
+}
