@@ -173,3 +173,14 @@ test "an offset that doesn't fit is refused, but a step still corrects it" {
   clock.accept_step()
   expect clock.ahead_ns(3000) == 0
 }
+
+test "a held-up exchange between two quick ones doesn't keep the clock from following them" {
+  var clock = clock_set_at(0)
+  expect clock.record(exchange(60_000, ahead_ns: -300 * ms)) == :wild
+
+  // This request took a second and a half to get out, so it fits the old time as well as the new.
+  held_up = Exchange { ..exchange(121_500, ahead_ns: -300 * ms), sent_tick: 120_000 }
+  expect clock.record(held_up) == :slow
+  expect clock.record(exchange(122_000, ahead_ns: -300 * ms)) == :relocked
+  expect clock.offset_ns() == -300 * ms
+}
