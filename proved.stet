@@ -136,6 +136,28 @@ pub fn uncertainty_recovers(
   proof_only(tick <= since or reading.holds(tick, settings, truth))
 }
 
+// However the clock was misled, and even if the reference has jumped, it doesn't go on calling
+// honest exchanges wild. No exchange that it ignores can make it reject a second one.
+pub fn honest_exchanges_are_wild_only_once(
+  edit clock: DriftClock,
+  first: Exchange,
+  between: [Call],
+  second: Exchange,
+  truth: ProofOnly<Truth>,
+) -> Bool {
+  proved require truth.keeps_to(clock.settings) and first.received_tick < second.sent_tick
+  proved require truth.allows(first, clock.settings) and truth.allows(second, clock.settings)
+  proved require every call in between { call.is_honest(clock.settings, truth) }
+  claim result
+
+  if clock.record(first) is not :wild { return true }
+  for call in between {
+    if make(edit clock, call) is some(:used | :relocked | :wild) { return true }
+  }
+
+  clock.record(second) is :used | :relocked | :slow | :stale
+}
+
 // With one false exchange or without it, the frequency is either still 0 or in any range that holds
 // the rates between the other exchanges.
 pub proof fn one_false_exchange_is_outvoted(

@@ -246,3 +246,35 @@ test "after any silence, any change in the oscillator is measured within a day o
   for hour in back_at..back_at + 24 { _ = clock.record(hourly(hour, back_at, ppm)) }
   expect clock.frequency_ppb() == Int(ppm) * 1000
 }
+
+data Delay { out_ms: u16, back_ms: u16 }
+
+const quick = Delay { out_ms: 0, back_ms: 0 }
+
+// An exchange of 20 ms and the delay, with a reference that's `ahead_ms` from the counter.
+fn delayed(sent_tick: Int, delay: Delay, ahead_ms: Int) -> Exchange {
+  arrived = sent_tick + 10 + delay.out_ms
+  Exchange {
+    sent_tick,
+    reference_received_ns: (arrived + ahead_ms) * ms,
+    reference_replied_ns: (arrived + ahead_ms) * ms,
+    received_tick: arrived + 9 + delay.back_ms,
+  }
+}
+
+test "two quick exchanges follow any jump in the reference, whatever is held up between them" (
+  jump_ms: i16,
+  delays: [Delay; 3],
+) {
+  var clock = DriftClock.new(Settings { ticks_per_second: 1000 }), tick = 20 * 3_600_000
+  for hour in 0..20 { _ = clock.record(delayed(hour * 3_600_000, quick, 0)) }
+  for delay in [quick] + delays[..each(0..=3)] + [quick] {
+    exchange = delayed(tick, delay, jump_ms)
+    _ = clock.record(exchange)
+    tick = exchange.received_tick + 1000
+  }
+
+  clock.accept_step()
+  reading = clock.now(tick)
+  expect (reading.time_ns - (tick + jump_ms) * ms).abs() <= reading.uncertainty_ns < 12 * ms
+}
