@@ -15,6 +15,10 @@
   exchanges a minute apart, even where it replaced a good one after a jump in the reference, and up to
   140 ppm off where messages were held up. A false exchange can move it about that far too. Waiting
   would leave a device with few contacts uncorrected for longer.
+- **Should a relock steer by the better of its two exchanges?** Here it steers by the second, so one
+  that was held up for 2 s can leave the clock 1 s off until the next contact, and the uncertainty
+  says so. The first may be far more precise, but it was wild, and the second only confirms it to
+  within that 1 s.
 - **Should an exchange that's ignored still move the latest tick?** Here it does, since local ticks are
   trusted. So one `received_tick` that's far too high makes `now` refuse every real tick, and puts off
   every correction, until the counter gets there. If it didn't, `time_at` would refuse a recent tick

@@ -17,7 +17,7 @@ import ./src/estimate { holds_at_any_tick }
 import ./src/sample { Sample, are_in_turn, honest_exchange_holds }
 import ./src/settings
 import ./src/timeline { Timeline }
-import ./src/tracker { Tracker }
+import ./src/tracker { Tracker, contradicts }
 import ./src/truth { Truth }
 import ./src/units { nanoticks_per_tick }
 
@@ -71,7 +71,7 @@ pub type DriftClock { pub readonly settings: Settings, state: State? }
     }
   }
   claim every pub method { @settings == old @settings }
-  claim every pub method except [record] { @has_suspect() == (old self).has_suspect() }
+  claim every pub method except [record] { @suspect() == (old self).suspect() }
   // Only the caller can make the clock jump.
   claim every pub method except [accept_step] {
     every a: Tick {
@@ -98,7 +98,7 @@ pub type DriftClock { pub readonly settings: Settings, state: State? }
 type State { tracker: Tracker, timeline: Timeline }
 
 pub fn DriftClock.new(settings: Settings) -> DriftClock {
-  claim result.settings == settings and not result.has_suspect()
+  claim result.settings == settings and result.suspect() is none
   claim every a: Tick {
     every b: Tick { not result.has_step_between(a, b) }
   }
@@ -151,10 +151,22 @@ pub fn DriftClock.record(edit self, exchange: Exchange) -> Verdict {
     }
   }
 
-  // It takes two wild exchanges in a row to relock.
-  claim if result is :relocked { (old self).has_suspect() }
-  claim @has_suspect()
-    == (result is :wild or result is :stale | :impossible and (old self).has_suspect())
+  // It takes two wild exchanges to relock. The first is remembered until another one is used, is
+  // wild or contradicts it.
+  spec suspect = (old self).suspect()
+  spec given = Sample.of(exchange, old @settings)
+  spec is_refuted = suspect is some(a) and given is some(b) and contradicts(b, a, old @settings)
+  claim if result is :relocked { suspect is not none }
+  claim if result is :wild and suspect is some(a) and given is some(b) and b.is_after(a) {
+    is_refuted
+  }
+
+  claim @suspect() == match result {
+    :wild => given
+    :used | :relocked => none
+    :slow if is_refuted => none
+    else => suspect
+  }
 
   // An exchange that's ignored doesn't steer the clock.
   claim if result is not :used | :relocked and old @state is some(before) {

@@ -3,6 +3,7 @@
 import ./driftclock { DriftClock, Exchange, Reading, Settings, Tick, Verdict }
 import ./src/consensus { Consensus }
 import ./src/sample { Sample, are_in_turn, honest_exchange_holds }
+import ./src/tracker { contradicts, honest_samples_agree }
 import ./src/truth { Truth }
 import ./src/units { Margin }
 
@@ -150,12 +151,35 @@ pub fn honest_exchanges_are_wild_only_once(
   proved require every call in between { call.is_honest(clock.settings, truth) }
   claim result
 
+  spec settings = clock.settings
   if clock.record(first) is not :wild { return true }
   for call in between {
+    invariant clock.settings == settings and clock.suspect() == Sample.of(first, settings)
+
+    proof {
+      if call is :record(exchange) and truth.allows(exchange, settings) {
+        honest_exchanges_agree(exchange, first, settings, truth)
+      }
+    }
+
     if make(edit clock, call) is some(:used | :relocked | :wild) { return true }
   }
 
+  proof honest_exchanges_agree(second, first, settings, truth)
   clock.record(second) is :used | :relocked | :slow | :stale
+}
+
+proof fn honest_exchanges_agree(a: Exchange, b: Exchange, settings: Settings, truth: Truth) {
+  require truth.keeps_to(settings) and truth.allows(a, settings) and truth.allows(b, settings)
+  claim Sample.of(a, settings) is some(one)
+    and Sample.of(b, settings) is some(other)
+    and not contradicts(one, other, settings)
+
+  honest_exchange_holds(a, settings, truth)
+  honest_exchange_holds(b, settings, truth)
+  if Sample.of(a, settings) is some(one) and Sample.of(b, settings) is some(other) {
+    honest_samples_agree(one, other, settings, truth)
+  }
 }
 
 // With one false exchange or without it, the frequency is either still 0 or in any range that holds
@@ -267,7 +291,7 @@ fn collect(
 
 spec fn is_collecting(clock: DriftClock, doubt: Margin) -> Bool {
   samples = clock.samples()
-  not clock.has_suspect() and are_in_turn(samples) and every at, sample in samples {
+  clock.suspect() is none and are_in_turn(samples) and every at, sample in samples {
     sample.margin <= doubt
       and sample.sent_tick <= sample.tick <= clock.latest()
       and (at == 0 or is_long_enough(sample.tick - samples[at - 1].tick, doubt, clock.settings))
@@ -280,7 +304,7 @@ spec fn is_long_enough(ticks: Int, doubt: Margin, settings: Settings) -> Bool {
 }
 
 // A clock that's given a lone wild exchange can't be told from one that only read the counter then,
-// whatever calls follow. It's lone if an ordinary exchange comes before the next wild one.
+// whatever calls follow. It's lone if an exchange is used before the next wild one.
 pub fn wild_exchange_leaves_no_trace(
   clock: DriftClock,
   wild: Exchange,
@@ -299,13 +323,28 @@ pub fn wild_exchange_leaves_no_trace(
     invariant disturbed.is_same_but_for_suspect(undisturbed)
     invariant if was_lone { disturbed == undisturbed }
 
-    verdict = make(edit undisturbed, call)
+    (verdict, other) = make_both(edit undisturbed, edit disturbed, call)
     if verdict is some(:wild | :relocked) and not was_lone { return true }
-    if make(edit disturbed, call) != verdict { return false }
-    if verdict is some(:used | :slow) { was_lone = true }
+    if other != verdict { return false }
+    if verdict is some(:used) { was_lone = true }
   }
 
   observe(disturbed, tick) == observe(undisturbed, tick)
+}
+
+// A suspect makes no difference until there's another wild exchange.
+fn make_both(edit one: DriftClock, edit other: DriftClock, call: Call) -> (Verdict?, Verdict?) {
+  proved require one.is_same_but_for_suspect(other)
+  claim if result.0 is not some(:wild | :relocked) or old one == old other {
+    result.0 == result.1 and one.is_same_but_for_suspect(other)
+  }
+
+  claim if result.0 is some(:used) or old one == old other { one == other }
+
+  match call {
+    :record(exchange) => (one.record(exchange), other.record(exchange))
+    else => (make(edit one, call), make(edit other, call))
+  }
 }
 
 // All that a caller can ask about a tick. A call that's refused gives none.

@@ -70,8 +70,8 @@ internal spec fn DriftClock.can_measure(self) -> Bool {
   @state is some(state) and state.tracker.can_measure(@settings)
 }
 
-// The last exchange that wasn't stale or impossible was wild.
-internal spec fn DriftClock.has_suspect(self) -> Bool { @state?.tracker.has_suspect() else false }
+// The wild sample that a second one could still confirm.
+internal spec fn DriftClock.suspect(self) -> Sample? { @state?.tracker.suspect }
 
 internal spec fn DriftClock.is_same_but_for_suspect(self, other: DriftClock) -> Bool {
   @settings == other.settings

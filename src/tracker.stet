@@ -20,8 +20,8 @@ pub type Verdict =
   | impossible
   // It's further from the estimate than round trips and drift can explain.
   | wild
-  // It's the second wild one in a row, and the two agree. So it's the estimate that was wrong, and
-  // the clock now steers by these.
+  // It agrees with the last wild one, and nothing between them was used or contradicted that. So
+  // it's the estimate that was wrong, and the clock now steers by this.
   | relocked
 
 pub type Tracker {
@@ -29,8 +29,8 @@ pub type Tracker {
   // The earlier anchors. An anchor only joins them once a later one agrees with it, so a sample
   // that slips in when the estimate is vague is dropped unused if the next two contradict it.
   baseline: Baseline = Baseline.new(),
-  // The last sample that was judged, if it was wild.
-  suspect: Sample? = none,
+  // The last wild sample, until one that's used or slow tells against it.
+  pub readonly suspect: Sample? = none,
 }
 
 // The sample is further from the anchor, at the estimated rate, than both of their margins and the
@@ -40,6 +40,12 @@ pub spec fn is_wild(sample: Sample, estimate: Estimate) -> Bool {
   surprise = sample.offset - estimate.anchor.offset - i128(ticks) * estimate.frequency.rate
   allowed = sample.margin + estimate.anchor.margin + i128(ticks).abs() * estimate.frequency.margin
   surprise < -allowed or allowed < surprise
+}
+
+// The two are further apart than their margins and any drift that the settings allow can explain.
+pub spec fn contradicts(sample: Sample, other: Sample, settings: Settings) -> Bool {
+  drift = i128(sample.tick - other.tick).abs() * settings.max_drift_ppb
+  (sample.offset - other.offset).abs() > sample.margin + other.margin + drift
 }
 
 // The frequency holds the truth, and so does every sample that's kept, apart from any at one tick.
@@ -60,8 +66,6 @@ pub spec fn Tracker.can_measure(self, settings: Settings) -> Bool {
   @baseline.can_measure(settings)
 }
 
-pub spec fn Tracker.has_suspect(self) -> Bool { @suspect is not none }
-
 pub spec fn Tracker.is_same_but_for_suspect(self, other: Tracker) -> Bool {
   @estimate == other.estimate and @baseline == other.baseline
 }
@@ -76,7 +80,7 @@ pub fn Tracker.record(edit self, sample: Sample, settings: Settings) -> Verdict 
       and @estimate.frequency.rate == old @estimate.frequency.rate
   }
 
-  // It takes two wild samples in a row to change anything but the suspect.
+  // It takes two wild samples to change anything but the suspect.
   claim if result is :relocked {
     old @suspect is some(first) and first.sent_tick < sample.sent_tick
   }
@@ -85,7 +89,17 @@ pub fn Tracker.record(edit self, sample: Sample, settings: Settings) -> Verdict 
     identical(self, Tracker { ..old self, suspect: @suspect })
   }
 
-  claim if result is :used | :slow | :relocked { @suspect is none }
+  claim @suspect == match result {
+    :wild => some(sample)
+    :used | :relocked => none
+    :slow if old @suspect is some(first) and contradicts(sample, first, settings) => none
+    else => old @suspect
+  }
+
+  claim if result is :wild and old @suspect is some(first) and sample.is_after(first) {
+    contradicts(sample, first, settings)
+  }
+
   claim if result is :used | :relocked { @estimate.anchor == sample }
 
   claim if result is :used and (old self).samples().size < 5 {
@@ -149,7 +163,8 @@ pub fn Tracker.record(edit self, sample: Sample, settings: Settings) -> Verdict 
     :used => @follow(sample, settings)
     :relocked => @relock(sample, settings)
     :wild => @suspect = sample
-    :slow => @suspect = none
+    // A long round trip can fit both the estimate and the suspect, and then it settles nothing.
+    :slow => if not @suspect_explains(sample, settings) { @suspect = none }
     :stale | :impossible => {}
   }
 
@@ -166,8 +181,11 @@ fn Tracker.judge(self, sample: Sample, settings: Settings) -> Verdict {
   }
 
   suspect = @suspect else return :wild
-  is_confirmed = sample.is_after(suspect) and trusting(suspect, settings).explains(sample)
-  if is_confirmed { :relocked } else { :wild }
+  if sample.is_after(suspect) and @suspect_explains(sample, settings) { :relocked } else { :wild }
+}
+
+fn Tracker.suspect_explains(self, sample: Sample, settings: Settings) -> Bool {
+  @suspect is some(suspect) and trusting(suspect, settings).explains(sample)
 }
 
 // A quick exchange can be over before the middle of a slow one that was sent no later.
@@ -230,12 +248,21 @@ fn Tracker.relock(edit self, sample: Sample, settings: Settings) {
   @estimate.frequency.margin = settings.max_drift_ppb + @estimate.frequency.rate.abs()
 }
 
+// Two samples that both hold the truth never contradict each other.
+pub proof fn honest_samples_agree(sample: Sample, other: Sample, settings: Settings, truth: Truth) {
+  require truth.keeps_to(settings) and sample.holds(truth) and other.holds(truth)
+  claim not contradicts(sample, other, settings)
+
+  holds_at_any_tick(trusting(other, settings), sample.tick, settings, truth)
+}
+
 // What follows from one sample alone.
 fn trusting(sample: Sample, settings: Settings) -> Estimate {
   Estimate { anchor: sample, frequency: Frequency.unknown(settings) }
 }
 
-// Once an ordinary sample has followed a lone wild one, it's as if the wild one had never come.
+// Once a sample that's used, or that contradicts it, has followed a lone wild one, it's as if the
+// wild one had never come.
 pub fn wild_leaves_no_trace(
   tracker: Tracker,
   wild: Sample,
@@ -244,6 +271,8 @@ pub fn wild_leaves_no_trace(
 ) -> Bool {
   proved require tracker.suspect is none and is_wild(wild, tracker.estimate)
   proved require next.is_after(tracker.estimate.anchor) and not is_wild(next, tracker.estimate)
+  proved require next.margin <= tracker.estimate.margin_at(next.tick)
+    or contradicts(next, wild, settings)
   claim result
 
   var disturbed = tracker, undisturbed = tracker

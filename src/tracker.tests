@@ -45,10 +45,19 @@ test "a sample from before the anchor is ignored" {
 
 test "a wild sample leaves no trace" {
   var tracker = locked(), undisturbed = locked()
-  expect tracker.record(honest(10_000, error: each(110_000, -110_000, far)), crystal) == :wild
+  error = each(110_000, -110_000, far)
+  wild = honest(10_000, error)
+  expect tracker.record(wild, crystal) == :wild
   expect tracker.estimate == undisturbed.estimate
   next = honest(11_000, margin: each(1000, 900_000))
   expect tracker.record(next, crystal) == undisturbed.record(next, crystal)
+
+  // A slow sample that fits the wild one too leaves it to the next that's used.
+  if next.margin > 1000 and error != far {
+    expect tracker == Tracker { ..undisturbed, suspect: wild }
+    expect tracker.verdicts([honest(12_000)]) == undisturbed.verdicts([honest(12_000)])
+  }
+
   expect tracker == undisturbed
 }
 
