@@ -213,6 +213,11 @@ pub fn DriftClock.record(edit self, exchange: Exchange) -> Verdict {
     honest_exchange_holds(exchange, @settings, truth)
   }
 
+  // Until there's a frequency, a sample has to be vaguer than all the drift to count as slow.
+  prove if @samples().size < 5 and @samples().last() is some(last) and measured is some(next) {
+    @doubt_at(next.tick) >= (next.tick - last.tick) * @settings.max_drift_ppb
+  }
+
   if edit @state is some(state) {
     state.timeline.reach(exchange.received_tick)
     verdict = state.tracker.record(measured else return :impossible, @settings)

@@ -156,6 +156,7 @@ pub fn honest_exchanges_are_wild_only_once(
   for call in between {
     invariant clock.settings == settings and clock.suspect() == Sample.of(first, settings)
 
+    // An honest exchange that's slow can't contradict the suspect, so that stays.
     proof {
       if call is :record(exchange) and truth.allows(exchange, settings) {
         honest_exchanges_agree(exchange, first, settings, truth)
@@ -175,6 +176,7 @@ proof fn honest_exchanges_agree(a: Exchange, b: Exchange, settings: Settings, tr
     and Sample.of(b, settings) is some(other)
     and not contradicts(one, other, settings)
 
+  // Both hold the same truth.
   honest_exchange_holds(a, settings, truth)
   honest_exchange_holds(b, settings, truth)
   if Sample.of(a, settings) is some(one) and Sample.of(b, settings) is some(other) {

@@ -110,6 +110,7 @@ fn least_useful(samples: [Sample], settings: Settings) -> Int {
   var choice = samples.size - 1, least_gap = Int.max_value()
   allowed = doubt_without(samples, choice)
   for at in 1..samples.size {
+    // Whatever has been chosen so far, the measurement can do without it.
     invariant 0 <= choice < samples.size and doubt_without(samples, choice) <= allowed
 
     slower = if samples[at - 1].margin > samples[at].margin { at - 1 } else { at }

@@ -79,6 +79,7 @@ proof fn can_decide(baseline: Baseline, settings: Settings) {
   claim margin < 2 * settings.max_drift_ppb
   claim baseline.samples.size == 4 or margin < 2 * settings.max_wander_ppb
 
+  // Each of the three pairs is far enough apart, so the widest margin is narrow enough.
   samples = baseline.samples
   span = samples.size - 3
   deciding = baseline.deciding_margin(settings)
@@ -161,7 +162,6 @@ proof fn counts_across(
 
   apart_is_precise(first, middle, 2 * settings.max_drift_ppb)
   apart_is_precise(middle, last, 2 * settings.max_drift_ppb)
-  prove first.margin + last.margin < (last.tick - first.tick) * 2 * settings.max_drift_ppb
 }
 
 // Rounding doesn't take a rate out of a range.
