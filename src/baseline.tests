@@ -63,7 +63,10 @@ test "no one sample stops the frequency short of what the rest show" (offset: Of
 test "with no precise third measurement, the other two give a frequency only if they agree" {
   var samples = [0, 1, 2, 3, 100_000, 200_000].map(tick => sample_at(tick, tick * 70, 100_000))
   expect baseline_of(samples).refine(unknown, crystal).rate == 70
-  samples[each(4, 5)].offset += 2_000_000
+  at = each(4, 5)
+  samples[at].offset += 200_000
+  expect 70 <= baseline_of(samples).refine(unknown, crystal).rate <= 72
+  samples[at].offset += 1_800_000
   expect baseline_of(samples).refine(unknown, crystal) == unknown
 }
 

@@ -83,6 +83,16 @@ test "on a jammed network, it learns the drift to 1 ppm and the time to 3 ms" {
   expect (reading.time_ns - world.time_ns).abs() < 3 * ms and reading.uncertainty_ns < 50 * ms
 }
 
+test "the frequency follows a change in temperature that's within the wander" (seed: u64) {
+  var world = World.new(watch_crystal, internet, -87_000, seed)
+  var clock = DriftClock.new(watch_crystal)
+  gap = each(64, 600)
+  run(edit world, edit clock, 12 * 3600, every_seconds: gap)
+  while world.drift_ppb == -87_000 { world.change_temperature() }
+  run(edit world, edit clock, 12 * 3600, every_seconds: gap)
+  expect (clock.frequency_ppb() - world.drift_ppb).abs() < 1000
+}
+
 test "after a day without contact, it's far better than the bare counter, and says how sure it is" {
   var world = World.new(watch_crystal, internet, -87_000, u64(each(0..10)))
   var clock = DriftClock.new(watch_crystal)
