@@ -23,6 +23,9 @@
   trusted. So one `received_tick` that's far too high makes `now` refuse every real tick, and puts off
   every correction, until the counter gets there. If it didn't, `time_at` would refuse a recent tick
   after a slow exchange, and a bad tick that's given to `now` would still do the same harm.
+- **Does a past tick have to keep its time across a restart of the program?** Here it doesn't, since a
+  clock can't be saved. A new clock dates old ticks afresh, and its first time may be earlier than the
+  old one's last. Saving would need a stored format, and a counter that survives the restart.
 - **Does the limit on the correction rate include the drift correction?** Here it does, which is the
   stricter reading: it limits the whole difference between the corrected clock and the counter.
 - **Which ticks are past?** Those up to the highest that the caller has passed in. A later tick isn't
