@@ -204,6 +204,38 @@ pub proof fn one_false_exchange_is_outvoted(
   prove run(settings, calls).rests_on(consensus, false_tick)
 }
 
+// Honest exchanges never move the frequency to a rate that's ruled out by two that the clock keeps.
+pub fn honest_exchanges_give_no_rate_that_they_rule_out(
+  settings: Settings,
+  calls: [Call],
+  next: Exchange,
+  a: Exchange,
+  b: Exchange,
+  truth: ProofOnly<Truth>,
+) -> ProofOnly<Bool> {
+  proved require truth.keeps_to(settings) and truth.allows(next, settings)
+  proved require every call in calls { call.is_honest(settings, truth) }
+  claim result
+
+  var clock = run(settings, calls)
+  before = clock.frequency_ppb()
+  _ = clock.record(next)
+  rate = clock.frequency_ppb()
+  proof_only(
+    rate == before or not (clock.keeps(a) and clock.keeps(b) and are_against(a, b, rate, settings))
+  )
+}
+
+// From the end of one exchange to the start of the other, more time would pass than their
+// timestamps allow, at any steady rate that's within the wander of this one. Both of those times
+// are negative if `b` came first. The last 1 is a nanotick of rounding.
+spec fn are_against(a: Exchange, b: Exchange, rate: Int, settings: Settings) -> Bool {
+  ticks = b.sent_tick - (a.received_tick + 1)
+  least = ticks * (1_000_000_000 + rate) - max(ticks, -ticks) * settings.max_wander_ppb
+  most_ns = b.reference_received_ns - a.reference_replied_ns + 2 * settings.reference_error_ns
+  ticks != 0 and least > most_ns * settings.ticks_per_second + 1
+}
+
 // Five exchanges give a frequency, if each waits for the drift to outgrow their doubt and none is
 // wild. From then on it's in the range of the rates between the exchanges, even if one is false.
 pub fn five_exchanges_give_the_frequency(

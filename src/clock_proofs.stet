@@ -66,6 +66,10 @@ internal spec fn DriftClock.samples(self) -> [Sample] {
   if @state is some(state) { state.tracker.samples() } else { [] }
 }
 
+internal spec fn DriftClock.keeps(self, exchange: Exchange) -> Bool {
+  Sample.of(exchange, @settings) is some(kept) and @samples().has(kept)
+}
+
 internal spec fn DriftClock.can_measure(self) -> Bool {
   @state is some(state) and state.tracker.can_measure(@settings)
 }

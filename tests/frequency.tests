@@ -1,7 +1,7 @@
 // Checks that the clock only takes up a frequency that its exchanges support.
 
 import driftclock { DriftClock, Exchange, Settings }
-import ./world { ms }
+import ./world { Network, World, ms }
 
 const millis = Settings { ticks_per_second: 1000 }
 const epoch = 1_800_000_000_000 * ms
@@ -51,5 +51,62 @@ test "a false exchange that contradicts the rest can't make the frequency wait" 
     expect clock.record(exchange(n * day, ahead_ns: if n == false_at { error_ns } else { 0 }))
       == :used
     expect clock.frequency_ppb() == if n < 4 { 0 } else { -20_000 }
+  }
+}
+
+const devices: List<Settings> = [
+  millis,
+  Settings { ticks_per_second: 1, max_wander_ppb: 2000 },
+  Settings { ticks_per_second: 32_768, reference_error_ns: 5 * ms },
+  Settings { ticks_per_second: 3_000_000_000, max_wander_ppb: 0 },
+  Settings {
+    ticks_per_second: 8_000_000,
+    max_drift_ppb: 50_000_000,
+    max_wander_ppb: 100_000,
+    max_correction_ppb: 80_000_000,
+  },
+]
+
+// Whether all the rates within the wander of this one make more time pass between the first's reply
+// and the second's request than their timestamps allow. Either may be the earlier.
+fn rules_out(first: Exchange, second: Exchange, rate: Int, settings: Settings) -> Bool {
+  ticks = i128(second.sent_tick - first.received_tick - 1)
+  most_ns =
+    second.reference_received_ns - first.reference_replied_ns + 2 * settings.reference_error_ns
+  [-1, 1].all(side => {
+    tick_length = 1_000_000_000 + rate + side * settings.max_wander_ppb
+    ticks * tick_length > i128(most_ns) * settings.ticks_per_second
+  })
+}
+
+fn any_two_rule_out(exchanges: [Exchange], rate: Int, settings: Settings) -> Bool {
+  exchanges.any(first => exchanges.any(second => rules_out(first, second, rate, settings)))
+}
+
+test "however they're held up, honest exchanges never give a rate that two of them rule out" (
+  gap_seconds: u16,
+  jam_percent: u8,
+  seed: u64,
+) {
+  network = Network {
+    least_delay_ns: 10 * ms,
+    jitter_ns: 4 * ms,
+    jam_percent: 20 + jam_percent % 50,
+  }
+
+  for settings in devices {
+    var world = World.new(settings, network, -87_000, seed), clock = DriftClock.new(settings)
+    var used = List<Exchange>()
+
+    // That's as many as the clock is sure to keep.
+    for _ in 0..17 {
+      before = clock.frequency_ppb()
+      next = world.exchange()
+      if clock.record(next) is :used { used.push(next) }
+      rate = clock.frequency_ppb()
+      expect rate == before or not any_two_rule_out(used, rate, settings)
+      world.change_temperature()
+      world.wait((Int(gap_seconds) + 1) * 1000 * ms)
+    }
   }
 }
