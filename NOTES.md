@@ -8,7 +8,8 @@
    the other samples wouldn't.
 5. Apart from steps, the clock never runs faster or slower than my limit allows.
 6. While the oscillator and the reference keep to my settings, the true time is within the
-   uncertainty that's reported.
+   uncertainty that's reported. That's so while the frequency waits, too.
+7. Honest exchanges never move the frequency to a rate that they themselves rule out.
 
 How they're read:
 - Past ticks (rule 2) are those up to the latest, which is the highest that the caller has passed in.
@@ -22,10 +23,17 @@ How they're read:
   exchange that's believed counts as one of the samples. So it can bring the first estimate one
   exchange sooner, or put it off by making honest ones look wild or slow.
 - The limit (rule 5) covers the drift correction and the slew together.
+- Two exchanges rule out a rate (rule 7) if it's more than `max_wander_ppb` from every steady rate that
+  fits them both, allowing for their round trips, the length of a tick and `reference_error_ns`. Any
+  two count that the clock has used and still keeps, the newest included.
+- The kept exchanges contradict each other if no oscillator that keeps within `max_wander_ppb` could
+  have given them all. Then rule 7 doesn't apply, and a false one is outvoted. A false one that doesn't
+  contradict the rest counts as honest, so it can make the frequency wait.
 
 ## Other rules
 - The first frequency comes with the fifth exchange, if they're far enough apart to say more than
-  `max_drift_ppb` does, though it may be rough.
+  `max_drift_ppb` does, though it may be rough. Only rule 7 makes it come later.
+- A measured rate that's ruled out isn't taken up, and the frequency stays as it was.
 - A relock steers by the second of its two exchanges, even if the first was more precise.
 - The local ticks in an exchange are trusted. Even one that's ignored moves the latest tick up to its
   `received_tick`, once the clock is set.

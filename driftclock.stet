@@ -19,7 +19,7 @@ import ./src/settings
 import ./src/timeline { Timeline }
 import ./src/tracker { Tracker, contradicts }
 import ./src/truth { Truth }
-import ./src/units { nanoticks_per_tick }
+import ./src/units { Rate, nanoticks_per_tick }
 
 pub type Exchange = sample.Exchange
 pub type RateLimit = units.RateLimit
@@ -71,7 +71,7 @@ pub type DriftClock { pub readonly settings: Settings, state: State? }
     }
   }
   claim every pub method { @settings == old @settings }
-  claim every pub method except [record] { @suspect() == (old self).suspect() }
+  claim every pub method except [record] { @state?.tracker == (old @state)?.tracker }
   // Only the caller can make the clock jump.
   claim every pub method except [accept_step] {
     every a: Tick {
@@ -137,7 +137,13 @@ pub fn DriftClock.record(edit self, exchange: Exchange) -> Verdict {
     }
   }
 
-  // The frequency only ever moves into the range that the other samples show, and does once it can.
+  claim every kept in @samples() {
+    Sample.of(exchange, @settings) == kept or (old self).samples().has(kept)
+  }
+
+  claim @frequency_ppb() == (old self).frequency_ppb() or not @refutes(@frequency_ppb())
+
+  // The frequency only ever moves into the range that the other samples show, and does once it may.
   claim every consensus: Consensus {
     every false_tick: Int {
       if consensus.is_sound(@settings) and (old self).rests_on(consensus, false_tick) {
@@ -146,7 +152,7 @@ pub fn DriftClock.record(edit self, exchange: Exchange) -> Verdict {
               and not consensus.admits(other, false_tick))
           and (consensus.has_rate(@frequency_ppb())
             or @frequency_ppb() == (old self).frequency_ppb()
-              and not (result is :used and @can_measure()))
+              and (result is not :used or not @can_measure() or @refutes_its_measurement()))
       }
     }
   }
@@ -336,7 +342,6 @@ pub fn DriftClock.forget_before(edit self, tick: Tick) {
     @remembers(past) == ((old self).remembers(past) and past >= min(tick, @latest()))
   }
 
-  claim @state?.tracker == (old @state)?.tracker
   claim @state?.timeline.current() == (old @state)?.timeline.current()
 
   if edit @state is some(state) { state.timeline.forget_before(tick) }

@@ -2,10 +2,11 @@
 
 import ./driftclock { DriftClock, Exchange, Reading, Settings, Tick, Verdict }
 import ./src/consensus { Consensus }
+import ./src/evidence { honest_samples_are_consistent, pair_allows, rules_out }
 import ./src/sample { Sample, are_in_turn, honest_exchange_holds }
 import ./src/tracker { contradicts, honest_samples_agree }
 import ./src/truth { Truth }
-import ./src/units { Margin }
+import ./src/units { Margin, Rate }
 
 // Every call that changes a clock.
 pub type Call = record(Exchange) | now(Tick) | accept_step | forget_before(Tick)
@@ -25,11 +26,13 @@ fn make(edit clock: DriftClock, call: Call) -> Verdict? {
 fn run(settings: Settings, calls: [Call]) -> DriftClock {
   claim result.settings == settings
   claim is_not_misled(result, calls) and is_with_the_consensus(result, calls)
+  claim keeps_only_samples_of(result, calls)
 
   var clock = DriftClock.new(settings)
   for call in calls {
     // A new clock starts this way, and every call keeps it so.
     invariant is_not_misled(clock, calls) and is_with_the_consensus(clock, calls)
+    invariant keeps_only_samples_of(clock, calls)
 
     _ = make(edit clock, call)
   }
@@ -59,6 +62,12 @@ spec fn is_with_the_consensus(clock: DriftClock, calls: [Call]) -> Bool {
           and (clock.frequency_ppb() == 0 or consensus.has_rate(clock.frequency_ppb()))
       }
     }
+  }
+}
+
+spec fn keeps_only_samples_of(clock: DriftClock, calls: [Call]) -> Bool {
+  every kept in clock.samples() {
+    any call in calls { call.sample(clock.settings) == kept }
   }
 }
 
@@ -221,6 +230,14 @@ pub fn honest_exchanges_give_no_rate_that_they_rule_out(
   before = clock.frequency_ppb()
   _ = clock.record(next)
   rate = clock.frequency_ppb()
+  proof honest_samples_are_consistent(clock.samples(), settings, truth)
+  prove rate == before or not rules_out(clock.samples(), rate, settings)
+  prove if clock.keeps(a) and clock.keeps(b) and are_against(a, b, rate, settings) {
+    rules_out(clock.samples(), rate, settings)
+  } by {
+    their_samples_rule_it_out(a, b, clock.samples(), rate, settings)
+  }
+
   proof_only(
     rate == before or not (clock.keeps(a) and clock.keeps(b) and are_against(a, b, rate, settings))
   )
@@ -236,8 +253,27 @@ spec fn are_against(a: Exchange, b: Exchange, rate: Int, settings: Settings) -> 
   ticks != 0 and least > most_ns * settings.ticks_per_second + 1
 }
 
+proof fn their_samples_rule_it_out(
+  a: Exchange,
+  b: Exchange,
+  samples: [Sample],
+  rate: Rate,
+  settings: Settings,
+) {
+  require are_against(a, b, rate, settings) and samples.size <= 1 << 48
+  require Sample.of(a, settings) is some(one) and samples.has(one)
+  require Sample.of(b, settings) is some(other) and samples.has(other)
+  claim rules_out(samples, rate, settings)
+
+  wander = settings.max_wander_ppb
+  if Sample.of(a, settings) is some(one) and Sample.of(b, settings) is some(other) {
+    prove not pair_allows(one, other, rate - wander, rate + wander, settings)
+  }
+}
+
 // Five exchanges give a frequency, if each waits for the drift to outgrow their doubt and none is
-// wild. From then on it's in the range of the rates between the exchanges, even if one is false.
+// wild, unless they could all be honest and two of them rule out the rate that they measure. From
+// then on it's in the range of the rates between the exchanges, even if one is false.
 pub fn five_exchanges_give_the_frequency(
   settings: Settings,
   five: [Exchange],
@@ -268,21 +304,24 @@ pub fn five_exchanges_give_the_frequency(
     invariant clock.settings == settings and clock.rests_on(consensus, false_tick)
     invariant clock.samples().size == at and is_collecting(clock, doubt)
     invariant at == 0 or clock.latest() == five[at - 1].received_tick
-    invariant if at == 5 { consensus.has_rate(clock.frequency_ppb()) }
+    invariant if at == 5 {
+      consensus.has_rate(clock.frequency_ppb()) or clock.refutes_its_measurement()
+    }
 
     if collect(edit clock, exchange, doubt, false_tick, consensus) is :wild {
       return proof_only(true)
     }
   }
 
+  spec must_wait = clock.refutes_its_measurement()
   for call in later {
     invariant clock.settings == settings and clock.rests_on(consensus, false_tick)
-    invariant consensus.has_rate(clock.frequency_ppb())
+    invariant must_wait or consensus.has_rate(clock.frequency_ppb())
 
     _ = make(edit clock, call)
   }
 
-  proof_only(consensus.has_rate(clock.frequency_ppb()))
+  proof_only(must_wait or consensus.has_rate(clock.frequency_ppb()))
 }
 
 // Records one of those five.
@@ -306,7 +345,10 @@ fn collect(
   claim clock.settings == old clock.settings and clock.rests_on(consensus, false_tick)
   claim clock.latest() == exchange.received_tick
   claim result is :wild or clock.samples().size == count + 1 and is_collecting(clock, doubt)
-  claim result is :wild or count < 4 or consensus.has_rate(clock.frequency_ppb())
+  claim result is :wild
+    or count < 4
+    or consensus.has_rate(clock.frequency_ppb())
+    or clock.refutes_its_measurement()
 
   spec settings = clock.settings
   spec before = clock.samples()

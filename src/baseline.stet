@@ -76,6 +76,9 @@ data Slope {
   margin: i128 where 0 <= it <= 1 << 107,
 }
 
+// The rate that the samples show, and the two slopes that it lies between.
+pub type Measurement { pub readonly rate: Rate, even: Slope, odd: Slope }
+
 pub fn Baseline.new() -> Baseline { Baseline { samples: [] } }
 
 pub fn Baseline.newest(self) -> Sample? { @samples.last() }
@@ -143,32 +146,41 @@ fn gap_before(samples: [Sample], at: Int) -> Int {
   samples[at].tick - samples[at - 1].tick
 }
 
-// Returns the frequency that the samples show, or `known` if they don't settle it.
+// Returns what the samples show, or none if they don't settle it.
 //
 // It measures twice, from samples at even positions and from those at odd ones. No sample is in
 // both, so one of the two is right whatever any one sample says. Where they differ, `end_to_end`
-// decides. The known rate mustn't, or a false sample could stop the frequency partway to the truth.
-pub fn Baseline.refine(self, known: Frequency, settings: Settings) -> Frequency {
-  claim if known.is_within(settings.max_drift_ppb) { result.is_within(settings.max_drift_ppb) }
-  claim if @samples.size < 4 { result == known }
+// decides. The old rate mustn't, or a false sample could stop the frequency partway to the truth.
+pub fn Baseline.measure(self, settings: Settings) -> Measurement? {
+  claim if result is some(found) {
+    @samples.size >= 4 and found.rate.abs() <= settings.max_drift_ppb
+  }
 
-  even = best_slope(@samples, 0) else return known
-  odd = best_slope(@samples, 1) else return known
+  even = try best_slope(@samples, 0)
+  odd = try best_slope(@samples, 1)
 
   // Such a measurement says less than the settings do.
   drift = i128(settings.max_drift_ppb)
   doubt = max(even.margin, odd.margin)
-  if doubt >= drift { return known }
+  if doubt >= drift { return none }
 
   // A third measurement that's far vaguer than these two would choose between them by its noise.
   // The first four samples are held to less, so that there's a frequency as soon as there can be.
   decider = end_to_end(@samples)
   wanted = if @samples.size == 4 { drift } else { min(doubt + settings.max_wander_ppb, drift) }
-  if not even.agrees_with(odd) and decider.margin >= 2 * wanted { return known }
+  if not even.agrees_with(odd) and decider.margin >= 2 * wanted { return none }
 
-  rate = Rate(median(even.rate, odd.rate, decider.rate).clamp(-drift, drift))
-  measured = max(even.furthest_from(rate), odd.furthest_from(rate)) + settings.max_wander_ppb
-  Frequency { rate, margin: Int(min(measured, drift + rate.abs())) }
+  Measurement {
+    rate: Rate(median(even.rate, odd.rate, decider.rate).clamp(-drift, drift)),
+    even,
+    odd,
+  }
+}
+
+// Gives any rate a margin that holds the truth, whichever of the two slopes is right.
+pub fn Measurement.frequency_at(self, rate: Rate, settings: Settings) -> Frequency {
+  measured = max(@even.furthest_from(rate), @odd.furthest_from(rate)) + settings.max_wander_ppb
+  Frequency { rate, margin: Int(min(measured, settings.max_drift_ppb + rate.abs())) }
 }
 
 // The middle one of the rates from the first three samples to the last three, with the widest of

@@ -2,7 +2,6 @@ import ./helpers { sample_at }
 import ./units { Margin, Offset }
 
 const crystal = Settings { ticks_per_second: 1000, max_wander_ppb: 400 }
-const unknown = Frequency.unknown(crystal)
 
 // Samples that are 1000 ticks apart, on a line.
 fn steady(count: Size, rate: Int, margin: Margin = 0) -> List<Sample> {
@@ -15,59 +14,63 @@ fn baseline_of(samples: [Sample]) -> Baseline {
   baseline
 }
 
+fn frequency_of(samples: [Sample]) -> Frequency? {
+  measurement = try baseline_of(samples).measure(crystal)
+  measurement.frequency_at(measurement.rate, crystal)
+}
+
 test "it takes four samples to measure the frequency" {
-  expect baseline_of(steady(each(0..4), 70)).refine(unknown, crystal) == unknown
-  expect baseline_of(steady(4, 70, margin: 5000)).refine(unknown, crystal)
-    == Frequency { rate: 70, margin: 5 + 2 + 400 }
+  expect frequency_of(steady(each(0..4), 70)) is none
+  expect frequency_of(steady(4, 70, margin: 5000)) == Frequency { rate: 70, margin: 5 + 2 + 400 }
 }
 
 test "samples that are too close together for their round trips measure nothing" {
-  expect baseline_of(steady(4, 70, margin: 200_000_000)).refine(unknown, crystal) == unknown
+  expect frequency_of(steady(4, 70, margin: 200_000_000)) is none
 }
 
-test "where the two measurements differ, the old frequency has no say, and the margin covers both" {
+test "where the two measurements differ, the third decides, and any rate's margin covers both" {
   var samples = steady(4, 70)
   samples[3].offset += 2000 * 20
-  baseline = baseline_of(samples)
-  expect [0, 80, 200].map(rate => baseline.refine(Frequency { ..unknown, rate }, crystal).rate)
-    == [70, 70, 70]
-  expect baseline.refine(unknown, crystal).margin == 20 + 2 + 400
+  expect frequency_of(samples) == Frequency { rate: 70, margin: 20 + 2 + 400 }
+  measurement = baseline_of(samples).measure(crystal) else panic("no measurement")
+  expect [0, 80, 200].map(rate => measurement.frequency_at(rate, crystal).margin - 2 - 400)
+    == [90, 10, 130]
 }
 
 test "the frequency stays within the drift that the settings allow" {
   side = each(-1, 1)
-  expect baseline_of(steady(4, side * 900_000)).refine(unknown, crystal)
+  expect frequency_of(steady(4, side * 900_000))
     == Frequency { rate: side * 200_000, margin: 400_000 }
 }
 
 test "samples with short round trips are preferred to a longer baseline" {
   var samples = steady(8, 70, margin: 1000)
   for at in [0, 1] { samples[at] = sample_at(at * 1000, 90_000, margin: 100_000) }
-  expect baseline_of(samples).refine(unknown, crystal).rate == 70
+  expect frequency_of(samples)?.rate == 70
 }
 
 test "no one sample moves a frequency that the rest agree with" (offset: Offset, margin: u32) {
   var samples = steady(8, 70, margin: 1000)
   at = each(0..8)
   samples[at] = sample_at(at * 1000, offset, margin)
-  expect baseline_of(samples).refine(Frequency { ..unknown, rate: 70 }, crystal).rate == 70
+  expect frequency_of(samples)?.rate == 70
 }
 
-test "no one sample stops the frequency short of what the rest show" (offset: Offset, known: Rate) {
+test "no one sample stops the frequency short of what the rest show" (offset: Offset) {
   var samples = steady(each(4..=8), 70, margin: 1000)
   at = each(0..samples.size)
   samples[at] = sample_at(at * 1000, offset, margin: 1000)
-  expect baseline_of(samples).refine(Frequency { ..unknown, rate: known }, crystal).rate == 70
+  expect frequency_of(samples)?.rate == 70
 }
 
 test "with no precise third measurement, the other two give a frequency only if they agree" {
   var samples = [0, 1, 2, 3, 100_000, 200_000].map(tick => sample_at(tick, tick * 70, 100_000))
-  expect baseline_of(samples).refine(unknown, crystal).rate == 70
+  expect frequency_of(samples)?.rate == 70
   at = each(4, 5)
   samples[at].offset += 200_000
-  expect 70 <= baseline_of(samples).refine(unknown, crystal).rate <= 72
+  expect frequency_of(samples)?.rate is some(70..=72)
   samples[at].offset += 1_800_000
-  expect baseline_of(samples).refine(unknown, crystal) == unknown
+  expect frequency_of(samples) is none
 }
 
 test "old samples go once the rest are precise enough" {
@@ -86,5 +89,5 @@ test "the baseline grows until it can measure a drift that's smaller than the wa
   precise = Settings { ..crystal, max_drift_ppb: 100, max_wander_ppb: 10_000 }
   var baseline = Baseline.new()
   for sample in steady(200, 70, margin: 2_000_000) { baseline.add(sample, precise) }
-  expect baseline.refine(Frequency.unknown(precise), precise).rate == 70
+  expect baseline.measure(precise)?.rate == 70
 }

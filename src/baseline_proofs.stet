@@ -2,12 +2,11 @@
 
 part of baseline
 
-// Whatever one sample says, the frequency either stays as it was or lands in any range that holds
-// every rate that the other samples show. The range has to reach the rates that the settings allow.
+// Whatever one sample says, a measured rate is in any range that holds every rate that the other
+// samples show. The range has to reach the rates that the settings allow.
 pub proof fn one_sample_is_outvoted(
   baseline: Baseline,
   liar: Size,
-  known: Frequency,
   low: Rate,
   high: Rate,
   settings: Settings,
@@ -15,9 +14,11 @@ pub proof fn one_sample_is_outvoted(
   require low <= settings.max_drift_ppb and -settings.max_drift_ppb <= high
   require others_agree(baseline.samples, liar, low, high)
     or others_measure(baseline.samples, liar, low, high, settings)
-
-  spec refined = baseline.refine(known, settings)
-  claim low <= refined.rate <= high or refined == known and not baseline.can_measure(settings)
+  claim if baseline.measure(settings) is some(found) {
+    low <= found.rate <= high
+  } else {
+    not baseline.can_measure(settings)
+  }
 
   samples = baseline.samples
   if baseline.can_measure(settings) {
@@ -49,18 +50,19 @@ pub proof fn one_sample_is_outvoted(
 pub proof fn follows_the_consensus(
   baseline: Baseline,
   false_tick: Int,
-  known: Frequency,
   settings: Settings,
   consensus: Consensus,
 ) {
   require consensus.is_sound(settings)
   require every sample in baseline.samples { consensus.admits(sample, false_tick) }
-
-  spec refined = baseline.refine(known, settings)
-  claim consensus.has_rate(refined.rate) or refined == known and not baseline.can_measure(settings)
+  claim if baseline.measure(settings) is some(found) {
+    consensus.has_rate(found.rate)
+  } else {
+    not baseline.can_measure(settings)
+  }
 
   liar = baseline.samples.find_where(sample => sample.tick == false_tick) else baseline.samples.size
-  one_sample_is_outvoted(baseline, liar, known, consensus.low, consensus.high, settings)
+  one_sample_is_outvoted(baseline, liar, consensus.low, consensus.high, settings)
 }
 
 proof fn is_precise_enough(baseline: Baseline, parity: Parity, settings: Settings) {
@@ -204,16 +206,18 @@ spec fn others_measure(
 }
 
 // The true frequency stays within the margin, even if the sample at one tick is false.
-pub proof fn refined_frequency_holds(
+pub proof fn measured_frequency_holds(
   baseline: Baseline,
   false_tick: Int,
-  known: Frequency,
+  rate: Rate,
   settings: Settings,
   truth: Truth,
 ) {
-  require truth.keeps_to(settings) and known.holds(truth)
+  require truth.keeps_to(settings)
   require every sample in baseline.samples { sample.tick == false_tick or sample.holds(truth) }
-  claim baseline.refine(known, settings).holds(truth)
+  claim if baseline.measure(settings) is some(found) {
+    found.frequency_at(rate, settings).holds(truth)
+  }
 
   samples = baseline.samples
   liar = samples.find_where(sample => sample.tick == false_tick) else samples.size

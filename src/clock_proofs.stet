@@ -74,6 +74,15 @@ internal spec fn DriftClock.can_measure(self) -> Bool {
   @state is some(state) and state.tracker.can_measure(@settings)
 }
 
+internal spec fn DriftClock.refutes(self, rate: Rate) -> Bool {
+  @state is some(state) and state.tracker.refutes(rate, @settings)
+}
+
+// Its samples could all be honest, and two of them rule out the rate that they measure.
+internal spec fn DriftClock.refutes_its_measurement(self) -> Bool {
+  @state is some(state) and state.tracker.refutes_its_measurement(@settings)
+}
+
 // The wild sample that a second one could still confirm.
 internal spec fn DriftClock.suspect(self) -> Sample? { @state?.tracker.suspect }
 

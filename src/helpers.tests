@@ -3,7 +3,7 @@ import ./sample { Sample }
 import ./units { Margin, Offset, Rate, Tick }
 
 pub fn sample_at(tick: Tick, offset: Offset, margin: Margin = 0) -> Sample {
-  Sample { sent_tick: tick, tick, offset, margin }
+  Sample { sent_tick: tick, tick, ticks_back: 0, offset, margin }
 }
 
 // An estimate that has no doubts.

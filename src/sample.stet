@@ -25,10 +25,16 @@ pub spec fn Exchange.doubt(self, settings: Settings) -> Int {
 
 // When the counter turned to `tick`, the reference was ahead of it by `offset`, give or take
 // `margin`. The margin is about half the round trip, and holds however that was split.
-pub data Sample { sent_tick: Tick, tick: Tick, offset: Offset, margin: Margin }
+// The reply had come `ticks_back` later.
+pub data Sample { sent_tick: Tick, tick: Tick, ticks_back: Tick, offset: Offset, margin: Margin }
 
 pub spec fn Sample.holds(self, truth: Truth) -> Bool {
   -@margin <= truth.offset_at(@tick) - @offset <= @margin
+}
+
+pub spec fn Sample.holds_at_both_ends(self, truth: Truth, settings: Settings) -> Bool {
+  truth.offset_at(@sent_tick) <= @most_at_start(settings)
+    and @least_at_end(settings) <= truth.offset_at(@end_tick())
 }
 
 // Returns none if the timestamps contradict each other: the reply came before the request, on
@@ -38,6 +44,16 @@ pub fn Sample.of(exchange: Exchange, settings: Settings) -> Sample? {
     sample.sent_tick == exchange.sent_tick
       and exchange.sent_tick <= sample.tick <= exchange.received_tick
       and sample.margin <= exchange.doubt(settings)
+  }
+
+  // The sample keeps what the timestamps say of each end, but for a nanotick of rounding.
+  claim if result is some(sample) {
+    per_ns = settings.ticks_per_second
+    latest = (exchange.reference_received_ns + settings.reference_error_ns) * per_ns
+    earliest = (exchange.reference_replied_ns - settings.reference_error_ns) * per_ns
+    sample.end_tick() == exchange.received_tick + 1
+      and 0 <= sample.sent_tick * 1_000_000_000 + sample.most_at_start(settings) - latest <= 1
+      and sample.end_tick() * 1_000_000_000 + sample.least_at_end(settings) == earliest
   }
 
   if exchange.received_tick < exchange.sent_tick { return none }
@@ -51,21 +67,36 @@ pub fn Sample.of(exchange: Exchange, settings: Settings) -> Sample? {
   // The reply may have come at the very end of its tick.
   ticks = i128(exchange.received_tick) + 1 - exchange.sent_tick
   ticks_out = ticks / 2
+  ticks_back = ticks - ticks_out
   middle = exchange.sent_tick + ticks_out
 
   // Neither message arrived before it left, which bounds the reference's time at the middle tick.
   longest_tick = nanoticks_per_tick + settings.max_drift_ppb
   latest = asked + reference_error + ticks_out * longest_tick
-  earliest = replied - reference_error - (ticks - ticks_out) * longest_tick
+  earliest = replied - reference_error - ticks_back * longest_tick
   if earliest > latest { return none }
 
   margin = (latest - earliest + 1) / 2
   Sample {
     sent_tick: exchange.sent_tick,
     tick: Int(middle),
+    ticks_back: Int(ticks_back),
     offset: earliest + margin - middle * nanoticks_per_tick,
     margin,
   }
+}
+
+// The tick after the one in which the reply came.
+pub fn Sample.end_tick(self) -> i128 { i128(@tick) + @ticks_back }
+
+// The most that the offset can have been at `sent_tick`, and the least at `end_tick`. These are
+// what the timestamps themselves say, without the drift that the margin allows for.
+pub fn Sample.most_at_start(self, settings: Settings) -> i128 {
+  @offset + @margin - i128(@tick - @sent_tick) * settings.max_drift_ppb
+}
+
+pub fn Sample.least_at_end(self, settings: Settings) -> i128 {
+  @offset - @margin + i128(@ticks_back) * settings.max_drift_ppb
 }
 
 // Whether this comes from a later request. A second copy of a reply doesn't, though it arrives

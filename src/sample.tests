@@ -8,7 +8,7 @@ fn exchange(sent_tick: Tick, asked: Int, replied: Int, received_tick: Tick) -> E
 
 test "the offset is NTP's, and the margin is half the time in transit" {
   expect Sample.of(exchange(100, 5140, 5160, 199), exact)
-    == Sample { sent_tick: 100, tick: 150, offset: 5000 * ns, margin: 40 * ns }
+    == Sample { sent_tick: 100, tick: 150, ticks_back: 50, offset: 5000 * ns, margin: 40 * ns }
 }
 
 test "the margin allows for drift during the exchange, and for the reference's own error" {
@@ -26,7 +26,7 @@ test "an exchange within one tick is good to half a tick" {
   expect Sample.of(exchange(3, 10 * 1_000_000_000, 10 * 1_000_000_000, 3), Settings {
     ticks_per_second: 1,
     max_drift_ppb: 0,
-  }) == Sample { sent_tick: 3, tick: 3, offset: 6_500_000_000, margin: 500_000_000 }
+  }) == Sample { sent_tick: 3, tick: 3, ticks_back: 1, offset: 6_500_000_000, margin: 500_000_000 }
 }
 
 test "timestamps that contradict each other give no sample" {
@@ -50,7 +50,7 @@ test "the true offset is within the margin, however the round trip is split" (
 }
 
 test "a second copy of a reply isn't after the first" {
-  first = Sample { sent_tick: 10, tick: 15, offset: 0, margin: 5 }
+  first = Sample { sent_tick: 10, tick: 15, ticks_back: 5, offset: 0, margin: 5 }
   expect not Sample { ..first, tick: 20 }.is_after(first)
   expect not Sample { ..first, sent_tick: 11 }.is_after(first)
   expect Sample { ..first, sent_tick: 11, tick: 16 }.is_after(first)

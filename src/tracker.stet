@@ -1,11 +1,13 @@
 // Decides which samples to believe, and keeps the best estimate of the reference.
 
-import ./baseline { Baseline, follows_the_consensus, refined_frequency_holds }
+import ./baseline { Baseline, follows_the_consensus, measured_frequency_holds }
 import ./consensus { Consensus }
 import ./estimate { Estimate, Frequency, holds_at_any_tick }
+import ./evidence { is_consistent, rules_out }
 import ./sample { Sample, are_in_turn }
 import ./settings { Settings }
 import ./truth { Truth }
+import ./units { Rate }
 
 // What became of an exchange. Only `used` and `relocked` change the clock.
 pub type Verdict =
@@ -66,6 +68,15 @@ pub spec fn Tracker.can_measure(self, settings: Settings) -> Bool {
   @baseline.can_measure(settings)
 }
 
+// The samples could all be honest, and two of them rule the rate out.
+pub spec fn Tracker.refutes(self, rate: Rate, settings: Settings) -> Bool {
+  rules_out(@samples(), rate, settings) and is_consistent(@samples(), settings)
+}
+
+pub spec fn Tracker.refutes_its_measurement(self, settings: Settings) -> Bool {
+  @baseline.measure(settings) is some(found) and @refutes(found.rate, settings)
+}
+
 pub spec fn Tracker.is_same_but_for_suspect(self, other: Tracker) -> Bool {
   @estimate == other.estimate and @baseline == other.baseline
 }
@@ -101,6 +112,12 @@ pub fn Tracker.record(edit self, sample: Sample, settings: Settings) -> Verdict 
   }
 
   claim if result is :used | :relocked { @estimate.anchor == sample }
+
+  claim every kept in @samples() { kept == sample or (old self).samples().has(kept) }
+
+  // The frequency never moves to a rate that the samples refute.
+  claim @estimate.frequency.rate == old @estimate.frequency.rate
+    or not @refutes(@estimate.frequency.rate, settings)
 
   claim if result is :used and (old self).samples().size < 5 {
     @samples() == (old self).samples() + [sample]
@@ -145,7 +162,9 @@ pub fn Tracker.record(edit self, sample: Sample, settings: Settings) -> Verdict 
         (@rests_on(consensus, false_tick) or not consensus.admits(sample, false_tick))
           and (consensus.has_rate(@estimate.frequency.rate)
             or @estimate.frequency.rate == old @estimate.frequency.rate
-              and not (result is :used and @can_measure(settings)))
+              and (result is not :used
+                or not @can_measure(settings)
+                or @refutes_its_measurement(settings)))
       }
     }
   }
@@ -203,34 +222,48 @@ fn Tracker.follow(edit self, sample: Sample, settings: Settings) {
     @baseline.add(anchor, settings)
   }
 
+  @estimate.anchor = sample
+  @suspect = none
+  @refine(settings)
+}
+
+// Takes up the rate that the baseline shows, unless the samples rule that out. Samples that
+// contradict each other get no such say, since a false one could rule out the truth.
+fn Tracker.refine(edit self, settings: Settings) {
   prove every truth: Truth {
     every false_tick: Int {
-      if truth.keeps_to(settings) and (old self).holds_but_for(false_tick, truth) {
-        @baseline.refine(@estimate.frequency, settings).holds(truth)
+      every rate: Rate {
+        if truth.keeps_to(settings)
+            and @holds_but_for(false_tick, truth)
+            and @baseline.measure(settings) is some(found) {
+          found.frequency_at(rate, settings).holds(truth)
+        }
       }
     }
   } by {
-    refined_frequency_holds(@baseline, false_tick, @estimate.frequency, settings, truth)
+    measured_frequency_holds(@baseline, false_tick, rate, settings, truth)
   }
 
   prove every consensus: Consensus {
     every false_tick: Int {
-      if consensus.is_sound(settings) and (old self).rests_on(consensus, false_tick) {
-        consensus.has_rate(@baseline.refine(@estimate.frequency, settings).rate)
-          or @baseline.refine(@estimate.frequency, settings) == @estimate.frequency
-            and not @can_measure(settings)
+      if consensus.is_sound(settings)
+          and every sample in @baseline.samples { consensus.admits(sample, false_tick) } {
+        if @baseline.measure(settings) is some(found) {
+          consensus.has_rate(found.rate)
+        } else {
+          not @can_measure(settings)
+        }
       }
     }
   } by {
-    follows_the_consensus(@baseline, false_tick, @estimate.frequency, settings, consensus)
+    follows_the_consensus(@baseline, false_tick, settings, consensus)
   }
 
-  @estimate = Estimate {
-    anchor: sample,
-    frequency: @baseline.refine(@estimate.frequency, settings),
-  }
-
-  @suspect = none
+  measurement = @baseline.measure(settings) else return
+  samples = @baseline.samples + [@estimate.anchor]
+  must_wait = rules_out(samples, measurement.rate, settings) and is_consistent(samples, settings)
+  rate = if must_wait { @estimate.frequency.rate } else { measurement.rate }
+  @estimate.frequency = measurement.frequency_at(rate, settings)
 }
 
 // Drops the anchor that two samples have contradicted. If either contradicts the baseline too, or

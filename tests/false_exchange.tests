@@ -54,16 +54,33 @@ test "in a noisy run, a false exchange doesn't hold an early guess in place" (se
   false_at = each(0..4)
   error_ns = each(-20 * ms, 20 * ms)
   var clock = DriftClock.new(millis), undisturbed = DriftClock.new(millis), rng = random.new(seed)
-  for n in 0..60 {
-    noise = rng.between(-noise_ns, noise_ns)
+  noises = List.filled_by(60, _ => rng.between(-noise_ns, noise_ns))
+
+  // How far the false exchange and one other, with their 20 ms of doubt, put the rate from the
+  // truth.
+  var push_ppb = 0
+  for n, noise in noises {
+    if n == false_at { continue }
+    hidden_ns = (error_ns - noise).abs() - 20 * ms
+    push_ppb = max(push_ppb, hidden_ns * 1000 / ((n - false_at).abs() * gap))
+  }
+
+  for n, noise in noises {
+    before = clock.frequency_ppb()
     _ = clock.record(exchange(n * gap, if n == false_at { error_ns } else { noise }))
     if n != false_at { _ = undisturbed.record(exchange(n * gap, noise)) }
     if n < 16 { continue }
 
     // That's the most that the noise can do to a rate that's measured over half of the run.
     allowed_ppb = 2 * noise_ns * 1000 / (n * gap / 2)
-    expect (clock.frequency_ppb() - drift_ppb).abs() <= allowed_ppb
     expect (undisturbed.frequency_ppb() - drift_ppb).abs() <= allowed_ppb
+
+    // It has to wait while that pair rules out such a rate, and the rest are too vague to
+    // contradict it.
+    vague_ppb = allowed_ppb + 20 * ms * 1000 / (n * gap / 2)
+    may_wait = -allowed_ppb <= push_ppb - millis.max_wander_ppb <= vague_ppb
+    expect (clock.frequency_ppb() - drift_ppb).abs() <= allowed_ppb
+      or may_wait and clock.frequency_ppb() == before
   }
 }
 

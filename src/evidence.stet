@@ -1,0 +1,92 @@
+// Works out which rates some samples rule out, and whether they contradict each other.
+
+import ./sample { Sample }
+import ./settings { Settings }
+import ./truth { Truth, drift_adds_up }
+import ./units { Rate }
+
+// Whether the rate is more than the wander from every steady rate that fits some two of them.
+pub fn rules_out(samples: [Sample], rate: Rate, settings: Settings) -> Bool {
+  not allows(samples, rate - settings.max_wander_ppb, rate + settings.max_wander_ppb, settings)
+}
+
+// Whether they could all be honest, which takes a range of rates that's no wider than the wander.
+pub fn is_consistent(samples: [Sample], settings: Settings) -> Bool {
+  claim result == any low: Rate {
+    allows(samples, low, low + settings.max_wander_ppb, settings)
+  }
+
+  // If any range will do, the highest that doesn't start too high will.
+  var highest: i128 = 999_999_999
+  for i, a in samples {
+    invariant highest <= 999_999_999 and leaves_out_no_range(highest, samples, settings)
+    invariant every done in samples[..i] { is_under(highest, done, samples, settings) }
+
+    for j, b in samples {
+      invariant highest <= 999_999_999 and leaves_out_no_range(highest, samples, settings)
+      invariant every done in samples[..i] { is_under(highest, done, samples, settings) }
+      invariant is_under(highest, a, samples[..j], settings)
+
+      ticks = ticks_between(a, b)
+      if ticks > 0 {
+        highest = min(highest, most_gained(a, b, settings).floor_div(ticks))
+      }
+    }
+  }
+
+  if highest < -999_999_999 { return false }
+  allows(samples, Int(highest), Int(highest) + settings.max_wander_ppb, settings)
+}
+
+// A rate, with or without the wander.
+pub type Limit = Int where -2_000_000_000 < it < 2_000_000_000
+
+// Whether every two of the samples fit an oscillator whose rate keeps between `low` and `high`.
+fn allows(samples: [Sample], low: Limit, high: Limit, settings: Settings) -> Bool {
+  samples.all(a => samples.all(b => pair_allows(a, b, low, high, settings)))
+}
+
+// If `b` came later, the pair puts a ceiling on the rate. Otherwise it puts a floor under it.
+pub fn pair_allows(a: Sample, b: Sample, low: Limit, high: Limit, settings: Settings) -> Bool {
+  ticks = ticks_between(a, b)
+  ticks == 0 or ticks * (if ticks > 0 { low } else { high }) <= most_gained(a, b, settings)
+}
+
+// From the end of `a` to the start of `b`, which may be backward.
+fn ticks_between(a: Sample, b: Sample) -> i128 { b.sent_tick - a.end_tick() }
+
+// The most that the reference can have gained on the counter over those ticks.
+fn most_gained(a: Sample, b: Sample, settings: Settings) -> i128 {
+  b.most_at_start(settings) - a.least_at_end(settings)
+}
+
+spec fn leaves_out_no_range(highest: i128, samples: [Sample], settings: Settings) -> Bool {
+  every low: Rate {
+    if allows(samples, low, low + settings.max_wander_ppb, settings) { low <= highest }
+  }
+}
+
+// The rate is under each ceiling that `a` and one of the others put on it.
+spec fn is_under(rate: i128, a: Sample, others: [Sample], settings: Settings) -> Bool {
+  every b in others {
+    ticks = ticks_between(a, b)
+    ticks <= 0 or rate <= most_gained(a, b, settings).floor_div(ticks)
+  }
+}
+
+// Honest samples never contradict each other.
+pub proof fn honest_samples_are_consistent(samples: [Sample], settings: Settings, truth: Truth) {
+  require truth.keeps_to(settings) and samples.size <= 1 << 48
+  require every sample in samples { sample.holds_at_both_ends(truth, settings) }
+  claim is_consistent(samples, settings)
+
+  low = truth.least_drift
+  high = low + settings.max_wander_ppb
+  prove every a in samples {
+    every b in samples { pair_allows(a, b, low, high, settings) }
+  } by {
+    drift_adds_up(truth, settings, min(a.end_tick(), b.sent_tick), max(a.end_tick(), b.sent_tick))
+  }
+
+  prove allows(samples, low, high, settings)
+}
