@@ -54,6 +54,52 @@ test "a false exchange that contradicts the rest can't make the frequency wait" 
   }
 }
 
+const gap = 64_000
+
+// The reference jumps by a second at exchange 100, and the four after it are a little lopsided.
+fn around_a_jump(n: Int) -> Exchange {
+  out = if n is 101 | 102 { 14 } else { 10 }
+  back = if n is 103 | 104 { 14 } else { 10 }
+  exchange(n * gap, out, back, ahead_ns: if n >= 100 { 1000 * ms } else { 0 })
+}
+
+test "a jump in the reference doesn't spoil a good frequency" {
+  var clock = DriftClock.new(millis)
+  for n in 0..=105 {
+    expect clock.record(around_a_jump(n)) == match n {
+      100 => :wild
+      101 => :relocked
+      else => :used
+    }
+
+    if n >= 99 { expect clock.frequency_ppb() == -20_000 }
+  }
+
+  tick = 105 * gap + day
+  expect (clock.now(tick).time_ns - true_time(tick) - 1000 * ms).abs() <= 10 * ms
+}
+
+test "after a jump, the clock becomes sure of its frequency again" {
+  var clock = DriftClock.new(millis)
+  for n in 0..=199 {
+    _ = clock.record(around_a_jump(n))
+    if n >= 99 { expect (clock.frequency_ppb() + 20_000).abs() <= 10_000 }
+  }
+
+  expect clock.now(199 * gap + day).uncertainty_ns < 2000 * ms
+}
+
+test "an oscillator that changes as the reference jumps is measured again" {
+  var clock = DriftClock.new(millis)
+  for n in 0..=139 {
+    // From exchange 100 on, each tick is 60 ns shorter.
+    ahead_ns = if n >= 100 { 1000 * ms - ((n - 100) * gap + 10) * 60 } else { 0 }
+    _ = clock.record(exchange(n * gap, ahead_ns: ahead_ns))
+  }
+
+  expect (clock.frequency_ppb() + 80_000).abs() <= 1000
+}
+
 const devices: List<Settings> = [
   millis,
   Settings { ticks_per_second: 1, max_wander_ppb: 2000 },
