@@ -271,6 +271,34 @@ proof fn their_samples_rule_it_out(
   }
 }
 
+// A jump in the reference doesn't spoil a good frequency. If the oscillator does run at that rate
+// when measuring starts again, honest exchanges never take it more than the wander from the truth.
+pub fn relock_keeps_a_good_frequency(
+  edit clock: DriftClock,
+  relocking: Exchange,
+  calls: [Call],
+  truth: ProofOnly<Truth>,
+) -> ProofOnly<Bool> {
+  proved require truth.keeps_to(clock.settings) and truth.allows(relocking, clock.settings)
+  proved require every call in calls { call.is_honest(clock.settings, truth) }
+  proved require clock.frequency_ppb() != 0 and truth.is_near(clock.frequency_ppb(), 0)
+  claim result
+
+  spec settings = clock.settings
+  if clock.record(relocking) is not :relocked { return proof_only(true) }
+  spec starts_again = clock.samples().size == 1
+  for call in calls {
+    invariant clock.settings == settings
+    invariant if starts_again {
+      truth.is_near(clock.frequency_ppb(), settings.max_wander_ppb)
+    }
+
+    _ = make(edit clock, call)
+  }
+
+  proof_only(not starts_again or truth.is_near(clock.frequency_ppb(), settings.max_wander_ppb))
+}
+
 // Five exchanges give a frequency, if each waits for the drift to outgrow their doubt and none is
 // wild, unless they could all be honest and two of them rule out the rate that they measure. From
 // then on it's in the range of the rates between the exchanges, even if one is false.

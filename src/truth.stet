@@ -21,6 +21,11 @@ pub spec fn Truth.keeps_to(self, settings: Settings) -> Bool {
     and every drift in @drifts { @least_drift <= drift <= @most_drift }
 }
 
+// The rate is no more than `margin` outside the range over which the drift wanders.
+pub spec fn Truth.is_near(self, rate: Int, margin: Int) -> Bool {
+  @least_drift - margin <= rate <= @most_drift + margin
+}
+
 // How far the reference was ahead of the counter when a tick began.
 pub spec fn Truth.offset_at(self, tick: Int) -> Int {
   if tick <= 0 { return @origin }

@@ -156,3 +156,52 @@ test "however they're held up, honest exchanges never give a rate that two of th
     }
   }
 }
+
+// How much longer than 10 ticks each message takes.
+data Delay { out: u8, back: u8 }
+
+test "after any jump, the frequency stays until it's ruled out or the new one is precise" (
+  change_ppm: i8,
+  gap_seconds: u8,
+  delays: [Delay; 12],
+) {
+  // A frequency that was measured to be 0 is as good as any other.
+  old_ppm = each(0, -20)
+  new_ppm = old_ppm + each(0, Int(change_ppm))
+  var clock = DriftClock.new(millis), tick = 0
+  for n in 0..20 {
+    tick = n * hour
+    _ = clock.record(exchange(tick, ahead_ns: (tick + 10) * (old_ppm + 20)))
+  }
+
+  // The reference may jump again before the clock has measured anything.
+  changed_at = tick
+  var jump_ns = 0, since = List<Exchange>(), is_replaced = false
+  second_jump_at = each(none, some(3))
+  for n, delay in delays[..] + List.filled(12, Delay { out: 0, back: 0 }) {
+    if n == 0 or n == second_jump_at { jump_ns += 5000 * ms }
+    tick += if n < delays.size { (Int(gap_seconds) + 1) * 1000 } else { hour }
+    arrived = tick + 10 + delay.out
+    ahead_ns = jump_ns + arrived * (old_ppm + 20) + (arrived - changed_at) * (new_ppm - old_ppm)
+    next = exchange(tick, 10 + Int(delay.out), 10 + Int(delay.back), ahead_ns)
+    verdict = clock.record(next)
+    if verdict is :relocked { since.clear() }
+    if verdict is :used | :relocked { since.push(next) }
+
+    if not is_replaced and clock.frequency_ppb() != old_ppm * 1000 {
+      is_replaced = true
+      expect any_two_rule_out(since, old_ppm * 1000, millis)
+        or (clock.frequency_ppb() - new_ppm * 1000).abs() <= millis.max_wander_ppb
+    }
+
+    // Whether or not the frequency waits, the uncertainty holds the time until the next jump.
+    if verdict is :used | :relocked {
+      var offline = copy clock
+      reading = offline.now(arrived + day)
+      time = true_time(arrived + day) + ahead_ns + day * (new_ppm + 20)
+      expect (reading.time_ns - time).abs() <= reading.uncertainty_ns
+    }
+  }
+
+  expect (clock.frequency_ppb() - new_ppm * 1000).abs() <= 1000
+}
