@@ -10,6 +10,7 @@
 6. While the oscillator and the reference keep to my settings, the true time is within the
    uncertainty that's reported. That's so while the frequency waits, too.
 7. Honest exchanges never move the frequency to a rate that they themselves rule out.
+8. After a relock, a measured frequency is only replaced once it's ruled out, or the new one is precise.
 
 How they're read:
 - Past ticks (rule 2) are those up to the latest, which is the highest that the caller has passed in.
@@ -29,6 +30,10 @@ How they're read:
 - The kept exchanges contradict each other if no oscillator that keeps within `max_wander_ppb` could
   have given them all. Then rule 7 doesn't apply, and a false one is outvoted. A false one that doesn't
   contradict the rest counts as honest, so it can make the frequency wait.
+- Rule 8 applies when measuring starts again, which is after a relock that contradicts the older
+  exchanges or the frequency. Only the exchanges since then count. They're precise once two pairs that
+  share no exchange each give the rate to within `max_wander_ppb`. If they contradict each other, they
+  have to rule the frequency out whichever one is left out.
 
 ## Other rules
 - The first frequency comes with the fifth exchange, if they're far enough apart to say more than
@@ -46,7 +51,7 @@ How they're read:
   enough apart to say more than that setting does.
 - Where the exchanges disagree about the frequency, and only ones that are close together or held up
   could settle it, the frequency stays as it was until better ones come.
-- After a relock that contradicts the older exchanges or the frequency, the uncertainty grows at the
-  worst rate that the settings allow, until the frequency has been measured again.
+- When measuring starts again, the uncertainty grows at the worst rate that the settings allow, until
+  there's a new measurement. That narrows it even if the frequency has to stay.
 - `accept_step` counts as a step even if there was nothing to correct.
 - `forget_before` never forgets the latest tick.

@@ -14,6 +14,7 @@ part src/clock_proofs
 import ./src/consensus { Consensus }
 import ./src/correction { lag_runs_out }
 import ./src/estimate { holds_at_any_tick }
+import ./src/evidence { rules_out }
 import ./src/sample { Sample, are_in_turn, honest_exchange_holds }
 import ./src/settings
 import ./src/timeline { Timeline }
@@ -56,6 +57,7 @@ pub type DriftClock { pub readonly settings: Settings, state: State? }
   claim if @state is some(state) and state.tracker.samples().size < 5 {
     state.tracker.estimate.frequency.margin >= @settings.max_drift_ppb
   }
+  claim if @source() is :nominal { @frequency_ppb() == 0 }
   // A past tick always converts to the same time, until the caller has it forgotten.
   claim every pub method except [forget_before] {
     every tick: Tick {
@@ -143,6 +145,33 @@ pub fn DriftClock.record(edit self, exchange: Exchange) -> Verdict {
 
   claim @frequency_ppb() == (old self).frequency_ppb() or not @refutes(@frequency_ppb())
 
+  // When measuring starts again, a frequency that was measured stays until the samples since then
+  // rule it out, or are precise.
+  spec source = (old self).source()
+  claim if @starts_again(result) and source is not :nominal { @source() is :carried_over }
+  claim if @source() is :carried_over {
+    (source is :carried_over or @starts_again(result))
+      and @frequency_ppb() == (old self).frequency_ppb()
+  } else {
+    source is not :carried_over
+      or rules_out(@samples(), (old self).frequency_ppb(), @settings)
+      or @is_precise()
+  }
+
+  // So honest exchanges keep a good one good.
+  claim every truth: Truth {
+    if truth.keeps_to(@settings) and (old self).has_good_rate(truth) {
+      @has_good_rate(truth)
+        or Sample.of(exchange, @settings) is not none and not truth.allows(exchange, @settings)
+    }
+  }
+
+  claim every truth: Truth {
+    if truth.keeps_to(@settings) and truth.allows(exchange, @settings) and @starts_again(result) {
+      @has_good_rate(truth) or source is :nominal or not truth.is_near(@frequency_ppb(), 0)
+    }
+  }
+
   // The frequency only ever moves into the range that the other samples show, and does once it may.
   claim every consensus: Consensus {
     every false_tick: Int {
@@ -152,7 +181,10 @@ pub fn DriftClock.record(edit self, exchange: Exchange) -> Verdict {
               and not consensus.admits(other, false_tick))
           and (consensus.has_rate(@frequency_ppb())
             or @frequency_ppb() == (old self).frequency_ppb()
-              and (result is not :used or not @can_measure() or @refutes_its_measurement()))
+              and (result is not :used
+                or not @can_measure()
+                or @refutes_its_measurement()
+                or @holds_over()))
       }
     }
   }
@@ -193,6 +225,15 @@ pub fn DriftClock.record(edit self, exchange: Exchange) -> Verdict {
     }
   }
 
+  // An honest one that steers it puts it right again.
+  claim every truth: Truth {
+    every false_tick: Int {
+      if (old self).holds_but_for(false_tick, truth) and truth.allows(exchange, @settings) {
+        result is not :used | :relocked or @estimate_holds(truth)
+      }
+    }
+  }
+
   // A clock that hasn't been misled never takes an honest exchange for a false one.
   claim every truth: Truth {
     if (old self).holds(truth) and truth.allows(exchange, @settings) {
@@ -204,8 +245,7 @@ pub fn DriftClock.record(edit self, exchange: Exchange) -> Verdict {
   claim every truth: Truth {
     every since: Int {
       if (old self).holds_after(since, truth) {
-        @holds_after(since, truth)
-          or result is :used | :relocked and not (@state?.tracker.estimate.holds(truth) else false)
+        @holds_after(since, truth) or result is :used | :relocked and not @estimate_holds(truth)
       }
     }
   }
@@ -213,7 +253,7 @@ pub fn DriftClock.record(edit self, exchange: Exchange) -> Verdict {
   measured = Sample.of(exchange, @settings)
   prove every truth: Truth {
     if truth.keeps_to(@settings) and truth.allows(exchange, @settings) {
-      measured is some(honest) and honest.holds(truth)
+      measured is some(honest) and honest.is_honest(truth, @settings)
     }
   } by {
     honest_exchange_holds(exchange, @settings, truth)

@@ -128,14 +128,7 @@ pub fn uncertainty_recovers(
     invariant clock.holds_but_for(false_tick, truth)
     invariant clock.holds_after(since, truth)
 
-    proof {
-      if call is :record(exchange) and truth.allows(exchange, settings) {
-        honest_exchange_holds(exchange, settings, truth)
-      }
-    }
-
     _ = make(edit clock, call)
-    prove clock.holds_but_for(false_tick, truth)
   }
 
   reading = clock.time_at(tick) catch _ { return proof_only(true) }
@@ -281,17 +274,15 @@ pub fn relock_keeps_a_good_frequency(
 ) -> ProofOnly<Bool> {
   proved require truth.keeps_to(clock.settings) and truth.allows(relocking, clock.settings)
   proved require every call in calls { call.is_honest(clock.settings, truth) }
-  proved require clock.frequency_ppb() != 0 and truth.is_near(clock.frequency_ppb(), 0)
+  proved require clock.source() is not :nominal and truth.is_near(clock.frequency_ppb(), 0)
   claim result
 
   spec settings = clock.settings
-  if clock.record(relocking) is not :relocked { return proof_only(true) }
-  spec starts_again = clock.samples().size == 1
+  verdict = clock.record(relocking)
+  spec starts_again = clock.starts_again(verdict)
   for call in calls {
     invariant clock.settings == settings
-    invariant if starts_again {
-      truth.is_near(clock.frequency_ppb(), settings.max_wander_ppb)
-    }
+    invariant if starts_again { clock.has_good_rate(truth) }
 
     _ = make(edit clock, call)
   }
@@ -395,11 +386,14 @@ fn collect(
 
 spec fn is_collecting(clock: DriftClock, doubt: Margin) -> Bool {
   samples = clock.samples()
-  clock.suspect() is none and are_in_turn(samples) and every at, sample in samples {
-    sample.margin <= doubt
-      and sample.sent_tick <= sample.tick <= clock.latest()
-      and (at == 0 or is_long_enough(sample.tick - samples[at - 1].tick, doubt, clock.settings))
-  }
+  clock.suspect() is none
+    and clock.source() is not :carried_over
+    and are_in_turn(samples)
+    and every at, sample in samples {
+      sample.margin <= doubt
+        and sample.sent_tick <= sample.tick <= clock.latest()
+        and (at == 0 or is_long_enough(sample.tick - samples[at - 1].tick, doubt, clock.settings))
+    }
 }
 
 // The 2 is for rounding.

@@ -34,6 +34,11 @@ pub spec fn Baseline.can_measure(self, settings: Settings) -> Bool {
     and every at in 0..3 { are_apart(@samples[at], @samples[at + span], deciding) }
 }
 
+// There's an even pair and an odd pair that each give the rate to within the wander.
+pub spec fn Baseline.is_precise(self, settings: Settings) -> Bool {
+  measures_to(@samples, settings.max_wander_ppb + 1)
+}
+
 spec fn Baseline.deciding_margin(self, settings: Settings) -> Int {
   drift = settings.max_drift_ppb
   2 * if @samples.size == 4 { drift } else { min(settings.max_wander_ppb, drift) }
@@ -93,6 +98,7 @@ pub fn Baseline.add(edit self, sample: Sample, settings: Settings) {
 
   // Making room never makes the measurement vaguer, unless it stays well within the wander.
   claim if old @samples.size == capacity { is_as_sharp(@samples, old @samples, settings) }
+  claim if (old self).is_precise(settings) { @is_precise(settings) }
 
   @samples.push(sample)
   if @samples.size > capacity { _ = @samples.remove(least_useful(@samples, settings)) }
@@ -156,6 +162,8 @@ pub fn Baseline.measure(self, settings: Settings) -> Measurement? {
     @samples.size >= 4 and found.rate.abs() <= settings.max_drift_ppb
   }
 
+  claim if result is some(found) { found.is_precise(settings) == @is_precise(settings) }
+
   even = try best_slope(@samples, 0)
   odd = try best_slope(@samples, 1)
 
@@ -175,6 +183,11 @@ pub fn Baseline.measure(self, settings: Settings) -> Measurement? {
     even,
     odd,
   }
+}
+
+// Both slopes give the rate to within the wander, so it doesn't rest on any one sample.
+pub fn Measurement.is_precise(self, settings: Settings) -> Bool {
+  max(@even.margin, @odd.margin) <= settings.max_wander_ppb
 }
 
 // Gives any rate a margin that holds the truth, whichever of the two slopes is right.

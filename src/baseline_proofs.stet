@@ -232,6 +232,24 @@ pub proof fn measured_frequency_holds(
   if best_slope(samples, 1 - liar % 2) is some(honest) { prove honest.holds(truth) }
 }
 
+// What honest samples measure precisely is within the wander of the truth.
+pub proof fn precise_rate_is_near(baseline: Baseline, settings: Settings, truth: Truth) {
+  require truth.keeps_to(settings) and every sample in baseline.samples { sample.holds(truth) }
+  claim if baseline.measure(settings) is some(found) and found.is_precise(settings) {
+    truth.is_near(found.rate, settings.max_wander_ppb)
+  }
+
+  samples = baseline.samples
+  prove every j in 0..samples.size {
+    every i in 0..j { slope(samples[i], samples[j]).holds(truth) }
+  } by {
+    slope_holds(samples[i], samples[j], settings, truth)
+  }
+
+  if best_slope(samples, 0) is some(even) { prove even.holds(truth) }
+  if best_slope(samples, 1) is some(odd) { prove odd.holds(truth) }
+}
+
 // The margin reaches the range over which the drift wanders.
 spec fn Slope.holds(self, truth: Truth) -> Bool {
   @rate - @margin <= truth.most_drift and truth.least_drift <= @rate + @margin

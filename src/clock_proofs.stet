@@ -24,6 +24,10 @@ internal spec fn DriftClock.holds_after(self, since: Int, truth: Truth) -> Bool 
   @state is some(state) and state.timeline.holds_after(since, truth)
 }
 
+internal spec fn DriftClock.estimate_holds(self, truth: Truth) -> Bool {
+  @state is some(state) and state.tracker.estimate.holds(truth)
+}
+
 // The reference's time when a tick begins, as the clock now estimates it, in nanoticks.
 internal spec fn DriftClock.estimate_at(self, tick: Tick) -> Int {
   state = @state else return 0
@@ -81,6 +85,24 @@ internal spec fn DriftClock.refutes(self, rate: Rate) -> Bool {
 // Its samples could all be honest, and two of them rule out the rate that they measure.
 internal spec fn DriftClock.refutes_its_measurement(self) -> Bool {
   @state is some(state) and state.tracker.refutes_its_measurement(@settings)
+}
+
+internal spec fn DriftClock.source(self) -> tracker.Source { @state?.tracker.source else :nominal }
+
+internal spec fn DriftClock.starts_again(self, verdict: Verdict) -> Bool {
+  @state is some(state) and state.tracker.starts_again(verdict)
+}
+
+internal spec fn DriftClock.is_precise(self) -> Bool {
+  @state is some(state) and state.tracker.is_precise(@settings)
+}
+
+internal spec fn DriftClock.holds_over(self) -> Bool {
+  @state is some(state) and state.tracker.holds_over(@settings)
+}
+
+internal spec fn DriftClock.has_good_rate(self, truth: Truth) -> Bool {
+  @state is some(state) and state.tracker.has_good_rate(truth, @settings)
 }
 
 // The wild sample that a second one could still confirm.

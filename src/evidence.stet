@@ -10,6 +10,20 @@ pub fn rules_out(samples: [Sample], rate: Rate, settings: Settings) -> Bool {
   not allows(samples, rate - settings.max_wander_ppb, rate + settings.max_wander_ppb, settings)
 }
 
+// The same, but where they contradict each other, no one of them can rule it out against the rest.
+pub fn tells_against(samples: [Sample], rate: Rate, settings: Settings) -> Bool {
+  claim if result { rules_out(samples, rate, settings) }
+  claim if is_consistent(samples, settings) { result == rules_out(samples, rate, settings) }
+
+  if not rules_out(samples, rate, settings) { return false }
+  if is_consistent(samples, settings) { return true }
+  for at in 0..samples.size {
+    if not rules_out(samples[..at] + samples[at + 1..], rate, settings) { return false }
+  }
+
+  true
+}
+
 // Whether they could all be honest, which takes a range of rates that's no wider than the wander.
 pub fn is_consistent(samples: [Sample], settings: Settings) -> Bool {
   claim result == any low: Rate {
@@ -81,12 +95,39 @@ pub proof fn honest_samples_are_consistent(samples: [Sample], settings: Settings
   claim is_consistent(samples, settings)
 
   low = truth.least_drift
-  high = low + settings.max_wander_ppb
+  truth_is_allowed(samples, low, low + settings.max_wander_ppb, settings, truth)
+}
+
+// Nor do they rule out a rate that the oscillator may run at.
+pub proof fn true_rate_is_not_ruled_out(
+  samples: [Sample],
+  rate: Rate,
+  settings: Settings,
+  truth: Truth,
+) {
+  require truth.keeps_to(settings) and truth.is_near(rate, 0) and samples.size <= 1 << 48
+  require every sample in samples { sample.holds_at_both_ends(truth, settings) }
+  claim not rules_out(samples, rate, settings)
+
+  wander = settings.max_wander_ppb
+  truth_is_allowed(samples, rate - wander, rate + wander, settings, truth)
+}
+
+proof fn truth_is_allowed(
+  samples: [Sample],
+  low: Limit,
+  high: Limit,
+  settings: Settings,
+  truth: Truth,
+) {
+  require truth.keeps_to(settings) and low <= truth.least_drift and truth.most_drift <= high
+  require samples.size <= 1 << 48
+    and every sample in samples { sample.holds_at_both_ends(truth, settings) }
+  claim allows(samples, low, high, settings)
+
   prove every a in samples {
     every b in samples { pair_allows(a, b, low, high, settings) }
   } by {
     drift_adds_up(truth, settings, min(a.end_tick(), b.sent_tick), max(a.end_tick(), b.sent_tick))
   }
-
-  prove allows(samples, low, high, settings)
 }

@@ -37,6 +37,10 @@ pub spec fn Sample.holds_at_both_ends(self, truth: Truth, settings: Settings) ->
     and @least_at_end(settings) <= truth.offset_at(@end_tick())
 }
 
+pub spec fn Sample.is_honest(self, truth: Truth, settings: Settings) -> Bool {
+  @holds(truth) and @holds_at_both_ends(truth, settings)
+}
+
 // Returns none if the timestamps contradict each other: the reply came before the request, on
 // either side, or the reference held the request for longer than the whole exchange took.
 pub fn Sample.of(exchange: Exchange, settings: Settings) -> Sample? {
@@ -112,7 +116,7 @@ pub spec fn are_in_turn(samples: [Sample]) -> Bool {
 // An honest exchange always gives a sample, and that holds the true time.
 pub proof fn honest_exchange_holds(exchange: Exchange, settings: Settings, truth: Truth) {
   require truth.keeps_to(settings) and truth.allows(exchange, settings)
-  claim Sample.of(exchange, settings) is some(sample) and sample.holds(truth)
+  claim Sample.of(exchange, settings) is some(sample) and sample.is_honest(truth, settings)
 
   ticks = exchange.received_tick + 1 - exchange.sent_tick
   middle = exchange.sent_tick + ticks / 2

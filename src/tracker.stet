@@ -1,9 +1,11 @@
 // Decides which samples to believe, and keeps the best estimate of the reference.
 
-import ./baseline { Baseline, follows_the_consensus, measured_frequency_holds }
+import ./baseline {
+  Baseline, follows_the_consensus, measured_frequency_holds, precise_rate_is_near,
+}
 import ./consensus { Consensus }
 import ./estimate { Estimate, Frequency, holds_at_any_tick }
-import ./evidence { is_consistent, rules_out }
+import ./evidence { is_consistent, rules_out, tells_against, true_rate_is_not_ruled_out }
 import ./sample { Sample, are_in_turn }
 import ./settings { Settings }
 import ./truth { Truth }
@@ -26,8 +28,17 @@ pub type Verdict =
   // it's the estimate that was wrong, and the clock now steers by this.
   | relocked
 
+// Where the frequency's rate came from.
+pub type Source =
+  // Nothing has been measured, so it's 0.
+  | nominal
+  | measured
+  // It was measured before a relock emptied the baseline.
+  | carried_over
+
 pub type Tracker {
   pub readonly estimate: Estimate,
+  pub readonly source: Source = :nominal,
   // The earlier anchors. An anchor only joins them once a later one agrees with it, so a sample
   // that slips in when the estimate is vague is dropped unused if the next two contradict it.
   baseline: Baseline = Baseline.new(),
@@ -68,6 +79,8 @@ pub spec fn Tracker.can_measure(self, settings: Settings) -> Bool {
   @baseline.can_measure(settings)
 }
 
+pub spec fn Tracker.is_precise(self, settings: Settings) -> Bool { @baseline.is_precise(settings) }
+
 // The samples could all be honest, and two of them rule the rate out.
 pub spec fn Tracker.refutes(self, rate: Rate, settings: Settings) -> Bool {
   rules_out(@samples(), rate, settings) and is_consistent(@samples(), settings)
@@ -77,8 +90,30 @@ pub spec fn Tracker.refutes_its_measurement(self, settings: Settings) -> Bool {
   @baseline.measure(settings) is some(found) and @refutes(found.rate, settings)
 }
 
+// The rate is from before a relock, and the samples since are too vague to replace it.
+pub spec fn Tracker.holds_over(self, settings: Settings) -> Bool {
+  @source is :carried_over
+    and not @is_precise(settings)
+    and not tells_against(@samples(), @estimate.frequency.rate, settings)
+}
+
+// All that it has kept is true. Its rate is a true one that's carried over, or else it's near the
+// truth and only precise measurements are to come.
+pub spec fn Tracker.has_good_rate(self, truth: Truth, settings: Settings) -> Bool {
+  rate = @estimate.frequency.rate
+  @estimate.frequency.holds(truth)
+    and (every sample in @samples() { sample.is_honest(truth, settings) })
+    and (@source is :carried_over and truth.is_near(rate, 0)
+      or @is_precise(settings) and truth.is_near(rate, settings.max_wander_ppb))
+}
+
+// The sample that got this verdict is the only one that's kept, so measuring starts again.
+pub spec fn Tracker.starts_again(self, verdict: Verdict) -> Bool {
+  verdict is :relocked and @samples().size == 1
+}
+
 pub spec fn Tracker.is_same_but_for_suspect(self, other: Tracker) -> Bool {
-  @estimate == other.estimate and @baseline == other.baseline
+  @estimate == other.estimate and @source == other.source and @baseline == other.baseline
 }
 
 pub fn Tracker.new(first: Sample, settings: Settings) -> Tracker {
@@ -118,6 +153,28 @@ pub fn Tracker.record(edit self, sample: Sample, settings: Settings) -> Verdict 
   // The frequency never moves to a rate that the samples refute.
   claim @estimate.frequency.rate == old @estimate.frequency.rate
     or not @refutes(@estimate.frequency.rate, settings)
+
+  // A relock that starts the measuring again carries over a rate that was measured.
+  claim if @starts_again(result) {
+    @source == if old @source is :nominal { :nominal } else { :carried_over }
+      and @estimate.frequency.margin == settings.max_drift_ppb + @estimate.frequency.rate.abs()
+  }
+
+  claim @source is :measured or @estimate.frequency.rate == old @estimate.frequency.rate
+  claim @starts_again(result) or @source == old @source or @source is :measured
+
+  // That stays until the samples since then rule it out, or are precise.
+  claim if old @source is :carried_over and @source is not :carried_over {
+    rules_out(@samples(), old @estimate.frequency.rate, settings) or @is_precise(settings)
+  }
+
+  claim every truth: Truth {
+    if truth.keeps_to(settings)
+        and (old self).has_good_rate(truth, settings)
+        and sample.is_honest(truth, settings) {
+      @has_good_rate(truth, settings)
+    }
+  }
 
   claim if result is :used and (old self).samples().size < 5 {
     @samples() == (old self).samples() + [sample]
@@ -164,7 +221,8 @@ pub fn Tracker.record(edit self, sample: Sample, settings: Settings) -> Verdict 
             or @estimate.frequency.rate == old @estimate.frequency.rate
               and (result is not :used
                 or not @can_measure(settings)
-                or @refutes_its_measurement(settings)))
+                or @refutes_its_measurement(settings)
+                or @holds_over(settings)))
       }
     }
   }
@@ -228,7 +286,8 @@ fn Tracker.follow(edit self, sample: Sample, settings: Settings) {
 }
 
 // Takes up the rate that the baseline shows, unless the samples rule that out. Samples that
-// contradict each other get no such say, since a false one could rule out the truth.
+// contradict each other get no such say, since a false one could rule out the truth. A rate that's
+// carried over also stays until they tell against it, or the new one is precise.
 fn Tracker.refine(edit self, settings: Settings) {
   prove every truth: Truth {
     every false_tick: Int {
@@ -261,8 +320,27 @@ fn Tracker.refine(edit self, settings: Settings) {
 
   measurement = @baseline.measure(settings) else return
   samples = @baseline.samples + [@estimate.anchor]
-  must_wait = rules_out(samples, measurement.rate, settings) and is_consistent(samples, settings)
-  rate = if must_wait { @estimate.frequency.rate } else { measurement.rate }
+  var rate = @estimate.frequency.rate
+  prove every truth: Truth {
+    if truth.keeps_to(settings) and every sample in samples { sample.is_honest(truth, settings) } {
+      (not truth.is_near(rate, 0) or not rules_out(samples, rate, settings))
+        and (not measurement.is_precise(settings)
+          or truth.is_near(measurement.rate, settings.max_wander_ppb))
+    }
+  } by {
+    if truth.is_near(rate, 0) { true_rate_is_not_ruled_out(samples, rate, settings, truth) }
+    precise_rate_is_near(@baseline, settings, truth)
+  }
+
+  is_refuted = rules_out(samples, measurement.rate, settings) and is_consistent(samples, settings)
+  is_held = @source is :carried_over
+    and not measurement.is_precise(settings)
+    and not tells_against(samples, rate, settings)
+  if not is_refuted and not is_held {
+    rate = measurement.rate
+    @source = :measured
+  }
+
   @estimate.frequency = measurement.frequency_at(rate, settings)
 }
 
@@ -278,6 +356,7 @@ fn Tracker.relock(edit self, sample: Sample, settings: Settings) {
   }
 
   @baseline = Baseline.new()
+  if @source is :measured { @source = :carried_over }
   @estimate.frequency.margin = settings.max_drift_ppb + @estimate.frequency.rate.abs()
 }
 

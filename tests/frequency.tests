@@ -100,6 +100,46 @@ test "an oscillator that changes as the reference jumps is measured again" {
   expect (clock.frequency_ppb() + 80_000).abs() <= 1000
 }
 
+test "a false exchange that contradicts the rest can't unseat a frequency after a jump" {
+  false_at = each(103, 104)
+  error_ns = each(-30, 30) * ms
+  var clock = DriftClock.new(millis)
+  for n in 0..=110 {
+    honest = around_a_jump(n)
+    time = honest.reference_received_ns + if n == false_at { error_ns } else { 0 }
+    _ = clock.record(Exchange { ..honest, reference_received_ns: time, reference_replied_ns: time })
+    if n >= 99 { expect clock.frequency_ppb() == -20_000 }
+  }
+}
+
+test "a relock doesn't put off the first frequency, however rough that is" {
+  var clock = DriftClock.new(millis)
+  for n in 98..=105 {
+    _ = clock.record(around_a_jump(n))
+    expect clock.frequency_ppb() == if n < 105 { 0 } else { -51_249 }
+  }
+}
+
+test "after a jump, the fifth exchange replaces the frequency if they rule it out or are precise" {
+  // Ten minutes apart, they can only rule it out. An hour apart, they give the rate to 3 ppm.
+  (ticks, change_ppm) = each((600_000, 30), (hour, 4))
+  var clock = DriftClock.new(millis)
+  for n in 0..=25 {
+    ahead_ns = if n >= 20 { 1000 * ms + ((n - 20) * ticks + 10) * change_ppm } else { 0 }
+    _ = clock.record(exchange(n * ticks, ahead_ns: ahead_ns))
+    if n >= 4 {
+      expect clock.frequency_ppb() == -20_000 + if n < 25 { 0 } else { change_ppm * 1000 }
+    }
+  }
+}
+
+test "the uncertainty narrows after a jump, even if no measurement can be precise enough" {
+  var clock = DriftClock.new(Settings { ..millis, max_wander_ppb: 0 })
+  for n in 0..=199 { _ = clock.record(around_a_jump(n)) }
+  expect clock.frequency_ppb() == -20_000
+  expect clock.now(199 * gap + day).uncertainty_ns < 1000 * ms
+}
+
 const devices: List<Settings> = [
   millis,
   Settings { ticks_per_second: 1, max_wander_ppb: 2000 },
