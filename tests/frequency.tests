@@ -197,6 +197,22 @@ test "however they're held up, honest exchanges never give a rate that two of th
   }
 }
 
+test "the first frequency is no rougher than its round trips allow" (gap_seconds: u16, seed: u64) {
+  network = Network { least_delay_ns: 10 * ms, jitter_ns: 4 * ms, jam_percent: each(0, 20) }
+  var world = World.new(millis, network, -87_000, seed), clock = DriftClock.new(millis)
+  var longest_ms = 0
+  seconds = Int(gap_seconds) + 10
+  while clock.frequency_ppb() == 0 {
+    next = world.exchange()
+    longest_ms = max(longest_ms, next.received_tick + 1 - next.sent_tick)
+    _ = clock.record(next)
+    world.wait(seconds * 1000 * ms)
+  }
+
+  allowed_ppb = min(longest_ms * ms / (2 * seconds), millis.max_drift_ppb)
+  expect (clock.frequency_ppb() - world.drift_ppb).abs() <= allowed_ppb
+}
+
 // How much longer than 10 ticks each message takes.
 data Delay { out: u8, back: u8 }
 
