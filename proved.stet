@@ -32,7 +32,6 @@ fn run(settings: Settings, calls: [Call]) -> DriftClock {
   for call in calls {
     // A new clock starts this way, and every call keeps it so.
     invariant is_not_misled(clock, calls) and is_with_the_consensus(clock, calls)
-    invariant keeps_only_samples_of(clock, calls)
 
     _ = make(edit clock, call)
   }
@@ -119,7 +118,6 @@ pub fn uncertainty_recovers(
   spec false_tick = before[false_at].sample(settings)?.tick else -1
   var clock = run(settings, before)
   prove clock.holds_but_for(false_tick, truth)
-  proof honest_exchange_holds(next, settings, truth)
   if clock.record(next) is not :used | :relocked { return proof_only(true) }
 
   spec since = clock.latest()
@@ -223,6 +221,8 @@ pub fn honest_exchanges_give_no_rate_that_they_rule_out(
   before = clock.frequency_ppb()
   _ = clock.record(next)
   rate = clock.frequency_ppb()
+
+  // Honest samples never contradict each other, so the clock heeds what they rule out.
   proof honest_samples_are_consistent(clock.samples(), settings, truth)
   prove rate == before or not rules_out(clock.samples(), rate, settings)
   prove if clock.keeps(a) and clock.keeps(b) and are_against(a, b, rate, settings) {
@@ -281,7 +281,6 @@ pub fn relock_keeps_a_good_frequency(
   verdict = clock.record(relocking)
   spec starts_again = clock.starts_again(verdict)
   for call in calls {
-    invariant clock.settings == settings
     invariant if starts_again { clock.has_good_rate(truth) }
 
     _ = make(edit clock, call)
@@ -320,9 +319,7 @@ pub fn five_exchanges_give_the_frequency(
 
   var clock = DriftClock.new(settings)
   for at, exchange in five {
-    invariant clock.settings == settings and clock.rests_on(consensus, false_tick)
     invariant clock.samples().size == at and is_collecting(clock, doubt)
-    invariant at == 0 or clock.latest() == five[at - 1].received_tick
     invariant if at == 5 {
       consensus.has_rate(clock.frequency_ppb()) or clock.refutes_its_measurement()
     }
@@ -479,7 +476,6 @@ pub fn heads_for_its_estimate(
   prove not clock.has_step_after(to)
   time = i128(clock.now(to).time_ns)
   left = if is_stepping { 0 } else { clock.offset_ns() }
-  prove clock.estimate_at(to) == aim and clock.offset_ns() == left
   ((time + left) * per_second - line).abs() < 2 * per_second
 }
 

@@ -246,6 +246,7 @@ pub proof fn precise_rate_is_near(baseline: Baseline, settings: Settings, truth:
     slope_holds(samples[i], samples[j], settings, truth)
   }
 
+  // The rate lies between these two, so it's no further from the truth than the worse of them.
   if best_slope(samples, 0) is some(even) { prove even.holds(truth) }
   if best_slope(samples, 1) is some(odd) { prove odd.holds(truth) }
 }

@@ -36,10 +36,8 @@ pub fn is_consistent(samples: [Sample], settings: Settings) -> Bool {
     invariant highest <= 999_999_999 and leaves_out_no_range(highest, samples, settings)
     invariant every done in samples[..i] { is_under(highest, done, samples, settings) }
 
-    for j, b in samples {
+    for b in samples {
       invariant highest <= 999_999_999 and leaves_out_no_range(highest, samples, settings)
-      invariant every done in samples[..i] { is_under(highest, done, samples, settings) }
-      invariant is_under(highest, a, samples[..j], settings)
 
       ticks = ticks_between(a, b)
       if ticks > 0 {
