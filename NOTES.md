@@ -37,7 +37,7 @@ How they're read:
 
 ## Other rules
 - The first frequency comes with the fifth exchange, if they're far enough apart to say more than
-  `max_drift_ppb` does, though it may be rough. Only rule 7 makes it come later.
+  `max_drift_ppb` does, though it may be rough. It doesn't wait to be precise.
 - A measured rate that's ruled out isn't taken up, and the frequency stays as it was.
 - A relock steers by the second of its two exchanges, even if the first was more precise.
 - The local ticks in an exchange are trusted. Even one that's ignored moves the latest tick up to its
