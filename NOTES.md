@@ -1,24 +1,32 @@
 # Notes
 
 ## Rules that must always hold
-1. A later tick never gets an earlier time, unless I accepted a step between the two.
+1. A later tick never gets an earlier time, unless I accepted a step between the two. That's so across
+   a restart, too.
 2. A tick that has been converted never converts to any other time.
 3. One wild sample changes neither the frequency estimate nor the time of a clock that's set.
 4. A false sample that's too subtle to be noticed can't take the frequency estimate anywhere that
    the other samples wouldn't.
 5. Apart from steps, the clock never runs faster or slower than my limit allows.
 6. While the oscillator and the reference keep to my settings, the true time is within the
-   uncertainty that's reported. That's so while the frequency waits, too.
+   uncertainty that's reported. That's so while the frequency waits, and after an outage of any length.
 7. Honest exchanges never move the frequency to a rate that they themselves rule out.
-8. After a relock, a measured frequency is only replaced once it's ruled out, or the new one is precise.
+8. After a relock or a restart, a measured frequency is only replaced once it's ruled out, or the new
+   one is precise. After a restart, the uncertainty grows no faster than before, until then or a relock.
+9. A restored clock answers just as the saved one would have, and a damaged save is refused.
 
 How they're read:
 - Past ticks (rule 2) are those up to the latest, which is the highest that the caller has passed in.
-  A later tick isn't converted.
-- A new clock owes nothing to an earlier one. It dates old ticks afresh, and its first time may be
-  earlier than the old one's last.
+  A later tick isn't converted. Each boot has its own latest tick.
+- A new clock owes nothing to an earlier one, and a restored one only knows what was saved (rules 1 and
+  2). It dates other ticks afresh, and its first time may be earlier than the old one's last.
+- Across a restart (rule 1), no tick is earlier than the floor. That's where the last boot that was set
+  ended: the time of its latest tick, or the time just after a step that was accepted there.
 - An exchange is wild (rule 3) if the clock's estimate can't explain it, even after allowing for both
   round trips and for all that the oscillator may have drifted since. A smaller lie falls under rule 4.
+- Until a new boot is set, an exchange is wild if it puts the start of that boot before the end of the
+  last one that was set, allowing for the doubt in both. That end is the estimate's, so it counts an
+  offset that was still to be slewed away. No exchange is too late, since the outage may be any length.
 - With a false exchange (rule 4), as in the same run without it, the frequency estimate is either
   unmeasured or among the rates that the other exchanges show. The two needn't be equal, since a false
   exchange that's believed counts as one of the samples. So it can bring the first estimate one
@@ -30,10 +38,11 @@ How they're read:
 - The kept exchanges contradict each other if no oscillator that keeps within `max_wander_ppb` could
   have given them all. Then rule 7 doesn't apply, and a false one is outvoted. A false one that doesn't
   contradict the rest counts as honest, so it can make the frequency wait.
-- Rule 8 applies when measuring starts again, which is after a relock that contradicts the older
-  exchanges or the frequency. Only the exchanges since then count. They're precise once two pairs that
-  share no exchange each give the rate to within `max_wander_ppb`. If they contradict each other, they
-  have to rule the frequency out whichever one is left out.
+- Rule 8 applies when measuring starts again, which is after a restart, or a relock that contradicts the
+  older exchanges or the frequency. Only the exchanges since then count. They're precise once two pairs
+  that share no exchange each give the rate to within `max_wander_ppb`. If they contradict each other,
+  they have to rule the frequency out whichever one is left out.
+- A save is damaged (rule 9) if it's cut short, lengthened or changed in any one byte.
 
 ## Other rules
 - The first frequency comes with the fifth exchange, if they're far enough apart to say more than
@@ -43,7 +52,12 @@ How they're read:
 - The local ticks in an exchange are trusted. Even one that's ignored moves the latest tick up to its
   `received_tick`, once the clock is set.
 - A correction starts at the latest tick, so an exchange that's reported late changes nothing before it.
-- The first exchange is believed at once. Ticks from before it are dated at the counter's nominal speed.
+- A boot's first exchange is believed at once, unless it's wild. Ticks from before it are dated at the
+  frequency that was kept, or at the counter's nominal speed if there's none.
+- Where that would put tick 0 below the floor, tick 0 gets the floor, and the difference is slewed away
+  from tick 0 on. So part or all of it may be gone by the time of that exchange.
+- A wild exchange is never confirmed by one from another boot. In a boot that isn't set, a second one
+  only relocks if it's wild too, and is otherwise just used.
 - A past tick keeps the uncertainty that it had then, even if the clock has since learned better.
 - A lone wild exchange doesn't widen the uncertainty.
 - The uncertainty covers the whole of a tick, and includes the offset that's still to be slewed away.
@@ -51,7 +65,11 @@ How they're read:
   enough apart to say more than that setting does.
 - Where the exchanges disagree about the frequency, and only ones that are close together or held up
   could settle it, the frequency stays as it was until better ones come.
-- When measuring starts again, the uncertainty grows at the worst rate that the settings allow, until
-  there's a new measurement. That narrows it even if the frequency has to stay.
+- When a relock starts the measuring again, the uncertainty grows at the worst rate that the settings
+  allow, until there's a new measurement. That narrows it even if the frequency has to stay. A relock
+  that sets a boot is one of these.
 - `accept_step` counts as a step even if there was nothing to correct.
-- `forget_before` never forgets the latest tick.
+- Forgetting never takes the latest tick of the boot that it names, or any tick of that boot if it isn't
+  set yet. It takes in all earlier boots, even those that were never set, but never the floor or the
+  frequency. Naming a boot that hasn't begun forgets nothing.
+- With its history forgotten, a save fits in 4,096 bytes, plus 16 for each step.
