@@ -90,7 +90,7 @@ pub fn Timeline.steer(edit self, target: Estimate, settings: Settings) {
     @is_smooth(settings.max_correction_ppb)
   }
 
-  @corrections.push(Correction.slew(@current(), @latest, target, settings))
+  @begin(Correction.slew(@current(), @latest, target, settings))
 }
 
 // Jumps to the current target, just after the latest tick.
@@ -98,8 +98,20 @@ pub fn Timeline.step(edit self) {
   claim @keeps_past_of(old self) and @steps == old @steps + [@latest]
   claim @stays_smooth(old self)
 
-  @corrections.push(Correction.jump(@latest, @current().target))
   @steps.push(@latest)
+  @begin(Correction.jump(@latest, @current().target))
+}
+
+// Replaces a correction that hasn't governed a tick yet. Otherwise those of late exchanges would
+// pile up at the latest tick, where they can't be forgotten.
+fn Timeline.begin(edit self, correction: Correction) {
+  proved require correction.start == @latest
+
+  if @corrections.size > 1 and @current().start == @latest {
+    @corrections[@corrections.size - 1] = correction
+  } else {
+    @corrections.push(correction)
+  }
 }
 
 // Frees the corrections that only govern ticks before `tick`. The latest tick is always kept.

@@ -49,3 +49,17 @@ test "forgetting frees every correction that no kept tick needs" {
   timeline.forget_before(301)
   expect timeline.corrections.map(correction => correction.start) == [300, 400, 500]
 }
+
+test "corrections don't pile up at the latest tick" {
+  var timeline = Timeline.new(100, line(0))
+  timeline.reach(each(100, 200))
+  for n in 1..=5 {
+    timeline.steer(line(n * 1000), gentle)
+    if n == 3 { timeline.step() }
+  }
+
+  latest = timeline.latest
+  timeline.forget_before(latest)
+  expect timeline.corrections.size == 2
+  expect timeline.offsets([latest, latest + 1, latest + 100]) == [0, 3020, 5000]
+}
