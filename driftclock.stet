@@ -15,6 +15,7 @@ import ./src/consensus { Consensus }
 import ./src/correction { lag_runs_out }
 import ./src/estimate { holds_at_any_tick }
 import ./src/evidence { rules_out }
+import ./src/handover { Handover }
 import ./src/sample { Sample, are_in_turn, honest_exchange_holds }
 import ./src/settings
 import ./src/timeline { Timeline }
@@ -22,6 +23,7 @@ import ./src/tracker { Tracker, contradicts }
 import ./src/truth { Truth }
 import ./src/units { Rate, nanoticks_per_tick }
 
+pub type Boot = units.Boot
 pub type Exchange = sample.Exchange
 pub type RateLimit = units.RateLimit
 pub type Settings = settings.Settings
@@ -45,7 +47,17 @@ ClockError is Shown {
   }
 }
 
-pub type DriftClock { pub readonly settings: Settings, state: State? }
+// The boot's number doesn't fit in an Int. Only a forged save can get that far.
+pub data TooManyBoots {}
+
+pub type DriftClock {
+  pub readonly settings: Settings,
+  // The current boot, which is the one that a call means unless it names another.
+  pub readonly boot: Boot = 0,
+  state: State? = none,
+  // What the last boot that was set has left, until the current one is set.
+  handover: Handover? = none,
+}
   claim if @state is some(state) {
     state.tracker.estimate.frequency.is_within(@settings.max_drift_ppb)
       and state.tracker.estimate.frequency.is_no_vaguer_than(@settings.max_drift_ppb)
@@ -96,7 +108,7 @@ pub type DriftClock { pub readonly settings: Settings, state: State? }
     }
   }
 
-// All that exists only once the first exchange has set the clock.
+// All that exists only once an exchange has set the clock in this boot.
 type State { tracker: Tracker, timeline: Timeline }
 
 pub fn DriftClock.new(settings: Settings) -> DriftClock {
@@ -105,11 +117,12 @@ pub fn DriftClock.new(settings: Settings) -> DriftClock {
     every b: Tick { not result.has_step_between(a, b) }
   }
 
-  DriftClock { settings, state: none }
+  DriftClock { settings }
 }
 
-// Learns from an exchange. The first one sets the clock, and later ones only change its rate, from
-// the latest tick on. Whatever the verdict, a clock that's set takes `received_tick` as reached.
+// Learns from an exchange. A boot's first one sets the clock, and later ones only change its rate,
+// from the latest tick on. Whatever the verdict, a clock that's set takes `received_tick` as
+// reached.
 pub fn DriftClock.record(edit self, exchange: Exchange) -> Verdict {
   claim if result is not :used { @frequency_ppb() == (old self).frequency_ppb() }
   claim if old @state is some(before) and Sample.of(exchange, @settings) is some(measured) {
@@ -271,9 +284,30 @@ pub fn DriftClock.record(edit self, exchange: Exchange) -> Verdict {
     return verdict
   }
 
-  first = Tracker.new(measured else return :impossible, @settings)
-  @state = State { timeline: Timeline.new(exchange.received_tick, first.estimate), tracker: first }
+  @set(measured else return :impossible, exchange.received_tick)
+}
+
+// Starts the current boot's time from a sample.
+fn DriftClock.set(edit self, first: Sample, latest: Tick) -> Verdict {
+  proved require @state is none
+
+  fresh = if @handover is some(left) {
+    left.tracker_from(first)
+  } else {
+    Tracker.new(first, @settings)
+  }
+
+  @state = State { timeline: Timeline.new(latest, fresh.estimate), tracker: fresh }
+  @handover = none
   :used
+}
+
+// Begins a new boot, once the counter has started again from 0. The clock keeps its frequency, but
+// has no time until an exchange sets it again.
+pub fn DriftClock.restart(edit self) fails TooManyBoots {
+  next = @boot.checked_add(1) else fail TooManyBoots {}
+  if @state.take() is some(ended) { @handover = Handover.of(ended.tracker) }
+  @boot = next
 }
 
 // Returns the time, given the counter's current value. That settles every tick up to this one.
@@ -333,7 +367,11 @@ pub fn DriftClock.time_at(self, tick: Tick) -> Reading fails ClockError {
 // How much longer than nominal a tick is estimated to be, in parts per billion. It's negative for
 // an oscillator that runs fast, and 0 until it has been measured.
 pub fn DriftClock.frequency_ppb(self) -> Int {
-  if @state is some(state) { state.tracker.estimate.frequency.rate } else { 0 }
+  if @state is some(state) {
+    state.tracker.estimate.frequency.rate
+  } else {
+    @handover?.frequency.rate else 0
+  }
 }
 
 // How far the reference is estimated to be ahead of the clock, just after the latest tick. That's

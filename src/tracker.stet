@@ -33,12 +33,14 @@ pub type Source =
   // Nothing has been measured, so it's 0.
   | nominal
   | measured
-  // It was measured before a relock emptied the baseline.
+  // It was measured before a relock or a restart emptied the baseline.
   | carried_over
 
 pub type Tracker {
   pub readonly estimate: Estimate,
   pub readonly source: Source = :nominal,
+  // The frequency is still the one from an earlier boot, and so its margin mustn't grow.
+  pub readonly is_inherited: Bool = false,
   // The earlier anchors. An anchor only joins them once a later one agrees with it, so a sample
   // that slips in when the estimate is vague is dropped unused if the next two contradict it.
   baseline: Baseline = Baseline.new(),
@@ -90,7 +92,7 @@ pub spec fn Tracker.refutes_its_measurement(self, settings: Settings) -> Bool {
   @baseline.measure(settings) is some(found) and @refutes(found.rate, settings)
 }
 
-// The rate is from before a relock, and the samples since are too vague to replace it.
+// The rate is carried over, and the samples since are too vague to replace it.
 pub spec fn Tracker.holds_over(self, settings: Settings) -> Bool {
   @source is :carried_over
     and not @is_precise(settings)
@@ -113,11 +115,24 @@ pub spec fn Tracker.starts_again(self, verdict: Verdict) -> Bool {
 }
 
 pub spec fn Tracker.is_same_but_for_suspect(self, other: Tracker) -> Bool {
-  @estimate == other.estimate and @source == other.source and @baseline == other.baseline
+  @estimate == other.estimate
+    and @source == other.source
+    and @is_inherited == other.is_inherited
+    and @baseline == other.baseline
 }
 
 pub fn Tracker.new(first: Sample, settings: Settings) -> Tracker {
   Tracker { estimate: trusting(first, settings) }
+}
+
+// Starts a later boot, with the frequency from an earlier one.
+pub fn Tracker.resume(estimate: Estimate, source: Source) -> Tracker {
+  Tracker { estimate, source, is_inherited: true }
+}
+
+// What the source becomes when measuring starts again.
+pub fn Source.carried(self) -> Source {
+  if self is :nominal { :nominal } else { :carried_over }
 }
 
 pub fn Tracker.record(edit self, sample: Sample, settings: Settings) -> Verdict {
@@ -339,9 +354,12 @@ fn Tracker.refine(edit self, settings: Settings) {
   if not is_refuted and not is_held {
     rate = measurement.rate
     @source = :measured
+    @is_inherited = false
   }
 
-  @estimate.frequency = measurement.frequency_at(rate, settings)
+  frequency = measurement.frequency_at(rate, settings)
+  if @is_inherited and frequency.margin > @estimate.frequency.margin { return }
+  @estimate.frequency = frequency
 }
 
 // Drops the anchor that two samples have contradicted. If either contradicts the baseline too, or
@@ -356,7 +374,8 @@ fn Tracker.relock(edit self, sample: Sample, settings: Settings) {
   }
 
   @baseline = Baseline.new()
-  if @source is :measured { @source = :carried_over }
+  @source = @source.carried()
+  @is_inherited = false
   @estimate.frequency.margin = settings.max_drift_ppb + @estimate.frequency.rate.abs()
 }
 

@@ -7,8 +7,11 @@
 
 pub const nanoticks_per_tick: i128 = 1_000_000_000
 
-// A value of the local counter, which never wraps or restarts.
+// A value of the local counter, which never wraps, and only starts again with a new boot.
 pub type Tick = Int where it >= 0
+
+// How many times the counter had started again.
+pub type Boot = Int where it >= 0
 
 // A limit on a rate, in parts per billion. At a whole billion, a clock could stand still.
 pub type RateLimit = Int where 0 <= it < 1_000_000_000

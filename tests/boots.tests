@@ -1,0 +1,57 @@
+// Exchanges and clocks for the tests of saving and restarting.
+
+import driftclock { DriftClock, Exchange, Reading, Settings, Tick }
+import ./world { ms }
+
+pub const second = 1000 * ms
+pub const epoch = 1_800_000_000 * second
+pub const millis = Settings { ticks_per_second: 1000 }
+
+// In ticks.
+pub const hour = 3_600_000
+pub const day = 24 * hour
+
+// One boot of a counter, whose tick 0 was truly `began_ns` after the epoch.
+pub data Counter { began_ns: Int, tick_ns: Int = 999_980 }
+
+pub const first_boot = Counter { began_ns: 0 }
+pub const second_boot = Counter { began_ns: 25_200 * second }
+
+pub fn Counter.true_time(self, tick: Tick) -> Int { epoch + @began_ns + tick * @tick_ns }
+
+// The request takes `out` ticks and the reply takes `back`.
+pub fn Counter.exchange(
+  self,
+  sent_tick: Tick,
+  ahead_ns: Int = 0,
+  out: Int = 10,
+  back: Int = 10,
+) -> Exchange {
+  time = @true_time(sent_tick + out) + ahead_ns
+  Exchange {
+    sent_tick,
+    reference_received_ns: time,
+    reference_replied_ns: time,
+    received_tick: sent_tick + out + back,
+  }
+}
+
+pub fn Counter.error_ns(self, tick: Tick, reading: Reading) -> Int {
+  (reading.time_ns - @true_time(tick)).abs()
+}
+
+// The time of tick 21,600,000, where `six_hours_old` has got to.
+pub const six_hours_ns = epoch + 21_599_567_499_900
+
+pub fn six_hours_old() -> DriftClock {
+  var clock = DriftClock.new(millis)
+  for n in 0..6 { expect clock.record(first_boot.exchange(n * hour)) == :used }
+  expect clock.now(6 * hour).time_ns == six_hours_ns and clock.frequency_ppb() == -20_000
+  clock
+}
+
+pub fn restarted() -> DriftClock {
+  var clock = six_hours_old()
+  clock.restart()
+  clock
+}
