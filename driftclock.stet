@@ -70,6 +70,11 @@ pub type DriftClock {
     state.tracker.estimate.frequency.margin >= @settings.max_drift_ppb
   }
   claim if @source() is :nominal { @frequency_ppb() == 0 }
+  claim if @handover is some(left) {
+    @state is none
+      and left.frequency.is_within(@settings.max_drift_ppb)
+      and left.frequency.is_no_vaguer_than(@settings.max_drift_ppb)
+  }
   // A past tick always converts to the same time, until the caller has it forgotten.
   claim every pub method except [forget_before] {
     every tick: Tick {
@@ -291,22 +296,24 @@ pub fn DriftClock.record(edit self, exchange: Exchange) -> Verdict {
 fn DriftClock.set(edit self, first: Sample, latest: Tick) -> Verdict {
   proved require @state is none
 
-  fresh = if @handover is some(left) {
-    left.tracker_from(first)
-  } else {
-    Tracker.new(first, @settings)
+  left = @handover else {
+    fresh = Tracker.new(first, @settings)
+    @state = State { timeline: Timeline.new(latest, fresh.estimate), tracker: fresh }
+    return :used
   }
 
-  @state = State { timeline: Timeline.new(latest, fresh.estimate), tracker: fresh }
+  resumed = left.tracker_from(first)
+  timeline = Timeline.above(left.floor, latest, resumed.estimate, @settings)
   @handover = none
+  @state = State { tracker: resumed, timeline }
   :used
 }
 
 // Begins a new boot, once the counter has started again from 0. The clock keeps its frequency, but
-// has no time until an exchange sets it again.
+// has no time until an exchange sets it again, and that's no earlier than where it had got to.
 pub fn DriftClock.restart(edit self) fails TooManyBoots {
   next = @boot.checked_add(1) else fail TooManyBoots {}
-  if @state.take() is some(ended) { @handover = Handover.of(ended.tracker) }
+  if @state.take() is some(ended) { @handover = Handover.of(ended.tracker, ended.timeline) }
   @boot = next
 }
 

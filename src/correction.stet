@@ -16,7 +16,7 @@ pub type Correction {
   claim @slowest <= @target.frequency.rate <= @fastest
   claim is_reachable(@offset, @start)
 
-// No offset strays further than a rate can take it from a sample's, so none of them overflows.
+// No offset strays further than a rate can take it from a sample's or a floor, so none overflows.
 spec fn is_reachable(offset: i128, tick: Tick) -> Bool {
   reach = (i128(1) << 106) + i128(tick) * 1_000_000_000
   -reach <= offset <= reach
@@ -41,19 +41,19 @@ pub fn Correction.jump(start: Tick, target: Estimate) -> Correction {
   Correction { start, offset: target.offset_at(start), slowest: rate, fastest: rate, target }
 }
 
-// Starts where `previous` has got to, and spreads the distance to the target over the slew time.
+// Starts at `offset`, and spreads the distance to the target over the slew time.
 pub fn Correction.slew(
-  previous: Correction,
   start: Tick,
+  offset: i128,
   target: Estimate,
   settings: Settings,
 ) -> Correction {
+  proved require is_reachable(offset, start)
   proved require target.frequency.is_within(settings.max_correction_ppb)
   claim result.start == start and result.target == target
-  claim result.offset_at(start) == previous.offset_at(start)
+  claim result.offset_at(start) == offset
   claim result.is_within(settings.max_correction_ppb) and result.is_closing_in(settings)
 
-  offset = previous.offset_at(start)
   distance = (target.offset_at(start) - offset).abs()
   ticks = i128(settings.slew_seconds) * settings.ticks_per_second
   speed = (distance + ticks - 1) / ticks

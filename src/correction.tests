@@ -7,9 +7,7 @@ const gentle = Settings {
   slew_seconds: 10,
 }
 
-fn slew_from_zero(target: Estimate) -> Correction {
-  Correction.slew(Correction.jump(0, line(0)), 0, target, gentle)
-}
+fn slew_from_zero(target: Estimate) -> Correction { Correction.slew(0, 0, target, gentle) }
 
 test "a small offset is spread evenly over the slew time, and isn't overshot" {
   side = each(-1, 1)
@@ -29,7 +27,7 @@ test "a large offset is corrected at the limit, of which the drift takes its sha
 }
 
 test "a new correction starts where an unfinished one had got to" {
-  next = Correction.slew(slew_from_zero(line(3000)), 50, line(500), gentle)
+  next = Correction.slew(50, slew_from_zero(line(3000)).offset_at(50), line(500), gentle)
   expect next.offset_at(50) == 1500 and next.offset_at(100) == 1000 and next.offset_at(150) == 500
 }
 

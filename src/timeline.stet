@@ -1,10 +1,10 @@
-// The corrected clock's whole history. It only ever changes after the latest tick.
+// The corrected clock's history in one boot. It only ever changes after the latest tick.
 
 import ./correction { Correction }
 import ./estimate { Estimate }
 import ./settings { Settings }
 import ./truth { Truth }
-import ./units { RateLimit, Tick }
+import ./units { Floor, RateLimit, Tick, nanoticks_per_tick }
 
 pub type Timeline {
   // The lowest tick that hasn't been forgotten.
@@ -75,6 +75,17 @@ pub fn Timeline.new(tick: Tick, target: Estimate) -> Timeline {
   Timeline { latest: tick, steps: [], corrections: [Correction.jump(tick, target)] }
 }
 
+// The same, but if the target is below the floor at tick 0, the clock slews to it from there.
+pub fn Timeline.above(floor: Floor, tick: Tick, target: Estimate, settings: Settings) -> Timeline {
+  proved require target.frequency.is_within(settings.max_correction_ppb)
+
+  if target.offset_at(0) >= floor { return Timeline.new(tick, target) }
+  Timeline { latest: tick, steps: [], corrections: [Correction.slew(0, floor, target, settings)] }
+}
+
+// The time that the clock has got to, which is after any step at the latest tick, in nanoticks.
+pub fn Timeline.end(self) -> i128 { @latest * nanoticks_per_tick + @current().offset_at(@latest) }
+
 pub fn Timeline.reach(edit self, tick: Tick) {
   claim identical(self, Timeline { ..old self, latest: max(old @latest, tick) })
   claim @stays_smooth(old self)
@@ -90,7 +101,7 @@ pub fn Timeline.steer(edit self, target: Estimate, settings: Settings) {
     @is_smooth(settings.max_correction_ppb)
   }
 
-  @begin(Correction.slew(@current(), @latest, target, settings))
+  @begin(Correction.slew(@latest, @current().offset_at(@latest), target, settings))
 }
 
 // Jumps to the current target, just after the latest tick.

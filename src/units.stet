@@ -23,5 +23,9 @@ pub type Rate = Int where -1_000_000_000 < it < 1_000_000_000
 // nanoseconds at any counter speed.
 pub type Offset = i128 where -(1 << 105) <= it <= 1 << 105
 
+// The time below which a boot can't start, in nanoticks. It's an offset too, since that's at
+// tick 0.
+pub type Floor = i128 where -(1 << 106) <= it <= 1 << 106
+
 // How far an offset may be from the truth, in nanoticks.
 pub type Margin = i128 where 0 <= it <= 1 << 105

@@ -1,8 +1,8 @@
 // Checks what a clock takes with it when its counter starts again.
 
-import driftclock { DriftClock }
+import driftclock { DriftClock, Exchange, Settings }
 import ./boots {
-  Counter, day, first_boot, hour, millis, restarted, second, second_boot, six_hours_old,
+  Counter, day, epoch, first_boot, hour, millis, restarted, second, second_boot, six_hours_old,
 }
 import ./world { ms }
 
@@ -81,4 +81,75 @@ test "a frequency that had lost its margin in a relock is kept, and narrows agai
     expect clock.frequency_ppb() == -20_000
     expect if n < 4 { daily_growth(clock) == worst } else { daily_growth(clock) < worst / 4 }
   }
+}
+
+test "a clock that was ahead starts the next boot from its floor, and slews back" {
+  var clock = DriftClock.new(millis)
+  _ = clock.record(first_boot.exchange(0))
+  floor = clock.now(day).time_ns
+  expect floor == epoch + 86_399_999_499_700
+
+  // Neither a boot that isn't set nor forgetting loses the floor.
+  if each(false, true) { clock.forget_before(day) }
+  for _ in 0..each(1, 2) { clock.restart() }
+  counter = Counter { began_ns: 86_398_772 * ms }
+  expect clock.record(counter.exchange(1000)) == :used
+  expect clock.time_at(0).time_ns == floor and (clock.offset_ns() + 1228 * ms).abs() <= 5 * ms
+  _ = clock.now(hour)
+  expect clock.offset_ns() == 0 and not clock.has_step_between(0, hour)
+  for tick in [0, 1020, hour] {
+    expect counter.error_ns(tick, clock.time_at(tick)) <= clock.time_at(tick).uncertainty_ns
+  }
+}
+
+// It was set a year ahead, and has relocked at tick 128,020.
+fn a_year_ahead() -> DriftClock {
+  var clock = DriftClock.new(millis)
+  expect clock.record(first_boot.exchange(0, 365 * day * ms)) == :used
+  expect clock.record(first_boot.exchange(64_000)) == :wild
+  expect clock.record(first_boot.exchange(128_000)) == :relocked
+  clock
+}
+
+const soon_after = Counter { began_ns: 200 * second }
+
+test "a step at the very end of a boot lowers the floor" {
+  var clock = a_year_ahead()
+  clock.accept_step()
+  clock.restart()
+  expect clock.record(soon_after.exchange(5000)) == :used
+  expect soon_after.error_ns(5020, clock.now(5020)) <= 2 * ms
+}
+
+test "without that step the floor stands, until one is accepted in the new boot" {
+  var clock = a_year_ahead()
+  floor = clock.now(128_020).time_ns
+  clock.restart()
+  expect clock.record(soon_after.exchange(5000)) == :used
+  expect clock.time_at(0).time_ns == floor and clock.now(5020).time_ns > floor
+  clock.accept_step()
+  expect soon_after.error_ns(5021, clock.now(5021)) <= 2 * ms
+}
+
+test "floors that add up beyond any time are out of range, until a step" {
+  var clock = DriftClock.new(Settings { ticks_per_second: 1_000_000_000_000 })
+  last = Int.max_value()
+  at_the_end = Exchange {
+    sent_tick: last,
+    reference_received_ns: last,
+    reference_replied_ns: last,
+    received_tick: last,
+  }
+
+  for _ in 0..10_000 {
+    expect clock.record(Exchange { ..at_the_end, sent_tick: 0 }) == :used
+    clock.restart()
+  }
+
+  at_the_start = Exchange { ..at_the_end, sent_tick: 0, received_tick: 0 }
+  expect clock.record(at_the_start) == :used
+  expect clock.now(0) fails :out_of_range
+  expect clock.offset_ns() fails :out_of_range
+  clock.accept_step()
+  expect clock.offset_ns() == 0
 }
