@@ -292,21 +292,28 @@ pub fn DriftClock.record(edit self, exchange: Exchange) -> Verdict {
   @set(measured else return :impossible, exchange.received_tick)
 }
 
-// Starts the current boot's time from a sample.
+// Starts the current boot's time from a sample, unless that's wild.
 fn DriftClock.set(edit self, first: Sample, latest: Tick) -> Verdict {
   proved require @state is none
 
-  left = @handover else {
+  edit left = @handover else {
     fresh = Tracker.new(first, @settings)
     @state = State { timeline: Timeline.new(latest, fresh.estimate), tracker: fresh }
     return :used
   }
 
-  resumed = left.tracker_from(first)
+  verdict = left.judge(first, @settings)
+  if verdict is :wild {
+    left.suspect = first
+    return :wild
+  }
+
+  var resumed = left.tracker_from(first)
+  if verdict is :relocked { resumed.measure_again(@settings) }
   timeline = Timeline.above(left.floor, latest, resumed.estimate, @settings)
   @handover = none
   @state = State { tracker: resumed, timeline }
-  :used
+  verdict
 }
 
 // Begins a new boot, once the counter has started again from 0. The clock keeps its frequency, but
@@ -314,6 +321,7 @@ fn DriftClock.set(edit self, first: Sample, latest: Tick) -> Verdict {
 pub fn DriftClock.restart(edit self) fails TooManyBoots {
   next = @boot.checked_add(1) else fail TooManyBoots {}
   if @state.take() is some(ended) { @handover = Handover.of(ended.tracker, ended.timeline) }
+  if edit @handover is some(left) { left.suspect = none }
   @boot = next
 }
 

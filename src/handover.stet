@@ -2,15 +2,20 @@
 
 import ./estimate { Estimate, Frequency }
 import ./sample { Sample }
+import ./settings { Settings }
 import ./timeline { Timeline }
-import ./tracker { Source, Tracker }
-import ./units { Floor }
+import ./tracker { Source, Tracker, Verdict, judge_wild }
+import ./units { Floor, nanoticks_per_tick }
 
 // It holds none of that boot's samples, since the ticks of two boots can't be compared.
 pub type Handover {
   pub readonly frequency: Frequency,
   pub readonly source: Source,
   pub readonly floor: Floor,
+  // The earliest that the boot can truly have ended, in nanoticks.
+  pub readonly earliest_end: i128,
+  // The current boot's last wild sample.
+  pub suspect: Sample? = none,
 }
 
 // Boot after boot could add up to any floor. This one is already so far beyond an Int of
@@ -19,11 +24,21 @@ pub type Handover {
 const highest_floor: i128 = 1 << 106
 
 pub fn Handover.of(tracker: Tracker, timeline: Timeline) -> Handover {
+  estimate = tracker.estimate
+  last = timeline.latest
   Handover {
-    frequency: tracker.estimate.frequency,
+    frequency: estimate.frequency,
     source: tracker.source.carried(),
     floor: min(timeline.end(), highest_floor),
+    earliest_end: last * nanoticks_per_tick + estimate.offset_at(last) - estimate.margin_at(last),
   }
+}
+
+// The outage may have been any length, so a sample can be too early but never too late.
+pub fn Handover.judge(self, sample: Sample, settings: Settings) -> Verdict {
+  estimate = Estimate { anchor: sample, frequency: @frequency }
+  latest_start = estimate.offset_at(0) + estimate.margin_at(0)
+  if latest_start >= @earliest_end { :used } else { judge_wild(sample, @suspect, settings) }
 }
 
 pub fn Handover.tracker_from(self, first: Sample) -> Tracker {

@@ -22,7 +22,8 @@ pub type Verdict =
   | stale
   // Its timestamps contradict each other.
   | impossible
-  // It's further from the estimate than round trips and drift can explain.
+  // It's further from the estimate than round trips and drift can explain, or it has this boot
+  // begin before the last one ended.
   | wild
   // It agrees with the last wild one, and nothing between them was used or contradicted that. So
   // it's the estimate that was wrong, and the clock now steers by this.
@@ -272,8 +273,17 @@ fn Tracker.judge(self, sample: Sample, settings: Settings) -> Verdict {
     return if sample.margin > @estimate.margin_at(sample.tick) { :slow } else { :used }
   }
 
-  suspect = @suspect else return :wild
-  if sample.is_after(suspect) and @suspect_explains(sample, settings) { :relocked } else { :wild }
+  judge_wild(sample, @suspect, settings)
+}
+
+// A wild sample relocks if it's later than the last wild one, and agrees with it.
+pub fn judge_wild(sample: Sample, suspect: Sample?, settings: Settings) -> Verdict {
+  first = suspect else return :wild
+  if sample.is_after(first) and trusting(first, settings).explains(sample) {
+    :relocked
+  } else {
+    :wild
+  }
 }
 
 fn Tracker.suspect_explains(self, sample: Sample, settings: Settings) -> Bool {
@@ -373,6 +383,11 @@ fn Tracker.relock(edit self, sample: Sample, settings: Settings) {
     if earlier.explains(first) and earlier.explains(sample) and @estimate.explains(first) { return }
   }
 
+  @measure_again(settings)
+}
+
+// Keeps the rate as a guess, but allows for all the drift that there may be.
+pub fn Tracker.measure_again(edit self, settings: Settings) {
   @baseline = Baseline.new()
   @source = @source.carried()
   @is_inherited = false

@@ -2,7 +2,8 @@
 
 import driftclock { DriftClock, Exchange, Settings }
 import ./boots {
-  Counter, day, epoch, first_boot, hour, millis, restarted, second, second_boot, six_hours_old,
+  Counter, day, epoch, first_boot, hour, millis, restarted, second, second_boot, six_hours_ns,
+  six_hours_old,
 }
 import ./world { ms }
 
@@ -152,4 +153,58 @@ test "floors that add up beyond any time are out of range, until a step" {
   expect clock.offset_ns() fails :out_of_range
   clock.accept_step()
   expect clock.offset_ns() == 0
+}
+
+const a_day_early = -day * ms
+
+test "an exchange from before the last boot ended is wild, and an honest one then sets the clock" {
+  var clock = restarted()
+  expect clock.record(second_boot.exchange(5000, a_day_early)) == :wild
+  expect clock.now(5020) fails :not_set
+  expect clock.record(second_boot.exchange(69_000)) == :used
+  expect second_boot.error_ns(69_020, clock.now(69_020)) <= 2 * ms
+}
+
+test "a second that agrees with it relocks, still from the floor" {
+  var clock = restarted()
+  expect clock.record(second_boot.exchange(5000, a_day_early)) == :wild
+  expect clock.record(second_boot.exchange(69_000, a_day_early)) == :relocked
+  expect clock.time_at(0).time_ns == six_hours_ns and clock.frequency_ppb() == -20_000
+  expect (clock.offset_ns() + 82_799_600 * ms).abs() <= second
+
+  // As after any relock, the uncertainty then grows at the worst rate.
+  clock.accept_step()
+  expect daily_growth(clock) == day * 220
+}
+
+test "a wild exchange isn't confirmed by its copy, one that disagrees or one from another boot" {
+  var clock = restarted()
+  for _ in 0..2 {
+    expect clock.record(second_boot.exchange(5000, a_day_early)) == :wild
+  }
+
+  expect clock.record(second_boot.exchange(69_000, 2 * a_day_early)) == :wild
+  clock.restart()
+  expect clock.record(second_boot.exchange(133_000, 2 * a_day_early)) == :wild
+  expect clock.record(second_boot.exchange(197_000, 2 * a_day_early)) == :relocked
+}
+
+test "an exchange is only wild once the doubt in both boots can't explain it" {
+  // The last boot ended give or take 10.5 ms and 200 ppm of 1,000 s, and so does this one begin.
+  var clock = DriftClock.new(millis)
+  _ = clock.record(first_boot.exchange(0))
+  ended = clock.now(1_000_010).time_ns - epoch
+  clock.restart()
+  early_ms = each(420, 422)
+  counter = Counter { began_ns: ended - early_ms * ms, tick_ns: ms }
+  expect clock.record(counter.exchange(1_000_000)) == if early_ms == 420 { :used } else { :wild }
+}
+
+test "the last boot's end counts an offset that was still to be slewed away" {
+  var clock = DriftClock.new(millis)
+  _ = clock.record(first_boot.exchange(0, -365 * day * ms))
+  _ = clock.record(first_boot.exchange(64_000))
+  expect clock.record(first_boot.exchange(128_000)) == :relocked
+  clock.restart()
+  expect clock.record(soon_after.exchange(5000, a_day_early)) == :wild
 }
