@@ -57,7 +57,12 @@ pub type DriftClock {
   state: State? = none,
   // What the last boot that was set has left, until the current one is set.
   handover: Handover? = none,
+  // The lowest boot that hasn't been forgotten.
+  earliest_boot: Boot = 0,
+  // The earlier boots from that one on, apart from those that were never set.
+  earlier: Map<Boot, Timeline> = Map(),
 }
+  claim @earliest_boot <= @boot and every boot, _ in @earlier { @earliest_boot <= boot < @boot }
   claim if @state is some(state) {
     state.tracker.estimate.frequency.is_within(@settings.max_drift_ppb)
       and state.tracker.estimate.frequency.is_no_vaguer_than(@settings.max_drift_ppb)
@@ -320,7 +325,11 @@ fn DriftClock.set(edit self, first: Sample, latest: Tick) -> Verdict {
 // has no time until an exchange sets it again, and that's no earlier than where it had got to.
 pub fn DriftClock.restart(edit self) fails TooManyBoots {
   next = @boot.checked_add(1) else fail TooManyBoots {}
-  if @state.take() is some(ended) { @handover = Handover.of(ended.tracker, ended.timeline) }
+  if @state.take() is some(ended) {
+    @handover = Handover.of(ended.tracker, ended.timeline)
+    @earlier[@boot] = ended.timeline
+  }
+
   if edit @handover is some(left) { left.suspect = none }
   @boot = next
 }
@@ -374,9 +383,16 @@ pub fn DriftClock.time_at(self, tick: Tick) -> Reading fails ClockError {
   }
 
   state = @state else fail :not_set
-  if tick > state.timeline.latest { fail :not_reached }
-  if tick < state.timeline.earliest { fail :forgotten }
-  reading_at(state.timeline, tick, @settings)
+  past_reading(state.timeline, tick, @settings)
+}
+
+// The same for a tick of any boot.
+pub fn DriftClock.time_in_boot(self, boot: Boot, tick: Tick) -> Reading fails ClockError {
+  if boot == @boot { return @time_at(tick) }
+  if boot > @boot { fail :not_reached }
+  if boot < @earliest_boot { fail :forgotten }
+  timeline = @earlier.get(boot) else fail :not_set
+  past_reading(timeline, tick, @settings)
 }
 
 // How much longer than nominal a tick is estimated to be, in parts per billion. It's negative for
@@ -420,8 +436,9 @@ pub fn DriftClock.has_step_between(self, a: Tick, b: Tick) -> Bool {
   @state is some(state) and state.timeline.steps.any(step => min(a, b) <= step < max(a, b))
 }
 
-// Frees the history from before a tick, or before the latest tick if that's lower. `time_at` then
-// refuses those ticks. Without this, the history grows with each exchange that's used.
+// Frees the history from before a tick, or before the latest tick if that's lower, and that of all
+// earlier boots. Those ticks are then refused. Without this, the history grows with each exchange
+// that's used.
 pub fn DriftClock.forget_before(edit self, tick: Tick) {
   claim every past: Tick {
     if (old self).time_at(past) returns reading {
@@ -437,7 +454,28 @@ pub fn DriftClock.forget_before(edit self, tick: Tick) {
 
   claim @state?.timeline.current() == (old @state)?.timeline.current()
 
-  if edit @state is some(state) { state.timeline.forget_before(tick) }
+  @forget_before_in_boot(@boot, tick)
+}
+
+// The same for a tick of any boot. It forgets nothing if that boot hasn't begun.
+pub fn DriftClock.forget_before_in_boot(edit self, boot: Boot, tick: Tick) {
+  if boot > @boot { return }
+  if boot > @earliest_boot {
+    @earlier.retain((kept, _) => kept >= boot)
+    @earliest_boot = boot
+  }
+
+  if boot == @boot {
+    if edit @state is some(state) { state.timeline.forget_before(tick) }
+  } else if edit @earlier.get(boot) is some(timeline) {
+    timeline.forget_before(tick)
+  }
+}
+
+fn past_reading(timeline: Timeline, tick: Tick, settings: Settings) -> Reading fails ClockError {
+  if tick > timeline.latest { fail :not_reached }
+  if tick < timeline.earliest { fail :forgotten }
+  reading_at(timeline, tick, settings)
 }
 
 fn reading_at(timeline: Timeline, tick: Tick, settings: Settings) -> Reading {

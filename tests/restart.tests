@@ -120,6 +120,7 @@ test "a step at the very end of a boot lowers the floor" {
   clock.restart()
   expect clock.record(soon_after.exchange(5000)) == :used
   expect soon_after.error_ns(5020, clock.now(5020)) <= 2 * ms
+  expect first_boot.error_ns(128_020, clock.time_in_boot(0, 128_020)) / second == 365 * 86_400
 }
 
 test "without that step the floor stands, until one is accepted in the new boot" {
