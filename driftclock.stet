@@ -11,6 +11,8 @@ must not panic
 
 part src/clock_proofs
 
+import bytes { Bytes }
+import crc
 import ./src/consensus { Consensus }
 import ./src/correction { lag_runs_out }
 import ./src/estimate { holds_at_any_tick }
@@ -47,6 +49,9 @@ ClockError is Shown {
   }
 }
 
+// The bytes aren't a save, or not all of one.
+pub data DamagedSave {}
+
 // The boot's number doesn't fit in an Int. Only a forged save can get that far.
 pub data TooManyBoots {}
 
@@ -72,7 +77,7 @@ pub type DriftClock {
   claim if @state is some(state) { state.timeline.current().is_closing_in(@settings) }
   // Until the frequency has been measured, it allows for all the drift that there may be.
   claim if @state is some(state) and state.tracker.samples().size < 5 {
-    state.tracker.estimate.frequency.margin >= @settings.max_drift_ppb
+    state.tracker.is_inherited or state.tracker.estimate.frequency.margin >= @settings.max_drift_ppb
   }
   claim if @source() is :nominal { @frequency_ppb() == 0 }
   claim if @handover is some(left) {
@@ -119,7 +124,13 @@ pub type DriftClock {
   }
 
 // All that exists only once an exchange has set the clock in this boot.
-type State { tracker: Tracker, timeline: Timeline }
+data State { tracker: Tracker, timeline: Timeline }
+
+// A clock that's read from bytes is tested against the claims above, so even a forged one keeps
+// them.
+DriftClock is Bytes
+
+const checksum_size = 4
 
 pub fn DriftClock.new(settings: Settings) -> DriftClock {
   claim result.settings == settings and result.suspect() is none
@@ -128,6 +139,24 @@ pub fn DriftClock.new(settings: Settings) -> DriftClock {
   }
 
   DriftClock { settings }
+}
+
+// Turns the whole clock into bytes for `restore`.
+pub fn DriftClock.save(self) -> List<u8> {
+  var saved = bytes.encode(self)
+  saved.put_le32(crc.crc32c(0, saved))
+  saved
+}
+
+// Turns them back into that clock. Call `restart` next, unless the counter has kept running.
+//
+// The checksum catches a byte that's changed. A save that's cut short or added to is refused even
+// if its end happens to look like a checksum, since the encoding says where it ends.
+pub fn DriftClock.restore(saved: [u8]) -> DriftClock fails DamagedSave {
+  size = saved.size - checksum_size
+  body = saved.slice(0, size) else fail DamagedSave {}
+  if saved.le32(size) != crc.crc32c(0, body) { fail DamagedSave {} }
+  bytes.try_decode<DriftClock>(body) else fail DamagedSave {}
 }
 
 // Learns from an exchange. A boot's first one sets the clock, and later ones only change its rate,

@@ -2,6 +2,7 @@
 
 part baseline_proofs
 
+import bytes { Bytes }
 import ./consensus { Consensus, measurement_is_between, rate_is_between }
 import ./estimate { Frequency }
 import ./sample { Sample }
@@ -14,7 +15,9 @@ const capacity = 16
 
 // Samples in order of their ticks. Those with short round trips are kept longest.
 pub type Baseline { pub readonly samples: List<Sample> }
-  claim is_in_order(@samples) and @samples.size <= capacity
+  claim @samples.size <= capacity and is_in_order(@samples)
+
+pub Baseline is Bytes
 
 spec fn is_in_order(samples: [Sample]) -> Bool {
   every j in 0..samples.size {

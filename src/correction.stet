@@ -1,5 +1,6 @@
 // One stretch of the corrected clock, which closes in on an estimate and then follows it.
 
+import bytes { Bytes }
 import ./estimate { Estimate }
 import ./settings { Settings }
 import ./units { Rate, Tick }
@@ -15,6 +16,8 @@ pub type Correction {
 }
   claim @slowest <= @target.frequency.rate <= @fastest
   claim is_reachable(@offset, @start)
+
+pub Correction is Bytes
 
 // No offset strays further than a rate can take it from a sample's or a floor, so none overflows.
 spec fn is_reachable(offset: i128, tick: Tick) -> Bool {

@@ -1,5 +1,6 @@
 // What a boot that was set leaves for the next one that is.
 
+import bytes { Bytes }
 import ./estimate { Estimate, Frequency }
 import ./sample { Sample }
 import ./settings { Settings }
@@ -17,6 +18,8 @@ pub type Handover {
   // The current boot's last wild sample.
   pub suspect: Sample? = none,
 }
+
+pub Handover is Bytes
 
 // Boot after boot could add up to any floor. This one is already so far beyond an Int of
 // nanoseconds that every time and offset is out of range until a step, so a higher one would make

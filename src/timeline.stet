@@ -18,13 +18,83 @@ pub type Timeline {
   corrections: List<Correction>,
 } where corrections.size >= 1
   claim @earliest <= @latest
-  claim every step in @steps { step <= @latest }
+  claim @steps.is_sorted() and every step in @steps { step <= @latest }
   claim is_in_order(@corrections) and @corrections[@corrections.size - 1].start <= @latest
+  claim are_joined(@corrections, @steps) and leads_into(@corrections[0], @earliest)
 
+// Only the first can start where the next one does, since it alone would still govern a tick.
 spec fn is_in_order(corrections: [Correction]) -> Bool {
   every j in 0..corrections.size {
-    every i in 0..j { corrections[i].start <= corrections[j].start }
+    every i in 0..j {
+      corrections[i].start < corrections[j].start
+        or j == 1 and corrections[i].start == corrections[j].start
+    }
   }
+}
+
+// Except at a step, each starts where the one before has got to.
+spec fn are_joined(corrections: [Correction], steps: [Tick]) -> Bool {
+  every at in 1..corrections.size {
+    next = corrections[at]
+    next.offset == corrections[at - 1].offset_at(next.start) or steps.has(next.start)
+  }
+}
+
+// The ticks before the first correction are dated by its target, so if there are any, it starts
+// there.
+fn leads_into(first: Correction, earliest: Tick) -> Bool {
+  first.start <= earliest or first.offset == first.target.offset_at(first.start)
+}
+
+// A timeline is saved as its bare fields, so that its claims can be tested in one pass. As they're
+// written, they would take a time that's quadratic in the length of the history.
+pub data Fields { earliest: Tick, latest: Tick, steps: List<Tick>, corrections: List<Correction> }
+
+pub Timeline is StandIn {
+  fn stand_in(self) -> Fields {
+    Fields { earliest: @earliest, latest: @latest, steps: @steps, corrections: @corrections }
+  }
+
+  fn from_stand_in(take fields: Fields) -> Timeline? {
+    if not fields.are_valid() { return none }
+    Fields { earliest, latest, steps, corrections } = take fields
+    Timeline { earliest, latest, steps, corrections }
+  }
+}
+
+fn Fields.are_valid(self) -> Bool {
+  claim result
+    == (@corrections.size >= 1
+      and @earliest <= @latest
+      and @steps.is_sorted()
+      and (every step in @steps { step <= @latest })
+      and is_in_order(@corrections)
+      and @corrections[@corrections.size - 1].start <= @latest
+      and are_joined(@corrections, @steps)
+      and leads_into(@corrections[0], @earliest))
+
+  last = @corrections.last() else return false
+  if max(@earliest, last.start) > @latest { return false }
+  if not @steps.is_sorted() or @steps.any(step => step > @latest) { return false }
+  for at in 1..@corrections.size {
+    invariant is_in_order(@corrections[..at]) and are_joined(@corrections[..at], @steps)
+
+    before = @corrections[at - 1]
+    next = @corrections[at]
+    if next.start < before.start or next.start == before.start and at > 1 { return false }
+    if next.offset != before.offset_at(next.start) and not is_among(next.start, @steps) {
+      return false
+    }
+  }
+
+  leads_into(@corrections[0], @earliest)
+}
+
+fn is_among(tick: Tick, steps: [Tick]) -> Bool {
+  proved require steps.is_sorted()
+  claim result == steps.has(tick)
+
+  steps.get(steps.partition_point(step => step < tick)) == tick
 }
 
 // Every tick that was settled before, and hasn't been forgotten, is under the same correction.
@@ -34,16 +104,10 @@ pub spec fn Timeline.keeps_past_of(self, before: Timeline) -> Bool {
   }
 }
 
-// Except at a step, no tick changes the offset by more than the limit, and the next correction will
-// start where the clock has got to.
+// Since the corrections are joined, this means that no tick changes the offset by more than the
+// limit, except at a step. `smooth_over_a_stretch` proves that.
 pub spec fn Timeline.is_smooth(self, limit: Int) -> Bool {
-  @current().is_within(limit)
-    and (@steps.has(@latest) or @current().offset_at(@latest) == @offset_at(@latest))
-    and every tick: Tick {
-      if @earliest <= tick < @latest and not @steps.has(tick) {
-        -limit <= @offset_at(tick + 1) - @offset_at(tick) <= limit
-      }
-    }
+  every correction in @corrections { correction.is_within(limit) }
 }
 
 pub spec fn Timeline.stays_smooth(self, before: Timeline) -> Bool {
@@ -117,6 +181,7 @@ pub fn Timeline.step(edit self) {
 // pile up at the latest tick, where they can't be forgotten.
 fn Timeline.begin(edit self, correction: Correction) {
   proved require correction.start == @latest
+  proved require correction.offset == @current().offset_at(@latest) or @steps.has(@latest)
 
   if @corrections.size > 1 and @current().start == @latest {
     @corrections[@corrections.size - 1] = correction

@@ -1,5 +1,6 @@
 // Decides which samples to believe, and keeps the best estimate of the reference.
 
+import bytes { Bytes }
 import ./baseline {
   Baseline, follows_the_consensus, measured_frequency_holds, precise_rate_is_near,
 }
@@ -48,6 +49,8 @@ pub type Tracker {
   // The last wild sample, until one that's used or slow tells against it.
   pub readonly suspect: Sample? = none,
 }
+
+pub Tracker is Bytes
 
 // The sample is further from the anchor, at the estimated rate, than both of their margins and the
 // doubt about that rate can explain.
