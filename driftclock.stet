@@ -15,7 +15,7 @@ import bytes { Bytes }
 import crc
 import ./src/consensus { Consensus }
 import ./src/correction { lag_runs_out }
-import ./src/estimate { holds_at_any_tick }
+import ./src/estimate { Estimate, Frequency, holds_at_any_tick }
 import ./src/evidence { rules_out }
 import ./src/handover { Handover }
 import ./src/sample { Sample, are_in_turn, honest_exchange_holds }
@@ -23,7 +23,7 @@ import ./src/settings
 import ./src/timeline { Timeline }
 import ./src/tracker { Tracker, contradicts }
 import ./src/truth { Truth }
-import ./src/units { Rate, nanoticks_per_tick }
+import ./src/units { Floor, Rate, nanoticks_per_tick }
 
 pub type Boot = units.Boot
 pub type Exchange = sample.Exchange
@@ -79,20 +79,27 @@ pub type DriftClock {
   claim if @state is some(state) and state.tracker.samples().size < 5 {
     state.tracker.is_inherited or state.tracker.estimate.frequency.margin >= @settings.max_drift_ppb
   }
-  claim if @source() is :nominal { @frequency_ppb() == 0 }
+  claim if @state is some(state) and state.tracker.source is :nominal {
+    state.tracker.estimate.frequency.rate == 0
+  }
   claim if @handover is some(left) {
     @state is none
+      and (left.source is :carried_over or left.source is :nominal and left.frequency.rate == 0)
       and left.frequency.is_within(@settings.max_drift_ppb)
       and left.frequency.is_no_vaguer_than(@settings.max_drift_ppb)
   }
   // A past tick always converts to the same time, until the caller has it forgotten.
-  claim every pub method except [forget_before] {
-    every tick: Tick {
-      if (old self).time_at(tick) returns reading { @time_at(tick) == reading }
+  claim every pub method except [forget_before, forget_before_in_boot] {
+    every boot: Boot {
+      every tick: Tick {
+        if (old self).time_in_boot(boot, tick) returns reading {
+          @time_in_boot(boot, tick) == reading
+        }
+      }
     }
   }
   // So does the latest tick, even if it's too large to convert.
-  claim every pub method {
+  claim every pub method except [restart] {
     every tick: Tick {
       if tick == (old self).latest() {
         @remembers(tick) and @exact_time(tick) == (old self).exact_time(tick)
@@ -100,22 +107,30 @@ pub type DriftClock {
     }
   }
   claim every pub method { @settings == old @settings }
-  claim every pub method except [record] { @state?.tracker == (old @state)?.tracker }
-  // Only the caller can make the clock jump.
-  claim every pub method except [accept_step] {
+  claim every pub method except [restart] { @boot == old @boot }
+  claim every pub method except [record, restart] {
+    @state?.tracker == (old @state)?.tracker and @handover == old @handover
+  }
+  // Only the caller can make the clock jump, or take it below a floor.
+  claim every pub method except [accept_step, restart] {
     every a: Tick {
       every b: Tick { @has_step_between(a, b) == (old self).has_step_between(a, b) }
     }
   }
-  // Only an exchange can mislead it.
-  claim every pub method except [record] {
+  claim every pub method except [accept_step] {
+    every floor: Floor {
+      if (old self).stays_above(floor) { @stays_above(floor) }
+    }
+  }
+  // Within a boot, only an exchange can mislead it.
+  claim every pub method except [record, restart] {
     every truth: Truth {
       every false_tick: Int {
         if (old self).holds_but_for(false_tick, truth) { @holds_but_for(false_tick, truth) }
       }
     }
   }
-  claim every pub method except [record] {
+  claim every pub method except [record, restart] {
     every truth: Truth {
       every since: Int {
         if (old self).holds_after(since, truth) { @holds_after(since, truth) }
@@ -133,7 +148,7 @@ DriftClock is Bytes
 const checksum_size = 4
 
 pub fn DriftClock.new(settings: Settings) -> DriftClock {
-  claim result.settings == settings and result.suspect() is none
+  claim result.settings == settings and result.suspect() is none and result.boot == 0
   claim every a: Tick {
     every b: Tick { not result.has_step_between(a, b) }
   }
@@ -143,8 +158,15 @@ pub fn DriftClock.new(settings: Settings) -> DriftClock {
 
 // Turns the whole clock into bytes for `restore`.
 pub fn DriftClock.save(self) -> List<u8> {
+  claim DriftClock.restore(result) returns restored and identical(restored, self)
+
+  proof maps_go_by_entries()
   var saved = bytes.encode(self)
+  spec body = saved
+  prove bytes.spells(body, self)
   saved.put_le32(crc.crc32c(0, saved))
+  prove saved[..body.size] == body
+  prove saved.le32(body.size) == crc.crc32c(0, body)
   saved
 }
 
@@ -178,8 +200,10 @@ pub fn DriftClock.record(edit self, exchange: Exchange) -> Verdict {
   }
 
   // While it's still collecting samples, it uses any that's worth the wait and isn't wild. It keeps
-  // them all, unless they overlap.
-  claim if (old self).samples().size < 5 and Sample.of(exchange, @settings) is some(next) {
+  // them all, unless they overlap. With a frequency from an earlier boot, it's choosier.
+  claim if (old self).samples().size < 5
+      and not (old self).inherits()
+      and Sample.of(exchange, @settings) is some(next) {
     if result is :used {
       @samples() == (old self).samples() + [next] or not are_in_turn((old self).samples() + [next])
     } else {
@@ -208,6 +232,13 @@ pub fn DriftClock.record(edit self, exchange: Exchange) -> Verdict {
     source is not :carried_over
       or rules_out(@samples(), (old self).frequency_ppb(), @settings)
       or @is_precise()
+  }
+
+  // After a restart, the doubt grows no faster until a relock or until that frequency is replaced.
+  claim if @inherits() {
+    (old self).inherits() and @frequency().margin <= (old self).frequency().margin
+  } else {
+    not (old self).inherits() or result is :relocked or @source() is :measured
   }
 
   // So honest exchanges keep a good one good.
@@ -256,6 +287,12 @@ pub fn DriftClock.record(edit self, exchange: Exchange) -> Verdict {
     :used | :relocked => none
     :slow if is_refuted => none
     else => suspect
+  }
+
+  // A boot is set by the first exchange that's used or relocks. It's only wild if it's too early.
+  claim if old @state is none {
+    (@state is not none) == (result is :used | :relocked)
+      and (result is :used) == (given is some(first) and not (old self).is_too_early(first))
   }
 
   // An exchange that's ignored doesn't steer the clock.
@@ -312,7 +349,10 @@ pub fn DriftClock.record(edit self, exchange: Exchange) -> Verdict {
   }
 
   // Until there's a frequency, a sample has to be vaguer than all the drift to count as slow.
-  prove if @samples().size < 5 and @samples().last() is some(last) and measured is some(next) {
+  prove if @samples().size < 5
+      and not @inherits()
+      and @samples().last() is some(last)
+      and measured is some(next) {
     @doubt_at(next.tick) >= (next.tick - last.tick) * @settings.max_drift_ppb
   }
 
@@ -321,6 +361,17 @@ pub fn DriftClock.record(edit self, exchange: Exchange) -> Verdict {
     verdict = state.tracker.record(measured else return :impossible, @settings)
     if verdict is :used | :relocked { state.timeline.steer(state.tracker.estimate, @settings) }
     return verdict
+  }
+
+  // An honest sample can't have the boot begin earlier than it did.
+  prove every truth: Truth {
+    if @holds(truth) and measured is some(honest) and honest.holds(truth) {
+      not @is_too_early(honest)
+    }
+  } by {
+    if measured is some(anchor) {
+      holds_at_any_tick(Estimate { anchor, frequency: @frequency() }, 0, @settings, truth)
+    }
   }
 
   @set(measured else return :impossible, exchange.received_tick)
@@ -353,6 +404,50 @@ fn DriftClock.set(edit self, first: Sample, latest: Tick) -> Verdict {
 // Begins a new boot, once the counter has started again from 0. The clock keeps its frequency, but
 // has no time until an exchange sets it again, and that's no earlier than where it had got to.
 pub fn DriftClock.restart(edit self) fails TooManyBoots {
+  claim fails == (old @boot == Int.max_value())
+  claim if fails {
+    identical(self, old self)
+  } else {
+    @boot == old @boot + 1 and @state is none and @suspect() is none
+  }
+
+  // The frequency stays, and so does the doubt in it.
+  claim @frequency() == (old self).frequency()
+  claim if succeeds and (old self).source() is not :nominal { @source() is :carried_over }
+
+  // The floor is where the clock had got to.
+  claim if succeeds and old @state is some(before) {
+    @inherits() and @handover?.floor == min(before.timeline.end(), 1 << 106)
+  }
+
+  // What it believes is still true, however long the outage.
+  claim every truth: Truth {
+    every later: Truth {
+      if succeeds
+          and (old self).holds(truth)
+          and later.follows(truth, (old self).latest(), @settings) {
+        @holds(later)
+      }
+    }
+  }
+
+  prove every truth: Truth {
+    if @state is some(state) and @holds(truth) {
+      @estimate_at(state.timeline.latest) - @doubt_at(state.timeline.latest)
+        <= truth.start_of(state.timeline.latest)
+    }
+  } by {
+    if @state is some(state) {
+      holds_at_any_tick(state.tracker.estimate, state.timeline.latest, @settings, truth)
+    }
+  }
+
+  proof {
+    if @state is some(state) {
+      timeline.ends_no_earlier(state.timeline, state.timeline.earliest)
+    }
+  }
+
   next = @boot.checked_add(1) else fail TooManyBoots {}
   if @state.take() is some(ended) {
     @handover = Handover.of(ended.tracker, ended.timeline)
@@ -417,6 +512,9 @@ pub fn DriftClock.time_at(self, tick: Tick) -> Reading fails ClockError {
 
 // The same for a tick of any boot.
 pub fn DriftClock.time_in_boot(self, boot: Boot, tick: Tick) -> Reading fails ClockError {
+  claim if boot > @boot { fails :not_reached }
+  claim if boot == @boot and @time_at(tick) returns reading { succeeds and result == reading }
+
   if boot == @boot { return @time_at(tick) }
   if boot > @boot { fail :not_reached }
   if boot < @earliest_boot { fail :forgotten }
@@ -476,6 +574,10 @@ pub fn DriftClock.forget_before(edit self, tick: Tick) {
     }
   }
 
+  claim every boot in 0..@boot {
+    every past: Tick { @time_in_boot(boot, past) fails :forgotten }
+  }
+
   // It forgets just those ticks, and doesn't steer the clock.
   claim every past: Tick {
     @remembers(past) == ((old self).remembers(past) and past >= min(tick, @latest()))
@@ -488,6 +590,26 @@ pub fn DriftClock.forget_before(edit self, tick: Tick) {
 
 // The same for a tick of any boot. It forgets nothing if that boot hasn't begun.
 pub fn DriftClock.forget_before_in_boot(edit self, boot: Boot, tick: Tick) {
+  claim if boot > @boot { identical(self, old self) }
+  claim every past_boot: Boot {
+    every past: Tick {
+      if (old self).time_in_boot(past_boot, past) returns reading {
+        @time_in_boot(past_boot, past) returns kept and kept == reading
+          or (past_boot < boot or past_boot == boot and past < tick)
+            and @time_in_boot(past_boot, past) fails :forgotten
+      }
+    }
+  }
+
+  claim every past_boot: Boot {
+    every past: Tick {
+      if past_boot < boot <= @boot { @time_in_boot(past_boot, past) fails :forgotten }
+    }
+  }
+
+  claim @latest() == (old self).latest()
+  claim @state?.timeline.current() == (old @state)?.timeline.current()
+
   if boot > @boot { return }
   if boot > @earliest_boot {
     @earlier.retain((kept, _) => kept >= boot)
@@ -548,5 +670,21 @@ pub proof fn keeps_to_the_limit(clock: DriftClock, a: Tick, b: Tick) {
 
   if clock.state is some(state) and state.timeline.earliest <= a and b <= state.timeline.latest {
     timeline.smooth_over_a_stretch(state.timeline, clock.settings.max_correction_ppb, a, b)
+  }
+}
+
+// If some bytes are a save, then they aren't one after a change to any one of them.
+pub proof fn a_changed_byte_is_refused(saved: [u8], at: Size, byte: u8) {
+  require at < saved.size <= 1 << 48 and byte != saved[at]
+  claim if DriftClock.restore(saved) returns _ {
+    DriftClock.restore(saved.with_item_at(at, byte)) fails DamagedSave {}
+  }
+
+  size = saved.size - checksum_size
+  if at < size {
+    crc.crc32c_shows_change(0, saved[..size], at, byte)
+    prove saved.with_item_at(at, byte)[..size] == saved[..size].with_item_at(at, byte)
+  } else if size >= 0 {
+    prove saved.with_item_at(at, byte)[..size] == saved[..size]
   }
 }

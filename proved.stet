@@ -1,22 +1,41 @@
 // Laws about several calls. This file is only here for its proofs, and users can't import it.
 
-import ./driftclock { DriftClock, Exchange, Reading, Settings, Tick, Verdict }
+import ./driftclock { Boot, DriftClock, Exchange, Reading, Settings, Tick, Verdict }
 import ./src/consensus { Consensus }
 import ./src/evidence { honest_samples_are_consistent, pair_allows, rules_out }
 import ./src/sample { Sample, are_in_turn, honest_exchange_holds }
 import ./src/tracker { contradicts, honest_samples_agree }
 import ./src/truth { Truth }
-import ./src/units { Margin, Rate }
+import ./src/units { Floor, Margin, Rate }
 
-// Every call that changes a clock.
-pub type Call = record(Exchange) | now(Tick) | accept_step | forget_before(Tick)
+// Every call that changes a clock within one boot.
+pub type Call =
+  | record(Exchange)
+  | now(Tick)
+  | accept_step
+  | forget_before(Tick)
+  | forget_before_in_boot(Boot, Tick)
 
 fn make(edit clock: DriftClock, call: Call) -> Verdict? {
+  claim every consensus: Consensus {
+    every false_tick: Int {
+      if consensus.is_sound(clock.settings)
+          and (old clock).rests_on(consensus, false_tick)
+          and (call.is_in(consensus, clock.settings)
+            or call.sample(clock.settings)?.tick == false_tick) {
+        clock.rests_on(consensus, false_tick)
+          and (clock.frequency_ppb() == (old clock).frequency_ppb()
+            or consensus.has_rate(clock.frequency_ppb()))
+      }
+    }
+  }
+
   match call {
     :record(exchange) => return clock.record(exchange)
     :now(tick) => _ = clock.now(tick) catch _ { return none }
     :accept_step => clock.accept_step() catch _ {}
     :forget_before(tick) => clock.forget_before(tick)
+    :forget_before_in_boot(boot, tick) => clock.forget_before_in_boot(boot, tick)
   }
 
   none
@@ -385,6 +404,7 @@ spec fn is_collecting(clock: DriftClock, doubt: Margin) -> Bool {
   samples = clock.samples()
   clock.suspect() is none
     and clock.source() is not :carried_over
+    and not clock.inherits()
     and are_in_turn(samples)
     and every at, sample in samples {
       sample.margin <= doubt
@@ -399,13 +419,15 @@ spec fn is_long_enough(ticks: Int, doubt: Margin, settings: Settings) -> Bool {
 }
 
 // A clock that's given a lone wild exchange can't be told from one that only read the counter then,
-// whatever calls follow. It's lone if an exchange is used before the next wild one.
+// whatever calls follow. It's lone if an exchange is used before the next wild one. This leaves out
+// a restarted clock that isn't set yet, whose counter can't be read.
 pub fn wild_exchange_leaves_no_trace(
   clock: DriftClock,
   wild: Exchange,
   calls: [Call],
   tick: Tick,
 ) -> Bool {
+  proved require clock.latest() >= 0 or not clock.inherits()
   claim if succeeds { result } else { fails :out_of_range }
 
   var disturbed = clock, undisturbed = clock, was_lone = false
@@ -531,4 +553,84 @@ pub fn now_never_goes_back(edit clock: DriftClock, first: Tick, calls: [Call], l
   later = clock.now(last)
   proof driftclock.time_moves_on(clock, latest, last)
   earlier.time_ns <= later.time_ns
+}
+
+// A call, or the start of a new boot.
+pub type Event = call(Call) | restart
+
+// Whatever is recorded or forgotten after a restart, and however many more there are, no tick is
+// earlier than one from before it. The first has to come after any step that was accepted.
+pub fn restarts_never_go_back(
+  edit clock: DriftClock,
+  first: Tick,
+  events: [Event],
+  last: Tick,
+) -> Bool {
+  proved require not clock.has_step_since(first)
+  proved require every event in events { event is not :call(:accept_step) }
+  claim if succeeds { result }
+
+  earlier = clock.time_at(first)
+  spec floor: Floor = earlier.time_ns * clock.settings.ticks_per_second
+  proof driftclock.ends_no_earlier(clock, first)
+  clock.restart()
+  for event in events {
+    invariant clock.settings == old clock.settings and clock.stays_above(floor)
+
+    match event {
+      :call(call) => _ = make(edit clock, call)
+      :restart => clock.restart()
+    }
+  }
+
+  later = clock.time_at(last)
+  proof driftclock.tick_is_above(clock, last, floor)
+  earlier.time_ns <= later.time_ns
+}
+
+// If a clock hasn't been misled, every reading in its next boot holds the true time, however long
+// the outage. It still hasn't been misled then, so the same goes for each boot after that.
+pub fn truth_survives_a_restart(
+  edit clock: DriftClock,
+  calls: [Call],
+  tick: Tick,
+  before: ProofOnly<Truth>,
+  after: ProofOnly<Truth>,
+) -> ProofOnly<Bool> {
+  proved require clock.holds(before) and after.follows(before, clock.latest(), clock.settings)
+  proved require every call in calls { call.is_honest(clock.settings, after) }
+  claim if succeeds { result and clock.holds(after) }
+
+  clock.restart()
+  for call in calls {
+    invariant clock.settings == old clock.settings and clock.holds(after)
+
+    _ = make(edit clock, call)
+  }
+
+  proof driftclock.reading_holds(clock, tick, after)
+  reading = clock.time_at(tick) catch _ { return proof_only(true) }
+  proof_only(reading.holds(tick, clock.settings, after))
+}
+
+// Nor does a restart spoil a good frequency. If the oscillator does run at that rate, honest
+// exchanges never take it more than the wander from the truth.
+pub fn restart_keeps_a_good_frequency(
+  edit clock: DriftClock,
+  calls: [Call],
+  truth: ProofOnly<Truth>,
+) -> ProofOnly<Bool> {
+  proved require truth.keeps_to(clock.settings) and clock.frequency().holds(truth)
+  proved require every call in calls { call.is_honest(clock.settings, truth) }
+  proved require clock.source() is not :nominal and truth.is_near(clock.frequency_ppb(), 0)
+  claim if succeeds { result }
+
+  clock.restart()
+  for call in calls {
+    invariant clock.settings == old clock.settings and clock.has_good_rate(truth)
+
+    _ = make(edit clock, call)
+  }
+
+  proof_only(truth.is_near(clock.frequency_ppb(), clock.settings.max_wander_ppb))
 }

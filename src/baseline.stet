@@ -15,6 +15,7 @@ const capacity = 16
 
 // Samples in order of their ticks. Those with short round trips are kept longest.
 pub type Baseline { pub readonly samples: List<Sample> }
+  // allow(slow-guard): the size is tested first, and it's small.
   claim @samples.size <= capacity and is_in_order(@samples)
 
 pub Baseline is Bytes

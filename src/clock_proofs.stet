@@ -9,8 +9,15 @@ internal spec fn Reading.holds(self, tick: Tick, settings: Settings, truth: Trut
     and truth.start_of(tick + 1) <= (@time_ns + @uncertainty_ns) * settings.ticks_per_second
 }
 
-// All that the clock believes is true, apart from any sample at one tick.
+// All that the clock believes is true, apart from any sample at one tick. If there is such a tick,
+// it may also be wrong about when the last boot ended.
 internal spec fn DriftClock.holds_but_for(self, false_tick: Int, truth: Truth) -> Bool {
+  if @handover is some(left) {
+    return truth.keeps_to(@settings)
+      and left.frequency.holds(truth)
+      and (false_tick >= 0 or left.earliest_end <= truth.origin)
+  }
+
   state = @state else return truth.keeps_to(@settings)
   truth.keeps_to(@settings)
     and state.tracker.holds_but_for(false_tick, truth)
@@ -87,7 +94,36 @@ internal spec fn DriftClock.refutes_its_measurement(self) -> Bool {
   @state is some(state) and state.tracker.refutes_its_measurement(@settings)
 }
 
-internal spec fn DriftClock.source(self) -> tracker.Source { @state?.tracker.source else :nominal }
+internal spec fn DriftClock.source(self) -> tracker.Source {
+  @state?.tracker.source else @handover?.source else :nominal
+}
+
+internal spec fn DriftClock.frequency(self) -> Frequency {
+  @state?.tracker.estimate.frequency else @handover?.frequency else Frequency.unknown(@settings)
+}
+
+// Its frequency is still the one from an earlier boot.
+internal spec fn DriftClock.inherits(self) -> Bool {
+  @handover is not none or @state is some(state) and state.tracker.is_inherited
+}
+
+// Even with all its doubt, the sample has this boot begin before the last one can have ended.
+internal spec fn DriftClock.is_too_early(self, given: Sample) -> Bool {
+  left = @handover else return false
+  least_gained = given.tick * (left.frequency.rate - left.frequency.margin)
+  given.offset + given.margin - least_gained < left.earliest_end
+}
+
+// No tick of this boot is earlier than the floor, and none will be without a step.
+internal spec fn DriftClock.stays_above(self, floor: Floor) -> Bool {
+  @handover is some(left) and left.floor >= floor
+    or @state is some(state) and state.timeline.stays_above(floor)
+}
+
+// A step was accepted at this tick or a later one.
+internal spec fn DriftClock.has_step_since(self, tick: Tick) -> Bool {
+  @state is some(state) and state.timeline.steps.any(step => tick <= step)
+}
 
 internal spec fn DriftClock.starts_again(self, verdict: Verdict) -> Bool {
   @state is some(state) and state.tracker.starts_again(verdict)
@@ -102,14 +138,25 @@ internal spec fn DriftClock.holds_over(self) -> Bool {
 }
 
 internal spec fn DriftClock.has_good_rate(self, truth: Truth) -> Bool {
+  if @handover is some(left) {
+    return left.source is :carried_over
+      and left.frequency.holds(truth)
+      and truth.is_near(left.frequency.rate, 0)
+  }
+
   @state is some(state) and state.tracker.has_good_rate(truth, @settings)
 }
 
 // The wild sample that a second one could still confirm.
-internal spec fn DriftClock.suspect(self) -> Sample? { @state?.tracker.suspect }
+internal spec fn DriftClock.suspect(self) -> Sample? {
+  if @handover is some(left) { left.suspect } else { @state?.tracker.suspect }
+}
 
 internal spec fn DriftClock.is_same_but_for_suspect(self, other: DriftClock) -> Bool {
   @settings == other.settings
+    and @boot == other.boot
+    and @earliest_boot == other.earliest_boot
+    and identical(@earlier, other.earlier)
     and @state is some(ours)
     and other.state is some(theirs)
     and ours.timeline == theirs.timeline
@@ -155,5 +202,23 @@ internal proof fn doubt_grows_slowly(clock: DriftClock, given: Sample, since: Ti
   if clock.state is some(state) {
     growth = state.tracker.estimate.frequency.margin
     prove (tick - given.tick) * growth <= (tick - given.tick) * fastest
+  }
+}
+
+// Without a step, the clock has got at least as far as any tick that it remembers.
+internal proof fn ends_no_earlier(clock: DriftClock, tick: Tick) {
+  require clock.remembers(tick) and not clock.has_step_since(tick)
+  claim clock.state is some(state) and clock.exact_time(tick) <= state.timeline.end()
+
+  if clock.state is some(state) { timeline.ends_no_earlier(state.timeline, tick) }
+}
+
+// If the first tick that it remembers is above the floor, so are the rest.
+internal proof fn tick_is_above(clock: DriftClock, tick: Tick, floor: Floor) {
+  require clock.remembers(tick) and clock.stays_above(floor)
+  claim clock.exact_time(tick) >= floor
+
+  if clock.state is some(state) {
+    timeline.never_goes_back(state.timeline, state.timeline.earliest, tick)
   }
 }

@@ -20,7 +20,7 @@ pub type Correction {
 pub Correction is Bytes
 
 // No offset strays further than a rate can take it from a sample's or a floor, so none overflows.
-spec fn is_reachable(offset: i128, tick: Tick) -> Bool {
+fn is_reachable(offset: i128, tick: Tick) -> Bool {
   reach = (i128(1) << 106) + i128(tick) * 1_000_000_000
   -reach <= offset <= reach
 }
@@ -30,12 +30,20 @@ pub spec fn Correction.is_within(self, limit: Int) -> Bool {
 }
 
 // It reaches the target within the slew time, or else it goes as fast as the limit allows.
-pub spec fn Correction.is_closing_in(self, settings: Settings) -> Bool {
+// A save is tested against this, so it divides where a product could overflow.
+pub fn Correction.is_closing_in(self, settings: Settings) -> Bool {
   lag = @target.offset_at(@start) - @offset
-  ticks = settings.slew_seconds * settings.ticks_per_second
+  ticks = i128(settings.slew_seconds) * settings.ticks_per_second
   rate = @target.frequency.rate
-  (lag <= ticks * (@fastest - rate) or @fastest == settings.max_correction_ppb)
-    and (-lag <= ticks * (rate - @slowest) or @slowest == -settings.max_correction_ppb)
+  (is_covered(lag, ticks, @fastest - rate) or @fastest == settings.max_correction_ppb)
+    and (is_covered(-lag, ticks, rate - @slowest) or @slowest == -settings.max_correction_ppb)
+}
+
+fn is_covered(distance: i128, ticks: i128, speed: Int) -> Bool {
+  proved require ticks >= 1 and distance > -(1 << 120)
+  claim result == (distance <= ticks * speed)
+
+  (distance - 1).floor_div(ticks) < speed
 }
 
 // Starts right on the target.

@@ -118,6 +118,14 @@ pub spec fn Timeline.stays_smooth(self, before: Timeline) -> Bool {
 
 pub spec fn Timeline.offset_at(self, tick: Tick) -> i128 { @correction_at(tick).offset_at(tick) }
 
+// A tick's time, in nanoticks.
+pub spec fn Timeline.time_of(self, tick: Tick) -> Int { tick * 1_000_000_000 + @offset_at(tick) }
+
+// It has no steps, and the first tick that it remembers is no earlier than the floor.
+pub spec fn Timeline.stays_above(self, floor: Floor) -> Bool {
+  @steps.is_empty() and @time_of(@earliest) >= floor
+}
+
 pub spec fn Timeline.holds_but_for(self, false_tick: Int, truth: Truth) -> Bool {
   every correction in @corrections { correction.target.holds_but_for(false_tick, truth) }
 }
@@ -142,6 +150,7 @@ pub fn Timeline.new(tick: Tick, target: Estimate) -> Timeline {
 // The same, but if the target is below the floor at tick 0, the clock slews to it from there.
 pub fn Timeline.above(floor: Floor, tick: Tick, target: Estimate, settings: Settings) -> Timeline {
   proved require target.frequency.is_within(settings.max_correction_ppb)
+  claim result.time_of(0) == max(target.offset_at(0), floor)
 
   if target.offset_at(0) >= floor { return Timeline.new(tick, target) }
   Timeline { latest: tick, steps: [], corrections: [Correction.slew(0, floor, target, settings)] }
@@ -194,7 +203,9 @@ fn Timeline.begin(edit self, correction: Correction) {
 pub fn Timeline.forget_before(edit self, tick: Tick) {
   claim @keeps_past_of(old self)
   claim @stays_smooth(old self)
+  claim if @steps.is_empty() { @time_of(@earliest) >= (old self).time_of(old @earliest) }
 
+  proof never_goes_back(self, @earliest, max(@earliest, min(tick, @latest)))
   @earliest = max(@earliest, min(tick, @latest))
   @corrections.remove_range(0, @position_of(@earliest))
 }
@@ -220,4 +231,21 @@ pub proof fn smooth_over_a_stretch(timeline: Timeline, limit: RateLimit, a: Tick
   decreases b - a
 
   if a < b { smooth_over_a_stretch(timeline, limit, a, b - 1) }
+}
+
+// No rate is enough to stop the clock.
+pub proof fn never_goes_back(timeline: Timeline, a: Tick, b: Tick) {
+  require timeline.earliest <= a <= b <= timeline.latest
+  claim timeline.steps.any(step => a <= step < b) or timeline.time_of(a) <= timeline.time_of(b)
+
+  if not timeline.steps.any(step => a <= step < b) {
+    smooth_over_a_stretch(timeline, 999_999_999, a, b)
+  }
+}
+
+pub proof fn ends_no_earlier(timeline: Timeline, tick: Tick) {
+  require timeline.earliest <= tick <= timeline.latest
+  claim timeline.steps.any(step => tick <= step) or timeline.time_of(tick) <= timeline.end()
+
+  never_goes_back(timeline, tick, timeline.latest)
 }

@@ -182,7 +182,14 @@ pub fn Tracker.record(edit self, sample: Sample, settings: Settings) -> Verdict 
   claim @source is :measured or @estimate.frequency.rate == old @estimate.frequency.rate
   claim @starts_again(result) or @source == old @source or @source is :measured
 
-  // That stays until the samples since then rule it out, or are precise.
+  // An inherited margin doesn't grow, and it's only given up in a relock or for a measured rate.
+  claim if @is_inherited {
+    old @is_inherited and @estimate.frequency.margin <= old @estimate.frequency.margin
+  } else {
+    not old @is_inherited or result is :relocked or @source is :measured
+  }
+
+  // A rate that's carried over stays until the samples since then rule it out, or are precise.
   claim if old @source is :carried_over and @source is not :carried_over {
     rules_out(@samples(), old @estimate.frequency.rate, settings) or @is_precise(settings)
   }

@@ -5,7 +5,7 @@
 import ./sample { Exchange }
 import ./settings { Settings }
 
-// One life of an oscillator. Times are the reference's, in nanoticks.
+// One boot of an oscillator. Times are the reference's, in nanoticks.
 pub spec data Truth {
   // When tick 0 began.
   origin: Int,
@@ -33,6 +33,15 @@ pub spec fn Truth.offset_at(self, tick: Int) -> Int {
 }
 
 pub spec fn Truth.start_of(self, tick: Int) -> Int { tick * 1_000_000_000 + @offset_at(tick) }
+
+// This is a later boot of the same oscillator, which began at any time after the other one had
+// reached the tick `last`.
+pub spec fn Truth.follows(self, before: Truth, last: Int, settings: Settings) -> Bool {
+  @keeps_to(settings)
+    and @least_drift == before.least_drift
+    and @most_drift == before.most_drift
+    and @origin >= before.start_of(max(last, 0))
+}
 
 // Allowing for the reference's error, its timestamps are in order, and fall between the start of
 // the tick in which the request left and the end of the one in which the reply came. Either message
