@@ -184,3 +184,9 @@ test "a held-up exchange between two quick ones doesn't keep the clock from foll
   expect clock.record(exchange(122_000, ahead_ns: -300 * ms)) == :relocked
   expect clock.offset_ns() == -300 * ms
 }
+
+test "a restart that can't be numbered is refused, and changes nothing" {
+  var clock = DriftClock { ..clock_set_at(0), boot: Int.max_value() }
+  expect clock.restart() fails TooManyBoots {}
+  expect clock.ahead_ns(100) == 0
+}

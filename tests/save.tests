@@ -123,3 +123,17 @@ test "it stays small with huge numbers, late exchanges and steps" {
   clock.forget_before(last)
   expect clock.save().size <= 4096 + 16 * steps
 }
+
+test "ticks that were logged after the last save are dated by reaching them before the restart" {
+  var clock = six_hours_old()
+  saved = clock.save()
+  logged = clock.now(7 * hour - 1000)
+
+  // The power is cut.
+  clock = DriftClock.restore(saved)
+  _ = clock.now(7 * hour - 1000)
+  clock.restart()
+  expect clock.time_in_boot(0, 7 * hour - 1000) == logged
+  expect clock.record(second_boot.exchange(5000)) == :used
+  expect clock.time_at(0).time_ns >= logged.time_ns
+}

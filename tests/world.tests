@@ -50,6 +50,13 @@ pub fn World.change_temperature(edit self) {
   @drift_ppb = @least_drift_ppb + @rng.below(2) * @settings.max_wander_ppb
 }
 
+// The counter starts again from 0, after an outage.
+pub fn World.restart(edit self, outage_ns: Int) {
+  @time_ns += outage_ns
+  @tick = 0
+  @tick_began = i128(@time_ns) * @settings.ticks_per_second
+}
+
 pub fn World.exchange(edit self) -> Exchange {
   sent_tick = @tick
   @travel()
