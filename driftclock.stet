@@ -2,8 +2,8 @@
 // smoothly toward it.
 //
 // Give `record` each exchange with the reference, and give `now` the counter to get the time. The
-// package reads no counter and sends nothing itself. Times are nanoseconds since the reference's
-// epoch, whatever that is.
+// package reads no counter, and sends and stores nothing itself. Times are nanoseconds since the
+// reference's epoch, whatever that is.
 
 pub module
 
@@ -51,6 +51,10 @@ ClockError is Shown {
 
 // The bytes aren't a save, or not all of one.
 pub data DamagedSave {}
+
+DamagedSave is Shown {
+  fn text(self) -> Text { "the saved clock is damaged" }
+}
 
 // The boot's number doesn't fit in an Int. Only a forged save can get that far.
 pub data TooManyBoots {}
