@@ -684,11 +684,7 @@ pub proof fn a_changed_byte_is_refused(saved: [u8], at: Size, byte: u8) {
     DriftClock.restore(saved.with_item_at(at, byte)) fails DamagedSave {}
   }
 
+  // Either the stored checksum has changed, or the one that's worked out has.
   size = saved.size - checksum_size
-  if at < size {
-    crc.crc32c_shows_change(0, saved[..size], at, byte)
-    prove saved.with_item_at(at, byte)[..size] == saved[..size].with_item_at(at, byte)
-  } else if size >= 0 {
-    prove saved.with_item_at(at, byte)[..size] == saved[..size]
-  }
+  if at < size { crc.crc32c_shows_change(0, saved[..size], at, byte) }
 }

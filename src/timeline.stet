@@ -77,6 +77,7 @@ fn Fields.are_valid(self) -> Bool {
   if max(@earliest, last.start) > @latest { return false }
   if not @steps.is_sorted() or @steps.any(step => step > @latest) { return false }
   for at in 1..@corrections.size {
+    // Comparing each with the one before is enough to put them all in order.
     invariant is_in_order(@corrections[..at]) and are_joined(@corrections[..at], @steps)
 
     before = @corrections[at - 1]
