@@ -1,5 +1,11 @@
 # Notes
 
+## Open questions
+- Should a calibration that's given once the clock is set also date the ticks before it? It doesn't,
+  since rule 2 comes first. It only dates the ticks before a boot's first exchange if it's given by then.
+- Should a rough measurement count as "measured" while a calibration is kept in its place? It doesn't,
+  so that calibration can still be replaced.
+
 ## Rules that must always hold
 1. A later tick never gets an earlier time, unless I accepted a step between the two. That's so across
    a restart, too.
@@ -12,8 +18,12 @@
    uncertainty that's reported. That's so while the frequency waits, and after an outage of any length.
 7. Honest exchanges never move the frequency to a rate that they themselves rule out.
 8. After a relock or a restart, a measured frequency is only replaced once it's ruled out, or the new
-   one is precise. After a restart, the uncertainty grows no faster than before, until then or a relock.
-9. A restored clock answers just as the saved one would have, and a damaged save is refused.
+   one is precise. So is a calibration, even of 0, unless I give another. After a restart, the
+   uncertainty grows no faster than before, until then, a relock or a new calibration.
+9. A restored clock answers just as the saved one would have, and a damaged save is refused. Saves from
+   before there were calibrations still restore.
+10. A calibration, which is a starting frequency that I give, never replaces a measured frequency.
+11. However wrong a calibration is, honest exchanges aren't called wild because of it.
 
 How they're read:
 - Past ticks (rule 2) are those up to the latest, which is the highest that the caller has passed in.
@@ -41,19 +51,28 @@ How they're read:
 - Rule 8 applies when measuring starts again, which is after a restart, or a relock that contradicts the
   older exchanges or the frequency. Only the exchanges since then count. They're precise once two pairs
   that share no exchange each give the rate to within `max_wander_ppb`. If they contradict each other,
-  they have to rule the frequency out whichever one is left out.
+  they have to rule the frequency out whichever one is left out. For a calibration, all the kept
+  exchanges count, even those from before it was given.
+- A new calibration can make the uncertainty grow faster after a restart (rule 8), since rule 6 needs
+  it to. That never happens to a clock that has measured a frequency.
 - A save is damaged (rule 9) if it's cut short, lengthened or changed in any one byte.
 
 ## Other rules
 - The first frequency comes with the fifth exchange, if they're far enough apart to say more than
-  `max_drift_ppb` does, though it may be rough. It doesn't wait to be precise.
+  `max_drift_ppb` does, though it may be rough. Without a calibration, it doesn't wait to be precise.
+- A calibration is only replaced by an exchange that gives a measurement, so it stays until a fifth one
+  even if two rule it out. One that's already ruled out when it's given is still taken, until the next.
+- A calibration that's given to a clock that's set applies from the last exchange that steered it. What
+  that changes up to the latest tick becomes an offset to slew away. The same one again changes nothing.
+- A calibration adds its distance from the frequency before it to the rate at which the uncertainty
+  grows, up to `max_drift_ppb` plus its own size. An exchange has to be that much further off to be wild.
 - A measured rate that's ruled out isn't taken up, and the frequency stays as it was.
 - A relock steers by the second of its two exchanges, even if the first was more precise.
 - The local ticks in an exchange are trusted. Even one that's ignored moves the latest tick up to its
   `received_tick`, once the clock is set.
 - A correction starts at the latest tick, so an exchange that's reported late changes nothing before it.
 - A boot's first exchange is believed at once, unless it's wild. Ticks from before it are dated at the
-  frequency that was kept, or at the counter's nominal speed if there's none.
+  frequency that was kept or given, or at the counter's nominal speed if there's none.
 - Where that would put tick 0 below the floor, tick 0 gets the floor, and the difference is slewed away
   from tick 0 on. So part or all of it may be gone by the time of that exchange.
 - A wild exchange is never confirmed by one from another boot. In a boot that isn't set, a second one
