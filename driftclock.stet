@@ -49,6 +49,17 @@ ClockError is Shown {
   }
 }
 
+pub type CalibrationError = too_large | already_measured
+
+CalibrationError is Shown {
+  fn text(self) -> Text {
+    match self {
+      :too_large => "the frequency is further from 0 than max_drift_ppb"
+      :already_measured => "the clock has already measured its frequency"
+    }
+  }
+}
+
 // The bytes aren't a save, or not all of one.
 pub data DamagedSave {}
 
@@ -64,7 +75,7 @@ pub type DriftClock {
   // The current boot, which is the one that a call means unless it names another.
   pub readonly boot: Boot = 0,
   state: State? = none,
-  // What the last boot that was set has left, until the current one is set.
+  // What the last boot that was set has left, and any calibration, until the current one is set.
   handover: Handover? = none,
   // The lowest boot that hasn't been forgotten.
   earliest_boot: Boot = 0,
@@ -88,7 +99,8 @@ pub type DriftClock {
   }
   claim if @handover is some(left) {
     @state is none
-      and (left.source is :carried_over or left.source is :nominal and left.frequency.rate == 0)
+      and (left.source is :carried_over | :calibrated
+        or left.source is :nominal and left.frequency.rate == 0)
       and left.frequency.is_within(@settings.max_drift_ppb)
       and left.frequency.is_no_vaguer_than(@settings.max_drift_ppb)
   }
@@ -405,6 +417,29 @@ fn DriftClock.set(edit self, first: Sample, latest: Tick) -> Verdict {
   verdict
 }
 
+// Gives the clock a frequency to start from, in the terms of `frequency_ppb`. It stays until the
+// exchanges rule it out or are precise, and doesn't narrow the uncertainty. A clock that's set
+// changes its rate from the latest tick on.
+pub fn DriftClock.calibrate(edit self, frequency_ppb: Int) fails CalibrationError {
+  limit = @settings.max_drift_ppb
+  if frequency_ppb < -limit or limit < frequency_ppb { fail :too_large }
+  if @source().was_measured() { fail :already_measured }
+
+  if edit @state is some(state) {
+    is_new = frequency_ppb != state.tracker.estimate.frequency.rate
+    state.tracker.calibrate(frequency_ppb, @settings)
+    if is_new { state.timeline.steer(state.tracker.estimate, @settings) }
+  } else {
+    var left = @handover else Handover.blank(@settings)
+    left.calibrate(frequency_ppb, @settings)
+    @handover = left
+  }
+}
+
+internal fn DriftClock.source(self) -> tracker.Source {
+  @state?.tracker.source else @handover?.source else :nominal
+}
+
 // Begins a new boot, once the counter has started again from 0. The clock keeps its frequency, but
 // has no time until an exchange sets it again, and that's no earlier than where it had got to.
 pub fn DriftClock.restart(edit self) fails TooManyBoots {
@@ -527,7 +562,7 @@ pub fn DriftClock.time_in_boot(self, boot: Boot, tick: Tick) -> Reading fails Cl
 }
 
 // How much longer than nominal a tick is estimated to be, in parts per billion. It's negative for
-// an oscillator that runs fast, and 0 until it has been measured.
+// an oscillator that runs fast. Until it has been measured, it's the calibration, or else 0.
 pub fn DriftClock.frequency_ppb(self) -> Int {
   if @state is some(state) {
     state.tracker.estimate.frequency.rate

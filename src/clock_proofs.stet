@@ -15,7 +15,7 @@ internal spec fn DriftClock.holds_but_for(self, false_tick: Int, truth: Truth) -
   if @handover is some(left) {
     return truth.keeps_to(@settings)
       and left.frequency.holds(truth)
-      and (false_tick >= 0 or left.earliest_end <= truth.origin)
+      and (false_tick >= 0 or (left.earliest_end else truth.origin) <= truth.origin)
   }
 
   state = @state else return truth.keeps_to(@settings)
@@ -94,24 +94,20 @@ internal spec fn DriftClock.refutes_its_measurement(self) -> Bool {
   @state is some(state) and state.tracker.refutes_its_measurement(@settings)
 }
 
-internal spec fn DriftClock.source(self) -> tracker.Source {
-  @state?.tracker.source else @handover?.source else :nominal
-}
-
 internal spec fn DriftClock.frequency(self) -> Frequency {
   @state?.tracker.estimate.frequency else @handover?.frequency else Frequency.unknown(@settings)
 }
 
 // Its frequency is still the one from an earlier boot.
 internal spec fn DriftClock.inherits(self) -> Bool {
-  @handover is not none or @state is some(state) and state.tracker.is_inherited
+  @handover?.earliest_end is not none or @state is some(state) and state.tracker.is_inherited
 }
 
 // Even with all its doubt, the sample has this boot begin before the last one can have ended.
 internal spec fn DriftClock.is_too_early(self, given: Sample) -> Bool {
   left = @handover else return false
   least_gained = given.tick * (left.frequency.rate - left.frequency.margin)
-  given.offset + given.margin - least_gained < left.earliest_end
+  left.earliest_end is some(end) and given.offset + given.margin - least_gained < end
 }
 
 // No tick of this boot is earlier than the floor, and none will be without a step.

@@ -17,6 +17,13 @@ pub fn Frequency.unknown(settings: Settings) -> Frequency {
   Frequency { rate: 0, margin: settings.max_drift_ppb }
 }
 
+// Moves to a rate that's only a guess, so the margin grows to cover all that it did before, as far
+// as the settings allow such drift.
+pub fn Frequency.moved_to(self, rate: Rate, settings: Settings) -> Frequency {
+  margin = min(@margin + (rate - @rate).abs(), settings.max_drift_ppb + rate.abs())
+  Frequency { rate, margin }
+}
+
 // The margin is no wider than the settings alone would make it.
 pub spec fn Frequency.is_no_vaguer_than(self, drift: Int) -> Bool {
   @margin <= drift + max(@rate, -@rate)

@@ -1,4 +1,5 @@
-// What a boot that was set leaves for the next one that is.
+// What a boot that was set leaves for the next one that is. Before the first, it's just a place for
+// a calibration.
 
 import bytes { Bytes }
 import ./estimate { Estimate, Frequency }
@@ -6,15 +7,15 @@ import ./sample { Sample }
 import ./settings { Settings }
 import ./timeline { Timeline }
 import ./tracker { Source, Tracker, Verdict, judge_wild }
-import ./units { Floor, nanoticks_per_tick }
+import ./units { Floor, Rate, nanoticks_per_tick }
 
 // It holds none of that boot's samples, since the ticks of two boots can't be compared.
 pub type Handover {
   pub readonly frequency: Frequency,
   pub readonly source: Source,
   pub readonly floor: Floor,
-  // The earliest that the boot can truly have ended, in nanoticks.
-  pub readonly earliest_end: i128,
+  // The earliest that the boot can truly have ended, in nanoticks, or none if no boot has been set.
+  pub readonly earliest_end: i128?,
   // The current boot's last wild sample.
   pub suspect: Sample? = none,
 }
@@ -25,6 +26,18 @@ pub Handover is Bytes
 // nanoseconds that every time and offset is out of range until a step, so a higher one would make
 // no difference.
 const highest_floor: i128 = 1 << 106
+
+// No estimate is below this floor, so it holds nothing back.
+const lowest_floor: i128 = -(1 << 106)
+
+pub fn Handover.blank(settings: Settings) -> Handover {
+  Handover {
+    frequency: Frequency.unknown(settings),
+    source: :nominal,
+    floor: lowest_floor,
+    earliest_end: none,
+  }
+}
 
 pub fn Handover.of(tracker: Tracker, timeline: Timeline) -> Handover {
   estimate = tracker.estimate
@@ -37,13 +50,20 @@ pub fn Handover.of(tracker: Tracker, timeline: Timeline) -> Handover {
   }
 }
 
+pub fn Handover.calibrate(edit self, rate: Rate, settings: Settings) {
+  @frequency = @frequency.moved_to(rate, settings)
+  @source = :calibrated
+}
+
 // The outage may have been any length, so a sample can be too early but never too late.
 pub fn Handover.judge(self, sample: Sample, settings: Settings) -> Verdict {
+  earliest_end = @earliest_end else return :used
   estimate = Estimate { anchor: sample, frequency: @frequency }
   latest_start = estimate.offset_at(0) + estimate.margin_at(0)
-  if latest_start >= @earliest_end { :used } else { judge_wild(sample, @suspect, settings) }
+  if latest_start >= earliest_end { :used } else { judge_wild(sample, @suspect, settings) }
 }
 
 pub fn Handover.tracker_from(self, first: Sample) -> Tracker {
-  Tracker.resume(Estimate { anchor: first, frequency: @frequency }, @source)
+  estimate = Estimate { anchor: first, frequency: @frequency }
+  Tracker.resume(estimate, @source, is_inherited: @earliest_end is not none)
 }

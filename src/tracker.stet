@@ -32,8 +32,10 @@ pub type Verdict =
 
 // Where the frequency's rate came from.
 pub type Source =
-  // Nothing has been measured, so it's 0.
+  // Nothing has been measured or given, so it's 0.
   | nominal
+  // Nothing has been measured, and the caller gave it.
+  | calibrated
   | measured
   // It was measured before a relock or a restart emptied the baseline.
   | carried_over
@@ -129,14 +131,21 @@ pub fn Tracker.new(first: Sample, settings: Settings) -> Tracker {
   Tracker { estimate: trusting(first, settings) }
 }
 
-// Starts a later boot, with the frequency from an earlier one.
-pub fn Tracker.resume(estimate: Estimate, source: Source) -> Tracker {
-  Tracker { estimate, source, is_inherited: true }
+// Starts a boot with a frequency that's from an earlier one, or was given beforehand.
+pub fn Tracker.resume(estimate: Estimate, source: Source, is_inherited: Bool) -> Tracker {
+  Tracker { estimate, source, is_inherited }
 }
+
+pub fn Source.was_measured(self) -> Bool { self is :measured | :carried_over }
 
 // What the source becomes when measuring starts again.
 pub fn Source.carried(self) -> Source {
-  if self is :nominal { :nominal } else { :carried_over }
+  if self is :measured { :carried_over } else { self }
+}
+
+pub fn Tracker.calibrate(edit self, rate: Rate, settings: Settings) {
+  @estimate.frequency = @estimate.frequency.moved_to(rate, settings)
+  @source = :calibrated
 }
 
 pub fn Tracker.record(edit self, sample: Sample, settings: Settings) -> Verdict {

@@ -1,0 +1,156 @@
+// Checks a clock that's given a frequency to start from.
+
+import driftclock { DriftClock, Verdict }
+import ./boots { Counter, day, first_boot, hour, millis, second }
+import ./world { ms }
+
+fn calibrated(frequency_ppb: Int) -> DriftClock {
+  var clock = DriftClock.new(millis)
+  clock.calibrate(frequency_ppb)
+  clock
+}
+
+test "a calibration doesn't set the clock, but dates the ticks before and after an exchange" {
+  var clock = calibrated(-20_000), plain = DriftClock.new(millis)
+  expect clock.frequency_ppb() == -20_000
+  expect clock.now(100) fails :not_set
+  expect clock.record(first_boot.exchange(day)) == :used
+  expect first_boot.error_ns(0, clock.time_at(0)) <= ms
+  reading = clock.now(2 * day)
+  expect first_boot.error_ns(2 * day, reading) <= ms
+
+  _ = plain.record(first_boot.exchange(day))
+  expect reading.uncertainty_ns >= plain.now(2 * day).uncertainty_ns >= 17_290 * ms
+}
+
+test "one that's beyond the drift is refused" {
+  for frequency in [200_001, -200_001, Int.max_value(), Int.min_value()] {
+    var clock = DriftClock.new(millis)
+    expect clock.calibrate(frequency) fails :too_large
+    expect clock.save() == DriftClock.new(millis).save()
+  }
+
+  for frequency in [200_000, -200_000] { expect calibrated(frequency).frequency_ppb() == frequency }
+}
+
+fn expect_refusals(edit clock: DriftClock) {
+  saved = clock.save()
+  expect clock.calibrate(-30_000) fails :already_measured
+  expect clock.save() == saved
+  expect clock.calibrate(200_001) fails :too_large
+  expect clock.save() == saved
+}
+
+test "a measured frequency is never replaced, even if it's 0 or from before a relock or a restart" {
+  counter = Counter { began_ns: 0, tick_ns: each(999_980, ms) }
+  var clock = DriftClock.new(millis)
+  for n in 0..6 { _ = clock.record(counter.exchange(n * hour)) }
+  expect clock.frequency_ppb() == (counter.tick_ns - ms) * 1000
+  expect_refusals(edit clock)
+  if each(false, true) {
+    expect clock.record(counter.exchange(6 * hour, 60 * second)) == :wild
+    expect clock.record(counter.exchange(7 * hour, 60 * second)) == :relocked
+    expect_refusals(edit clock)
+  }
+
+  clock.restart()
+  expect_refusals(edit clock)
+  expect clock.record(Counter { began_ns: day * ms }.exchange(0)) == :used
+  expect_refusals(edit clock)
+}
+
+test "the last one that's given lasts through saves and restarts" {
+  var clock = calibrated(-10_000)
+  clock.calibrate(-20_000)
+  expect clock.save() == calibrated(-20_000).save()
+  for boot in 0..3 {
+    counter = Counter { began_ns: boot * 2 * day * ms }
+    expect clock.record(counter.exchange(5000)) == :used
+    expect clock.frequency_ppb() == -20_000 and counter.error_ns(day, clock.now(day)) <= ms
+    clock = DriftClock.restore(clock.save())
+    clock.restart()
+  }
+
+  clock.calibrate(-21_000)
+  expect clock.frequency_ppb() == -21_000
+}
+
+test "it lasts through boots that are never set, and no first exchange is too early for it" {
+  var clock = DriftClock.restore(calibrated(-20_000).save())
+  clock.restart()
+  counter = Counter { began_ns: -9_000_000_000 * second }
+  expect clock.record(counter.exchange(day)) == :used
+  expect counter.error_ns(0, clock.time_at(0)) <= ms and clock.offset_ns() == 0
+}
+
+test "it lasts through a relock, and can still be replaced" {
+  var clock = calibrated(-20_000)
+  for n, verdict in [Verdict.used, :used, :wild, :relocked] {
+    expect clock.record(first_boot.exchange(n * hour, if n < 2 { 0 } else { day * ms })) == verdict
+    expect clock.frequency_ppb() == -20_000
+  }
+
+  clock.calibrate(-21_000)
+  expect clock.frequency_ppb() == -21_000
+}
+
+// It has run at the nominal speed for a day since its one exchange, and so is 1.728 s ahead.
+fn a_day_adrift() -> DriftClock {
+  var clock = DriftClock.new(millis)
+  _ = clock.record(first_boot.exchange(hour))
+  _ = clock.now(hour + day)
+  clock
+}
+
+test "a clock that's set keeps its past, and slews away what it gained since the last exchange" {
+  var clock = a_day_adrift()
+  clock.calibrate(-20_000)
+  for tick in [0, hour, hour + day] { expect clock.time_at(tick) == a_day_adrift().time_at(tick) }
+  expect (clock.offset_ns() + 1728 * ms).abs() <= ms
+  expect first_boot.error_ns(hour + day + 1, clock.now(hour + day + 1)) > 1700 * ms
+  expect first_boot.error_ns(2 * day, clock.now(2 * day)) <= ms
+  expect not clock.has_step_between(0, 2 * day)
+}
+
+test "the same one again changes nothing, so it can be given at each wake" {
+  var clock = a_day_adrift()
+  clock.calibrate(-20_000)
+  _ = clock.now(hour + day + 1000)
+  saved = clock.save()
+  clock.calibrate(-20_000)
+  expect clock.save() == saved
+}
+
+test "one that's given after a restart dates the new boot, and keeps the floor and the suspect" {
+  var clock = a_day_adrift()
+  floor = clock.time_at(hour + day).time_ns
+  clock.restart()
+  counter = Counter { began_ns: 89_999 * second }
+  expect clock.record(counter.exchange(0, -day * ms)) == :wild
+  clock.calibrate(-20_000)
+  expect clock.now(100) fails :not_set
+  if each(false, true) {
+    expect clock.record(counter.exchange(hour, -day * ms)) == :relocked
+  } else {
+    expect clock.record(counter.exchange(hour)) == :used
+    expect counter.error_ns(day, clock.now(day)) <= ms
+  }
+
+  expect clock.time_at(0).time_ns == floor and clock.frequency_ppb() == -20_000
+}
+
+test "the worst one there can be makes no honest exchange wild, whenever it's given" {
+  sign = each(-1, 1)
+  given_at = each(0..5)
+  counter = Counter { began_ns: 0, tick_ns: ms + sign * 200 }
+  var clock = DriftClock.new(millis)
+  for n in 0..8 {
+    if n == given_at { clock.calibrate(-sign * 200_000) }
+    reading = clock.now(n * day) catch :not_set { none }
+    expect reading is none
+      or reading is some(read) and counter.error_ns(n * day, read) <= read.uncertainty_ns
+    expect clock.record(counter.exchange(n * day)) == :used
+  }
+
+  expect clock.frequency_ppb() == sign * 200_000
+}
