@@ -331,7 +331,7 @@ fn Tracker.follow(edit self, sample: Sample, settings: Settings) {
 
 // Takes up the rate that the baseline shows, unless the samples rule that out. Samples that
 // contradict each other get no such say, since a false one could rule out the truth. A rate that's
-// carried over also stays until they tell against it, or the new one is precise.
+// carried over or calibrated also stays until they tell against it, or the new one is precise.
 fn Tracker.refine(edit self, settings: Settings) {
   prove every truth: Truth {
     every false_tick: Int {
@@ -377,7 +377,7 @@ fn Tracker.refine(edit self, settings: Settings) {
   }
 
   is_refuted = rules_out(samples, measurement.rate, settings) and is_consistent(samples, settings)
-  is_held = @source is :carried_over
+  is_held = @source is :carried_over | :calibrated
     and not measurement.is_precise(settings)
     and not tells_against(samples, rate, settings)
   if not is_refuted and not is_held {

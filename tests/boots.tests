@@ -50,6 +50,13 @@ pub fn six_hours_old() -> DriftClock {
   clock
 }
 
+// How much the uncertainty grows in a day, once any offset has been slewed away.
+pub fn daily_growth(clock: DriftClock) -> Int {
+  var reader = copy clock
+  before = reader.now(100 * day).uncertainty_ns
+  reader.now(101 * day).uncertainty_ns - before
+}
+
 pub fn restarted() -> DriftClock {
   var clock = six_hours_old()
   clock.restart()

@@ -1,7 +1,7 @@
 // Checks a clock that's given a frequency to start from.
 
-import driftclock { DriftClock, Verdict }
-import ./boots { Counter, day, first_boot, hour, millis, second }
+import driftclock { DriftClock, Exchange, Verdict }
+import ./boots { Counter, daily_growth, day, first_boot, hour, millis, second }
 import ./world { ms }
 
 fn calibrated(frequency_ppb: Int) -> DriftClock {
@@ -153,4 +153,89 @@ test "the worst one there can be makes no honest exchange wild, whenever it's gi
   }
 
   expect clock.frequency_ppb() == sign * 200_000
+}
+
+// Five of these measure -51,249, which is far off.
+fn rough(counter: Counter, n: Int) -> Exchange {
+  out = if n < 2 { 14 } else { 10 }
+  back = if n is 2 | 3 { 14 } else { 10 }
+  counter.exchange(5000 + n * 64_000, 0, out, back)
+}
+
+fn after_rough_exchanges(take clock: DriftClock) -> DriftClock {
+  for n in 0..5 { expect clock.record(rough(first_boot, n)) == :used }
+  clock
+}
+
+test "rough exchanges don't replace it, even if it's 0, or was given among them" {
+  expect after_rough_exchanges(DriftClock.new(millis)).frequency_ppb() == -51_249
+  frequency = each(-19_000, 0)
+  given_at = each(0..5)
+  var clock = DriftClock.new(millis)
+  for n in 0..5 {
+    if n == given_at { clock.calibrate(frequency) }
+    expect clock.record(rough(first_boot, n)) == :used
+    expect clock.frequency_ppb() == if n < given_at { 0 } else { frequency }
+  }
+}
+
+test "nor do they after a restart or a relock" {
+  frequency = each(-19_000, 0)
+  var clock = calibrated(frequency)
+  _ = clock.record(first_boot.exchange(0))
+  counter = Counter { began_ns: 60 * second }
+  if each(false, true) { clock.restart() } else { _ = clock.record(counter.exchange(1000)) }
+  for n in 0..5 {
+    expect clock.record(rough(counter, n))
+      == if n == 0 and clock.boot == 0 { :relocked } else { :used }
+    expect clock.frequency_ppb() == frequency
+  }
+}
+
+test "it's replaced once the exchanges rule it out, or are precise" {
+  frequency = each(50_000, -19_000)
+  var clock = calibrated(frequency)
+  for n in 0..24 {
+    expect clock.record(first_boot.exchange(n * hour)) == :used
+    expect clock.frequency_ppb() == if n < 4 { frequency } else { -20_000 }
+  }
+
+  expect clock.calibrate(-20_000) fails :already_measured
+}
+
+test "rough exchanges are enough to replace one that they rule out" {
+  expect after_rough_exchanges(calibrated(150_000)).frequency_ppb() == -51_249
+}
+
+// Five exchanges this far apart measure to 35 ppm. That isn't precise, and doesn't rule out 0.
+const five_minutes = 300_000
+
+test "it doesn't narrow the uncertainty, but measurements do while it stays" {
+  frequency = each(-19_000, 0)
+  var clock = calibrated(frequency)
+  worst = day * (200_000 - frequency) / 1000
+  for n in 0..5 {
+    _ = clock.record(first_boot.exchange(n * five_minutes))
+    expect clock.frequency_ppb() == frequency
+    expect if n < 4 { daily_growth(clock) == worst } else { daily_growth(clock) < worst / 3 }
+  }
+}
+
+test "another keeps what they showed, and adds its distance from the first" {
+  var clock = calibrated(-19_000)
+  for n in 0..5 { _ = clock.record(first_boot.exchange(n * five_minutes)) }
+  narrowed = daily_growth(clock)
+  is_restarted = each(false, true)
+  if is_restarted { clock.restart() }
+  clock.calibrate(-24_000)
+  if is_restarted { _ = clock.record(Counter { began_ns: day * ms }.exchange(0)) }
+  expect clock.frequency_ppb() == -24_000 and daily_growth(clock) == narrowed + day * 5
+}
+
+test "one that's already ruled out is taken, until the next exchange" {
+  var clock = after_rough_exchanges(calibrated(-19_000))
+  clock.calibrate(150_000)
+  expect clock.frequency_ppb() == 150_000
+  expect clock.record(rough(first_boot, 5)) == :used
+  expect clock.frequency_ppb() < 0
 }

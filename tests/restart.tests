@@ -2,8 +2,8 @@
 
 import driftclock { DriftClock, Exchange, Settings }
 import ./boots {
-  Counter, day, epoch, first_boot, hour, millis, restarted, second, second_boot, six_hours_ns,
-  six_hours_old,
+  Counter, daily_growth, day, epoch, first_boot, hour, millis, restarted, second, second_boot,
+  six_hours_ns, six_hours_old,
 }
 import ./world { ms }
 
@@ -45,13 +45,6 @@ test "exchanges from different boots are never paired" {
     expect clock.record(second_boot.exchange((n + 4) * hour)) == :used
     expect clock.frequency_ppb() == if n < 4 { 0 } else { -20_000 }
   }
-}
-
-// How much the uncertainty grows in a day, once any offset has been slewed away.
-fn daily_growth(clock: DriftClock) -> Int {
-  var reader = copy clock
-  before = reader.now(100 * day).uncertainty_ns
-  reader.now(101 * day).uncertainty_ns - before
 }
 
 test "rough exchanges change neither the kept frequency nor how fast the uncertainty grows" {
