@@ -7,6 +7,9 @@ import ./world { Network, World, ms }
 
 type Event =
   | contact
+  | brief_contact
+  // In steps of 7 ppb, so that some are too large.
+  | calibrate(i16)
   // The reference is off by this many seconds, in two exchanges or in one.
   | lie(i16, Bool)
   | wait_seconds(u16)
@@ -40,6 +43,8 @@ type Device {
   floor_ns: Int = Int.min_value(),
   // A step was accepted at this tick of the current boot.
   stepped_at: Tick? = none,
+  // An exchange has moved the frequency.
+  has_measured: Bool = false,
 }
 
 test "through restarts and saves, time goes forward, the past stays put and the truth is held" (
@@ -71,10 +76,11 @@ test "through restarts and saves, time goes forward, the past stays put and the 
 
 fn Device.act(edit self, event: Event) {
   match event {
-    :contact => {
+    :contact | :brief_contact => {
       @world.wait(600 * second)
       @contact(0)
     }
+    :calibrate(n) => @calibrate(Int(n) * 7)
     :lie(seconds, is_repeated) => if not @is_honest {
       for _ in 0..if is_repeated { 2 } else { 1 } { @contact(Int(seconds) * second) }
     }
@@ -108,10 +114,25 @@ fn Device.contact(edit self, error_ns: Int) {
   }
 
   was_set = @log.last()?.boot == @clock.boot
+  frequency = @clock.frequency_ppb()
   verdict = @clock.record(exchange)
+  if @clock.frequency_ppb() != frequency { @has_measured = true }
   expect verdict == @twin.record(exchange) and @clock.frequency_ppb() == @twin.frequency_ppb()
   expect not @is_honest or verdict is :used | :slow | :stale
   if not was_set and verdict is :used | :relocked { expect @clock.time_at(0).time_ns >= @floor_ns }
+}
+
+fn Device.calibrate(edit self, frequency: Int) {
+  saved = @clock.save()
+  is_too_large = frequency.abs() > @clock.settings.max_drift_ppb
+  @clock.calibrate(frequency) catch refusal {
+    expect refusal == if is_too_large { :too_large } else { :already_measured }
+    expect @clock.save() == saved
+    return
+  }
+
+  @twin.calibrate(frequency)
+  expect not is_too_large and not @has_measured and @clock.frequency_ppb() == frequency
 }
 
 fn Device.restart(edit self, outage_ns: Int) {

@@ -9,6 +9,8 @@ type Call =
   // The reference's time jumps by this many milliseconds.
   | jump(i16)
   | accept_step
+  // In steps of 24 ppb, which reaches nearly all the drift.
+  | calibrate(i16)
   | forget(u8)
 
 // The exchange began `age` ticks ago, and the reference was off by `error_us`.
@@ -42,6 +44,7 @@ test "whatever the reference says, the past stays put and the rate stays within 
         clock.accept_step()
         steps.push(tick)
       }
+      :calibrate(n) => clock.calibrate(Int(n) * 24) catch :already_measured {}
       :forget(age) => {
         clock.forget_before(tick - age)
         earliest = max(earliest, tick - age)
