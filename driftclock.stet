@@ -104,6 +104,9 @@ pub type DriftClock {
       and left.frequency.is_within(@settings.max_drift_ppb)
       and left.frequency.is_no_vaguer_than(@settings.max_drift_ppb)
   }
+  claim if @handover is some(left) and left.earliest_end is none {
+    left.frequency.margin >= @settings.max_drift_ppb
+  }
   // A past tick always converts to the same time, until the caller has it forgotten.
   claim every pub method except [forget_before, forget_before_in_boot] {
     every boot: Boot {
@@ -124,8 +127,14 @@ pub type DriftClock {
   }
   claim every pub method { @settings == old @settings }
   claim every pub method except [restart] { @boot == old @boot }
-  claim every pub method except [record, restart] {
+  claim every pub method except [record, restart, calibrate] {
     @state?.tracker == (old @state)?.tracker and @handover == old @handover
+  }
+  // A measurement is never forgotten, and until there is one only the caller changes the frequency.
+  claim every pub method { @has_measured() or not (old self).has_measured() }
+  claim every pub method except [calibrate] {
+    @has_measured()
+      or @source() == (old self).source() and @frequency_ppb() == (old self).frequency_ppb()
   }
   // Only the caller can make the clock jump, or take it below a floor.
   claim every pub method except [accept_step, restart] {
@@ -146,7 +155,7 @@ pub type DriftClock {
       }
     }
   }
-  claim every pub method except [record, restart] {
+  claim every pub method except [record, restart, calibrate] {
     every truth: Truth {
       every since: Int {
         if (old self).holds_after(since, truth) { @holds_after(since, truth) }
@@ -165,6 +174,7 @@ const checksum_size = 4
 
 pub fn DriftClock.new(settings: Settings) -> DriftClock {
   claim result.settings == settings and result.suspect() is none and result.boot == 0
+  claim result.source() is :nominal
   claim every a: Tick {
     every b: Tick { not result.has_step_between(a, b) }
   }
@@ -240,7 +250,7 @@ pub fn DriftClock.record(edit self, exchange: Exchange) -> Verdict {
   // When measuring starts again, a frequency that was measured stays until the samples since then
   // rule it out, or are precise.
   spec source = (old self).source()
-  claim if @starts_again(result) and source is not :nominal { @source() is :carried_over }
+  claim if @starts_again(result) and (old self).has_measured() { @source() is :carried_over }
   claim if @source() is :carried_over {
     (source is :carried_over or @starts_again(result))
       and @frequency_ppb() == (old self).frequency_ppb()
@@ -248,6 +258,15 @@ pub fn DriftClock.record(edit self, exchange: Exchange) -> Verdict {
     source is not :carried_over
       or rules_out(@samples(), (old self).frequency_ppb(), @settings)
       or @is_precise()
+  }
+
+  // So does a calibration, and it takes five samples to measure a first frequency.
+  claim if source is :calibrated and @source() is not :calibrated {
+    rules_out(@samples(), (old self).frequency_ppb(), @settings) or @is_precise()
+  }
+
+  claim if @has_measured() and not (old self).has_measured() {
+    result is :used and @samples().size >= 5
   }
 
   // After a restart, the doubt grows no faster until a relock or until that frequency is replaced.
@@ -278,7 +297,7 @@ pub fn DriftClock.record(edit self, exchange: Exchange) -> Verdict {
         (@rests_on(consensus, false_tick)
             or Sample.of(exchange, @settings) is some(other)
               and not consensus.admits(other, false_tick))
-          and (consensus.has_rate(@frequency_ppb())
+          and (consensus.has_rate(@frequency_ppb()) and @has_measured()
             or @frequency_ppb() == (old self).frequency_ppb()
               and (result is not :used
                 or not @can_measure()
@@ -421,6 +440,37 @@ fn DriftClock.set(edit self, first: Sample, latest: Tick) -> Verdict {
 // exchanges rule it out or are precise, and doesn't narrow the uncertainty. A clock that's set
 // changes its rate from the latest tick on.
 pub fn DriftClock.calibrate(edit self, frequency_ppb: Int) fails CalibrationError {
+  claim if max(frequency_ppb, -frequency_ppb) > @settings.max_drift_ppb {
+    fails :too_large
+  } else if (old self).has_measured() {
+    fails :already_measured
+  } else {
+    succeeds and @frequency_ppb() == frequency_ppb and @source() is :calibrated
+  }
+
+  claim if fails { identical(self, old self) }
+
+  // It doesn't set the clock, or touch what the exchanges have left.
+  claim @latest() == (old self).latest() and @samples() == (old self).samples()
+  claim @suspect() == (old self).suspect() and @inherits() == (old self).inherits()
+  claim @handover?.earliest_end == (old @handover)?.earliest_end
+
+  // It's only a guess, so the clock still allows for any drift that it allowed for before.
+  spec before = (old self).frequency()
+  claim every drift in -@settings.max_drift_ppb..=@settings.max_drift_ppb {
+    if (drift - before.rate).abs() <= before.margin {
+      (drift - @frequency().rate).abs() <= @frequency().margin
+    }
+  }
+
+  claim every truth: Truth {
+    every since: Int {
+      if truth.keeps_to(@settings) and (old self).holds_after(since, truth) {
+        @holds_after(since, truth)
+      }
+    }
+  }
+
   limit = @settings.max_drift_ppb
   if frequency_ppb < -limit or limit < frequency_ppb { fail :too_large }
   if @source().was_measured() { fail :already_measured }
@@ -452,7 +502,8 @@ pub fn DriftClock.restart(edit self) fails TooManyBoots {
 
   // The frequency stays, and so does the doubt in it.
   claim @frequency() == (old self).frequency()
-  claim if succeeds and (old self).source() is not :nominal { @source() is :carried_over }
+  claim if succeeds and (old self).has_measured() { @source() is :carried_over }
+  claim @has_measured() == (old self).has_measured()
 
   // The floor is where the clock had got to.
   claim if succeeds and old @state is some(before) {

@@ -13,6 +13,7 @@ pub type Call =
   | record(Exchange)
   | now(Tick)
   | accept_step
+  | calibrate(Int)
   | forget_before(Tick)
   | forget_before_in_boot(Boot, Tick)
 
@@ -25,7 +26,8 @@ fn make(edit clock: DriftClock, call: Call) -> Verdict? {
             or call.sample(clock.settings)?.tick == false_tick) {
         clock.rests_on(consensus, false_tick)
           and (clock.frequency_ppb() == (old clock).frequency_ppb()
-            or consensus.has_rate(clock.frequency_ppb()))
+            or consensus.has_rate(clock.frequency_ppb())
+            or call == :calibrate(clock.frequency_ppb()) and not (old clock).has_measured())
       }
     }
   }
@@ -34,6 +36,7 @@ fn make(edit clock: DriftClock, call: Call) -> Verdict? {
     :record(exchange) => return clock.record(exchange)
     :now(tick) => _ = clock.now(tick) catch _ { return none }
     :accept_step => clock.accept_step() catch _ {}
+    :calibrate(frequency) => clock.calibrate(frequency) catch _ {}
     :forget_before(tick) => clock.forget_before(tick)
     :forget_before_in_boot(boot, tick) => clock.forget_before_in_boot(boot, tick)
   }
@@ -77,10 +80,21 @@ spec fn is_with_the_consensus(clock: DriftClock, calls: [Call]) -> Bool {
         call.is_in(consensus, clock.settings) or call.sample(clock.settings)?.tick == false_tick
       } {
         clock.rests_on(consensus, false_tick)
-          and (clock.frequency_ppb() == 0 or consensus.has_rate(clock.frequency_ppb()))
+          and (is_unmeasured(clock.frequency_ppb(), calls)
+            or consensus.has_rate(clock.frequency_ppb()))
       }
     }
   }
+}
+
+// The rate is the nominal one, or one that the caller gave.
+spec fn is_unmeasured(rate: Int, calls: [Call]) -> Bool {
+  rate == 0 or any call in calls { call is :calibrate(given) and given == rate }
+}
+
+// Any calibration among the calls is refused.
+spec fn takes_no_calibration(clock: DriftClock, calls: [Call]) -> Bool {
+  clock.has_measured() or every call in calls { call is not :calibrate(_) }
 }
 
 spec fn keeps_only_samples_of(clock: DriftClock, calls: [Call]) -> Bool {
@@ -203,8 +217,8 @@ proof fn honest_exchanges_agree(a: Exchange, b: Exchange, settings: Settings, tr
   }
 }
 
-// With one false exchange or without it, the frequency is either still 0 or in any range that holds
-// the rates between the other exchanges.
+// With one false exchange or without it, the frequency is still 0, or a calibration, or in any
+// range that holds the rates between the other exchanges.
 pub proof fn one_false_exchange_is_outvoted(
   settings: Settings,
   calls: [Call],
@@ -216,8 +230,8 @@ pub proof fn one_false_exchange_is_outvoted(
 
   spec with_it = run(settings, calls).frequency_ppb()
   spec without_it = run(settings, calls.without(false_at)).frequency_ppb()
-  claim with_it == 0 or consensus.has_rate(with_it)
-  claim without_it == 0 or consensus.has_rate(without_it)
+  claim is_unmeasured(with_it, calls) or consensus.has_rate(with_it)
+  claim is_unmeasured(without_it, calls.without(false_at)) or consensus.has_rate(without_it)
 
   false_tick = calls[false_at].sample(settings)?.tick else -1
   prove run(settings, calls).rests_on(consensus, false_tick)
@@ -294,12 +308,14 @@ pub fn relock_keeps_a_good_frequency(
   proved require truth.keeps_to(clock.settings) and truth.allows(relocking, clock.settings)
   proved require every call in calls { call.is_honest(clock.settings, truth) }
   proved require clock.source() is not :nominal and truth.is_near(clock.frequency_ppb(), 0)
+  proved require takes_no_calibration(clock, calls)
   claim result
 
   spec settings = clock.settings
   verdict = clock.record(relocking)
   spec starts_again = clock.starts_again(verdict)
   for call in calls {
+    invariant takes_no_calibration(clock, calls)
     invariant if starts_again { clock.has_good_rate(truth) }
 
     _ = make(edit clock, call)
@@ -340,7 +356,8 @@ pub fn five_exchanges_give_the_frequency(
   for at, exchange in five {
     invariant clock.samples().size == at and is_collecting(clock, doubt)
     invariant if at == 5 {
-      consensus.has_rate(clock.frequency_ppb()) or clock.refutes_its_measurement()
+      consensus.has_rate(clock.frequency_ppb()) and clock.has_measured()
+        or clock.refutes_its_measurement()
     }
 
     if collect(edit clock, exchange, doubt, false_tick, consensus) is :wild {
@@ -351,7 +368,7 @@ pub fn five_exchanges_give_the_frequency(
   spec must_wait = clock.refutes_its_measurement()
   for call in later {
     invariant clock.settings == settings and clock.rests_on(consensus, false_tick)
-    invariant must_wait or consensus.has_rate(clock.frequency_ppb())
+    invariant must_wait or consensus.has_rate(clock.frequency_ppb()) and clock.has_measured()
 
     _ = make(edit clock, call)
   }
@@ -382,7 +399,7 @@ fn collect(
   claim result is :wild or clock.samples().size == count + 1 and is_collecting(clock, doubt)
   claim result is :wild
     or count < 4
-    or consensus.has_rate(clock.frequency_ppb())
+    or consensus.has_rate(clock.frequency_ppb()) and clock.has_measured()
     or clock.refutes_its_measurement()
 
   spec settings = clock.settings
@@ -403,7 +420,7 @@ fn collect(
 spec fn is_collecting(clock: DriftClock, doubt: Margin) -> Bool {
   samples = clock.samples()
   clock.suspect() is none
-    and clock.source() is not :carried_over
+    and clock.source() is not :carried_over | :calibrated
     and not clock.inherits()
     and are_in_turn(samples)
     and every at, sample in samples {
@@ -623,11 +640,13 @@ pub fn restart_keeps_a_good_frequency(
   proved require truth.keeps_to(clock.settings) and clock.frequency().holds(truth)
   proved require every call in calls { call.is_honest(clock.settings, truth) }
   proved require clock.source() is not :nominal and truth.is_near(clock.frequency_ppb(), 0)
+  proved require takes_no_calibration(clock, calls)
   claim if succeeds { result }
 
   clock.restart()
   for call in calls {
     invariant clock.settings == old clock.settings and clock.has_good_rate(truth)
+    invariant takes_no_calibration(clock, calls)
 
     _ = make(edit clock, call)
   }

@@ -94,6 +94,9 @@ internal spec fn DriftClock.refutes_its_measurement(self) -> Bool {
   @state is some(state) and state.tracker.refutes_its_measurement(@settings)
 }
 
+// In this boot or an earlier one.
+internal spec fn DriftClock.has_measured(self) -> Bool { @source() is :measured | :carried_over }
+
 internal spec fn DriftClock.frequency(self) -> Frequency {
   @state?.tracker.estimate.frequency else @handover?.frequency else Frequency.unknown(@settings)
 }
@@ -135,7 +138,7 @@ internal spec fn DriftClock.holds_over(self) -> Bool {
 
 internal spec fn DriftClock.has_good_rate(self, truth: Truth) -> Bool {
   if @handover is some(left) {
-    return left.source is :carried_over
+    return left.source is :carried_over | :calibrated
       and left.frequency.holds(truth)
       and truth.is_near(left.frequency.rate, 0)
   }

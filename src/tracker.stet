@@ -98,20 +98,20 @@ pub spec fn Tracker.refutes_its_measurement(self, settings: Settings) -> Bool {
   @baseline.measure(settings) is some(found) and @refutes(found.rate, settings)
 }
 
-// The rate is carried over, and the samples since are too vague to replace it.
+// The rate is carried over or calibrated, and the samples are too vague to replace it.
 pub spec fn Tracker.holds_over(self, settings: Settings) -> Bool {
-  @source is :carried_over
+  @source is :carried_over | :calibrated
     and not @is_precise(settings)
     and not tells_against(@samples(), @estimate.frequency.rate, settings)
 }
 
-// All that it has kept is true. Its rate is a true one that's carried over, or else it's near the
-// truth and only precise measurements are to come.
+// All that it has kept is true. Its rate is a true one that's carried over or calibrated, or else
+// it's near the truth and only precise measurements are to come.
 pub spec fn Tracker.has_good_rate(self, truth: Truth, settings: Settings) -> Bool {
   rate = @estimate.frequency.rate
   @estimate.frequency.holds(truth)
     and (every sample in @samples() { sample.is_honest(truth, settings) })
-    and (@source is :carried_over and truth.is_near(rate, 0)
+    and (@source is :carried_over | :calibrated and truth.is_near(rate, 0)
       or @is_precise(settings) and truth.is_near(rate, settings.max_wander_ppb))
 }
 
@@ -182,14 +182,17 @@ pub fn Tracker.record(edit self, sample: Sample, settings: Settings) -> Verdict 
   claim @estimate.frequency.rate == old @estimate.frequency.rate
     or not @refutes(@estimate.frequency.rate, settings)
 
-  // A relock that starts the measuring again carries over a rate that was measured.
+  // A relock that starts the measuring again carries over a rate that was measured, and keeps a
+  // calibration as one.
   claim if @starts_again(result) {
-    @source == if old @source is :nominal { :nominal } else { :carried_over }
+    @source == if old @source is :nominal | :calibrated { old @source } else { :carried_over }
       and @estimate.frequency.margin == settings.max_drift_ppb + @estimate.frequency.rate.abs()
   }
 
   claim @source is :measured or @estimate.frequency.rate == old @estimate.frequency.rate
-  claim @starts_again(result) or @source == old @source or @source is :measured
+  claim @starts_again(result)
+    or @source == old @source
+    or @source is :measured and result is :used and @samples().size >= 5
 
   // An inherited margin doesn't grow, and it's only given up in a relock or for a measured rate.
   claim if @is_inherited {
@@ -198,8 +201,8 @@ pub fn Tracker.record(edit self, sample: Sample, settings: Settings) -> Verdict 
     not old @is_inherited or result is :relocked or @source is :measured
   }
 
-  // A rate that's carried over stays until the samples since then rule it out, or are precise.
-  claim if old @source is :carried_over and @source is not :carried_over {
+  // A rate that's carried over or calibrated stays until the samples rule it out, or are precise.
+  claim if old @source is :carried_over | :calibrated and @source != old @source {
     rules_out(@samples(), old @estimate.frequency.rate, settings) or @is_precise(settings)
   }
 
@@ -252,7 +255,7 @@ pub fn Tracker.record(edit self, sample: Sample, settings: Settings) -> Verdict 
     every false_tick: Int {
       if consensus.is_sound(settings) and (old self).rests_on(consensus, false_tick) {
         (@rests_on(consensus, false_tick) or not consensus.admits(sample, false_tick))
-          and (consensus.has_rate(@estimate.frequency.rate)
+          and (consensus.has_rate(@estimate.frequency.rate) and @source is :measured
             or @estimate.frequency.rate == old @estimate.frequency.rate
               and (result is not :used
                 or not @can_measure(settings)
