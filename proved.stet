@@ -575,6 +575,13 @@ pub fn now_never_goes_back(edit clock: DriftClock, first: Tick, calls: [Call], l
 // A call, or the start of a new boot.
 pub type Event = call(Call) | restart
 
+fn happen(edit clock: DriftClock, event: Event) {
+  match event {
+    :call(call) => _ = make(edit clock, call)
+    :restart => clock.restart()
+  }
+}
+
 // Whatever is recorded or forgotten after a restart, and however many more there are, no tick is
 // earlier than one from before it. The first has to come after any step that was accepted.
 pub fn restarts_never_go_back(
@@ -594,10 +601,7 @@ pub fn restarts_never_go_back(
   for event in events {
     invariant clock.settings == old clock.settings and clock.stays_above(floor)
 
-    match event {
-      :call(call) => _ = make(edit clock, call)
-      :restart => clock.restart()
-    }
+    happen(edit clock, event)
   }
 
   later = clock.time_at(last)
@@ -652,4 +656,88 @@ pub fn restart_keeps_a_good_frequency(
   }
 
   proof_only(truth.is_near(clock.frequency_ppb(), clock.settings.max_wander_ppb))
+}
+
+// Once an exchange has moved the frequency, no calibration changes it again, whatever is called in
+// between and however many restarts there are.
+pub fn measurement_outranks_a_calibration(
+  edit clock: DriftClock,
+  exchange: Exchange,
+  events: [Event],
+  given: Int,
+) -> Bool {
+  claim if succeeds { result }
+
+  first = clock.frequency_ppb()
+  _ = clock.record(exchange)
+  if clock.frequency_ppb() == first { return true }
+  for event in events {
+    invariant clock.has_measured()
+
+    happen(edit clock, event)
+  }
+
+  measured = clock.frequency_ppb()
+  clock.calibrate(given) catch _ { return clock.frequency_ppb() == measured }
+  false
+}
+
+// A calibration lasts through relocks and restarts, until the clock measures a frequency or is
+// given another.
+pub fn calibration_lasts(edit clock: DriftClock, given: Int, events: [Event]) -> ProofOnly<Bool> {
+  proved require every event in events { event is not :call(:calibrate(_)) }
+  claim if succeeds { result }
+
+  clock.calibrate(given)
+  for event in events {
+    invariant clock.has_measured()
+      or clock.source() is :calibrated and clock.frequency_ppb() == given
+
+    happen(edit clock, event)
+  }
+
+  proof_only(clock.has_measured() or clock.frequency_ppb() == given)
+}
+
+// Whatever calibration a clock is given, and whenever, it takes no honest exchange for a false one.
+// `truth_survives_a_restart` carries that over to later boots.
+pub fn no_calibration_makes_an_honest_exchange_wild(
+  settings: Settings,
+  calls: [Call],
+  next: Exchange,
+  truth: ProofOnly<Truth>,
+) -> Bool {
+  proved require truth.keeps_to(settings) and truth.allows(next, settings)
+  proved require every call in calls { call.is_honest(settings, truth) }
+  claim result
+
+  var clock = run(settings, calls)
+  prove clock.holds(truth)
+  clock.record(next) is :used | :slow | :stale
+}
+
+// If a new clock is given a rate that the oscillator does run at, honest exchanges never take it
+// more than the wander from the truth. A first frequency that's rough could be much further off.
+pub fn good_calibration_is_never_spoiled(
+  settings: Settings,
+  given: Int,
+  calls: [Call],
+  truth: ProofOnly<Truth>,
+) -> ProofOnly<Bool> {
+  proved require truth.keeps_to(settings) and truth.is_near(given, 0)
+  proved require every call in calls {
+    call.is_honest(settings, truth) and call is not :calibrate(_)
+  }
+
+  claim succeeds and result
+
+  var clock = DriftClock.new(settings)
+  clock.calibrate(given)
+  for call in calls {
+    invariant clock.settings == settings and clock.has_good_rate(truth)
+
+    _ = make(edit clock, call)
+  }
+
+  proof_only(truth.is_near(clock.frequency_ppb(), settings.max_wander_ppb))
 }
