@@ -55,6 +55,8 @@ How they're read:
   exchanges count, even those from before it was given.
 - A new calibration can make the uncertainty grow faster after a restart (rule 8), since rule 6 needs
   it to. That never happens to a clock that has measured a frequency.
+- Rule 11 is about a clock that no false exchange has misled. A calibration widens the clock's doubt, as
+  a relock does, so a larger lie can be believed, and the next honest exchange may then look wild.
 - A save is damaged (rule 9) if it's cut short, lengthened or changed in any one byte.
 
 ## Other rules

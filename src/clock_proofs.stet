@@ -101,7 +101,7 @@ internal spec fn DriftClock.frequency(self) -> Frequency {
   @state?.tracker.estimate.frequency else @handover?.frequency else Frequency.unknown(@settings)
 }
 
-// Its frequency is still the one from an earlier boot.
+// The doubt in its frequency is still from an earlier boot.
 internal spec fn DriftClock.inherits(self) -> Bool {
   @handover?.earliest_end is not none or @state is some(state) and state.tracker.is_inherited
 }

@@ -43,7 +43,7 @@ pub type Source =
 pub type Tracker {
   pub readonly estimate: Estimate,
   pub readonly source: Source = :nominal,
-  // The frequency is still the one from an earlier boot, and so its margin mustn't grow.
+  // The frequency's margin is from an earlier boot, and so no sample may widen it.
   pub readonly is_inherited: Bool = false,
   // The earlier anchors. An anchor only joins them once a later one agrees with it, so a sample
   // that slips in when the estimate is vague is dropped unused if the next two contradict it.
