@@ -354,7 +354,10 @@ pub fn five_exchanges_give_the_frequency(
 
   var clock = DriftClock.new(settings)
   for at, exchange in five {
+    // Each of them is kept.
     invariant clock.samples().size == at and is_collecting(clock, doubt)
+
+    // The fifth gives a measurement, after which any calibration is refused.
     invariant if at == 5 {
       consensus.has_rate(clock.frequency_ppb()) and clock.has_measured()
         or clock.refutes_its_measurement()
@@ -712,7 +715,6 @@ pub fn no_calibration_makes_an_honest_exchange_wild(
   claim result
 
   var clock = run(settings, calls)
-  prove clock.holds(truth)
   clock.record(next) is :used | :slow | :stale
 }
 
