@@ -1,10 +1,7 @@
 # Notes
 
 ## Open questions
-- Should a calibration that's given once the clock is set also date the ticks before it? It doesn't,
-  since rule 2 comes first. It only dates the ticks before a boot's first exchange if it's given by then.
-- Should a rough measurement count as "measured" while a calibration is kept in its place? It doesn't,
-  so that calibration can still be replaced.
+None.
 
 ## Rules that must always hold
 1. A later tick never gets an earlier time, unless I accepted a step between the two. That's so across
@@ -64,6 +61,8 @@ How they're read:
   `max_drift_ppb` does, though it may be rough. Without a calibration, it doesn't wait to be precise.
 - A calibration is only replaced by an exchange that gives a measurement, so it stays until a fifth one
   even if two rule it out. One that's already ruled out when it's given is still taken, until the next.
+- A rough measurement doesn't count as measured while a calibration is kept in its place, so that
+  calibration can still be replaced.
 - A calibration that's given to a clock that's set applies from the last exchange that steered it. What
   that changes up to the latest tick becomes an offset to slew away. The same one again changes nothing.
 - A calibration adds its distance from the frequency before it to the rate at which the uncertainty
