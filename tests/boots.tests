@@ -1,6 +1,6 @@
 // Exchanges and clocks for the tests of saving and restarting.
 
-import driftclock { DriftClock, Exchange, Reading, Settings, Tick }
+import driftclock { DriftClock, Exchange, Reading, Settings, Tick, Verdict }
 import ./world { ms }
 
 pub const second = 1000 * ms
@@ -34,6 +34,18 @@ pub fn Counter.exchange(
     reference_replied_ns: time,
     received_tick: sent_tick + out + back,
   }
+}
+
+// Records an exchange, and another 2,000 ticks later if that's wild.
+pub fn Counter.contact(
+  self,
+  edit clock: DriftClock,
+  sent_tick: Tick,
+  ahead_ns: Int = 0,
+) -> List<Verdict> {
+  first = clock.record(@exchange(sent_tick, ahead_ns))
+  if first is not :wild { return [first] }
+  [first, clock.record(@exchange(sent_tick + 2000, ahead_ns))]
 }
 
 pub fn Counter.error_ns(self, tick: Tick, reading: Reading) -> Int {
