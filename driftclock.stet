@@ -247,12 +247,13 @@ pub fn DriftClock.record(edit self, exchange: Exchange) -> Verdict {
 
   claim @frequency_ppb() == (old self).frequency_ppb() or not @refutes(@frequency_ppb())
 
-  // When measuring starts again, a frequency that was measured stays until the samples since then
-  // rule it out, or are precise.
+  // After a relock, a frequency that was measured stays until the samples since then rule it out,
+  // or are precise.
   spec source = (old self).source()
-  claim if @starts_again(result) and (old self).has_measured() { @source() is :carried_over }
+  claim if result is :relocked { @samples().size == 1 }
+  claim if result is :relocked and (old self).has_measured() { @source() is :carried_over }
   claim if @source() is :carried_over {
-    (source is :carried_over or @starts_again(result))
+    (source is :carried_over or result is :relocked)
       and @frequency_ppb() == (old self).frequency_ppb()
   } else {
     source is not :carried_over
@@ -285,7 +286,7 @@ pub fn DriftClock.record(edit self, exchange: Exchange) -> Verdict {
   }
 
   claim every truth: Truth {
-    if truth.keeps_to(@settings) and truth.allows(exchange, @settings) and @starts_again(result) {
+    if truth.keeps_to(@settings) and truth.allows(exchange, @settings) and result is :relocked {
       @has_good_rate(truth) or source is :nominal or not truth.is_near(@frequency_ppb(), 0)
     }
   }

@@ -297,8 +297,8 @@ proof fn their_samples_rule_it_out(
   }
 }
 
-// A jump in the reference doesn't spoil a good frequency. If the oscillator does run at that rate
-// when measuring starts again, honest exchanges never take it more than the wander from the truth.
+// No relock spoils a good frequency, whatever the clock had been told before it. If the oscillator
+// does run at that rate, honest exchanges never take it more than the wander from the truth.
 pub fn relock_keeps_a_good_frequency(
   edit clock: DriftClock,
   relocking: Exchange,
@@ -312,16 +312,15 @@ pub fn relock_keeps_a_good_frequency(
   claim result
 
   spec settings = clock.settings
-  verdict = clock.record(relocking)
-  spec starts_again = clock.starts_again(verdict)
+  if clock.record(relocking) is not :relocked { return proof_only(true) }
   for call in calls {
     invariant takes_no_calibration(clock, calls)
-    invariant if starts_again { clock.has_good_rate(truth) }
+    invariant clock.has_good_rate(truth)
 
     _ = make(edit clock, call)
   }
 
-  proof_only(not starts_again or truth.is_near(clock.frequency_ppb(), settings.max_wander_ppb))
+  proof_only(truth.is_near(clock.frequency_ppb(), settings.max_wander_ppb))
 }
 
 // Five exchanges give a frequency, if each waits for the drift to outgrow their doubt and none is

@@ -124,10 +124,6 @@ internal spec fn DriftClock.has_step_since(self, tick: Tick) -> Bool {
   @state is some(state) and state.timeline.steps.any(step => tick <= step)
 }
 
-internal spec fn DriftClock.starts_again(self, verdict: Verdict) -> Bool {
-  @state is some(state) and state.tracker.starts_again(verdict)
-}
-
 internal spec fn DriftClock.is_precise(self) -> Bool {
   @state is some(state) and state.tracker.is_precise(@settings)
 }

@@ -115,11 +115,6 @@ pub spec fn Tracker.has_good_rate(self, truth: Truth, settings: Settings) -> Boo
       or @is_precise(settings) and truth.is_near(rate, settings.max_wander_ppb))
 }
 
-// The sample that got this verdict is the only one that's kept, so measuring starts again.
-pub spec fn Tracker.starts_again(self, verdict: Verdict) -> Bool {
-  verdict is :relocked and @samples().size == 1
-}
-
 pub spec fn Tracker.is_same_but_for_suspect(self, other: Tracker) -> Bool {
   @estimate == other.estimate
     and @source == other.source
@@ -182,15 +177,16 @@ pub fn Tracker.record(edit self, sample: Sample, settings: Settings) -> Verdict 
   claim @estimate.frequency.rate == old @estimate.frequency.rate
     or not @refutes(@estimate.frequency.rate, settings)
 
-  // A relock that starts the measuring again carries over a rate that was measured, and keeps a
+  // A relock starts the measuring again. It carries over a rate that was measured, and keeps a
   // calibration as one.
-  claim if @starts_again(result) {
-    @source == if old @source is :nominal | :calibrated { old @source } else { :carried_over }
+  claim if result is :relocked {
+    @samples().size == 1
+      and @source == if old @source is :nominal | :calibrated { old @source } else { :carried_over }
       and @estimate.frequency.margin == settings.max_drift_ppb + @estimate.frequency.rate.abs()
   }
 
   claim @source is :measured or @estimate.frequency.rate == old @estimate.frequency.rate
-  claim @starts_again(result)
+  claim result is :relocked
     or @source == old @source
     or @source is :measured and result is :used and @samples().size >= 5
 
