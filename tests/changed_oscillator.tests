@@ -1,6 +1,6 @@
 // Checks how soon the clock measures an oscillator that has changed by more than its wander.
 
-import driftclock { DriftClock, Tick }
+import driftclock { DriftClock, Tick, Verdict }
 import ./boots { Counter, first_boot, hour, millis }
 
 // The first boot's counter, once its ticks have become longer by `ppm` at that tick.
@@ -18,4 +18,36 @@ test "after a month offline, a change is measured in a day by a caller that asks
   var clock = twenty_hours_old()
   for n in 740..=764 { _ = changed(740 * hour, 20).contact(edit clock, n * hour) }
   expect clock.frequency_ppb().abs() <= 1000
+}
+
+// When the caller sends a second exchange.
+type Habit = not_at_all | after_wild | each_time
+
+fn Habit.asks_again(self, verdict: Verdict) -> Bool {
+  match self {
+    :not_at_all => false
+    :after_wild => verdict is :wild
+    :each_time => true
+  }
+}
+
+// Any change that leaves the first boot's counter within the drift limit.
+type Change = Int where -180 <= it <= 220
+
+test "whenever the caller asks again, any change is measured in a day, after any silence" (
+  hours_offline: u16,
+  ppm: Change,
+) {
+  habit = each(Habit.all)
+  again_after = each(2000, 64_000)
+  back_at = 20 + Int(hours_offline)
+  counter = changed(back_at * hour, ppm)
+  var clock = twenty_hours_old()
+  for n in back_at..=back_at + 24 {
+    if habit.asks_again(clock.record(counter.exchange(n * hour))) {
+      _ = clock.record(counter.exchange(n * hour + again_after, out: 11, back: 11))
+    }
+  }
+
+  expect (clock.frequency_ppb() - (ppm - 20) * 1000).abs() <= 1000
 }
