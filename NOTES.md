@@ -45,11 +45,10 @@ How they're read:
 - The kept exchanges contradict each other if no oscillator that keeps within `max_wander_ppb` could
   have given them all. Then rule 7 doesn't apply, and a false one is outvoted. A false one that doesn't
   contradict the rest counts as honest, so it can make the frequency wait.
-- Rule 8 applies when measuring starts again, which is after a restart, or a relock that contradicts the
-  older exchanges or the frequency. Only the exchanges since then count. They're precise once two pairs
-  that share no exchange each give the rate to within `max_wander_ppb`. If they contradict each other,
-  they have to rule the frequency out whichever one is left out. For a calibration, all the kept
-  exchanges count, even those from before it was given.
+- Rule 8 applies after every restart and every relock. Only the exchanges since then count, starting with
+  the one that relocked. They're precise once two pairs that share no exchange each give the rate to
+  within `max_wander_ppb`. If they contradict each other, they have to rule the frequency out whichever
+  one is left out. For a calibration, all the kept exchanges count, even those from before it was given.
 - A new calibration can make the uncertainty grow faster after a restart (rule 8), since rule 6 needs
   it to. That never happens to a clock that has measured a frequency.
 - Rule 11 is about a clock that no false exchange has misled. A calibration widens the clock's doubt, as
@@ -85,9 +84,9 @@ How they're read:
   enough apart to say more than that setting does.
 - Where the exchanges disagree about the frequency, and only ones that are close together or held up
   could settle it, the frequency stays as it was until better ones come.
-- When a relock starts the measuring again, the uncertainty grows at the worst rate that the settings
-  allow, until there's a new measurement. That narrows it even if the frequency has to stay. A relock
-  that sets a boot is one of these.
+- After any relock, the uncertainty grows at the worst rate that the settings allow, until there's a new
+  measurement. That narrows it even if the frequency has to stay. A first frequency has to wait for five
+  exchanges from the relock on.
 - `accept_step` counts as a step even if there was nothing to correct.
 - Forgetting never takes the latest tick of the boot that it names, or any tick of that boot if it isn't
   set yet. It takes in all earlier boots, even those that were never set, but never the floor or the

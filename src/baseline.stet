@@ -90,8 +90,6 @@ pub type Measurement { pub readonly rate: Rate, even: Slope, odd: Slope }
 
 pub fn Baseline.new() -> Baseline { Baseline { samples: [] } }
 
-pub fn Baseline.newest(self) -> Sample? { @samples.last() }
-
 pub fn Baseline.ends_before(self, tick: Tick) -> Bool { @samples.all(sample => sample.tick < tick) }
 
 pub fn Baseline.add(edit self, sample: Sample, settings: Settings) {

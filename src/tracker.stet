@@ -390,17 +390,11 @@ fn Tracker.refine(edit self, settings: Settings) {
   @estimate.frequency = frequency
 }
 
-// Drops the anchor that two samples have contradicted. If either contradicts the baseline too, or
-// the rate between them contradicts the frequency, then the reference has jumped or the oscillator
-// has changed, and measuring starts again. The old rate is still the best guess until then.
+// Two samples have contradicted the anchor. It may have been false, or the reference may have
+// jumped or the oscillator changed. A margin can hide any of those, so no older sample is trusted.
 fn Tracker.relock(edit self, sample: Sample, settings: Settings) {
-  suspect = @suspect.take()
+  @suspect = none
   @estimate.anchor = sample
-  if @baseline.newest() is some(anchor) and suspect is some(first) {
-    earlier = Estimate { ..@estimate, anchor }
-    if earlier.explains(first) and earlier.explains(sample) and @estimate.explains(first) { return }
-  }
-
   @measure_again(settings)
 }
 

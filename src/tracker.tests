@@ -89,15 +89,15 @@ test "a wild first sample is outvoted" {
   expect tracker.estimate.frequency.rate == 70
 }
 
-test "a false sample that slips in after a long silence is dropped, and the baseline is kept" {
+test "a false sample that slips in after a long silence is dropped, and the rate is kept" {
   var tracker = locked()
   expect tracker.verdicts([
     honest(1_000_000, error: 50_000_000),
     honest(1_001_000),
     honest(1_002_000),
   ]) == [:used, :wild, :relocked]
-  expect tracker.estimate.frequency.rate == 70 and tracker.estimate.frequency.margin < 110
-  expect tracker.baseline.samples == List.filled_by(10, n => honest(n * 1000))
+  expect tracker.estimate.frequency == Frequency { rate: 70, margin: 200_070 }
+  expect tracker.baseline.samples.is_empty()
 }
 
 test "an oscillator that changes by more than its wander is measured again" {

@@ -41,8 +41,8 @@ test "wherever the false exchange is, the frequency goes straight from 0 to the 
     expect clock.frequency_ppb() == frequency or clock.frequency_ppb() == drift_ppb
     frequency = clock.frequency_ppb()
 
-    // A relock can cost the three exchanges before it, and then measuring takes five more.
-    if n >= 8 {
+    // A relock, two exchanges after the false one, costs all before it. Measuring then takes five.
+    if n >= if false_at == 3 { 9 } else { 8 } {
       expect frequency == drift_ppb and undisturbed.frequency_ppb() == drift_ppb
     }
   }
