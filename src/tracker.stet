@@ -222,9 +222,10 @@ pub fn Tracker.record(edit self, sample: Sample, settings: Settings) -> Verdict 
     result == if sample.margin <= (old @estimate).margin_at(sample.tick) { :used } else { :slow }
   }
 
-  // Any other is stale, unless it overlaps the anchor and is the more precise of the two.
-  spec drift = (sample.tick - anchor.tick).abs() * old @estimate.frequency.margin
-  spec is_better = sample.sent_tick >= anchor.sent_tick and sample.margin + drift < anchor.margin
+  // Any other is stale, unless it overlaps the anchor and leaves less doubt from there on.
+  spec later = max(sample.tick, anchor.tick)
+  spec doubt = sample.margin + (later - sample.tick) * old @estimate.frequency.margin
+  spec is_better = sample.end_tick() > anchor.sent_tick and doubt < (old @estimate).margin_at(later)
   claim if is_new {
     result is not :stale
   } else {

@@ -197,20 +197,22 @@ test "however each day's contact goes, a frequency that's well measured stays so
 }
 
 // A request that leaves `wait_ms` after the one before, without waiting for its reply.
-data Trip { wait_ms: u8, out_ms: u8, back_ms: u8 }
+data Trip { wait_ms: u8, out_ms: u8, held_ms: u8, back_ms: u8 }
 
 test "exchanges that overlap leave the clock as sure as the best of them would alone" (
   trips: [Trip; 8],
 ) {
   var exchanges = List<Exchange>(), sent_tick = 0
+  is_held = each(false, true)
   for trip in trips {
     sent_tick += trip.wait_ms
     arrived = sent_tick + trip.out_ms
+    replied = arrived + if is_held { trip.held_ms } else { 0 }
     exchanges.push(Exchange {
       sent_tick,
       reference_received_ns: arrived * ms,
-      reference_replied_ns: arrived * ms,
-      received_tick: arrived + trip.back_ms,
+      reference_replied_ns: replied * ms,
+      received_tick: replied + trip.back_ms,
     })
   }
 
