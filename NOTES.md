@@ -68,6 +68,9 @@ How they're read:
   grows, up to `max_drift_ppb` plus its own size. An exchange has to be that much further off to be wild.
 - A measured rate that's ruled out isn't taken up, and the frequency stays as it was.
 - A relock steers by the second of its two exchanges, even if the first was more precise.
+- An exchange overlaps the one in use even if its reply came in the very tick when that one was sent. It
+  improves on it if it leaves less doubt at the ticks after both. If it's wild and doesn't come after that
+  one, it's called stale, and confirms nothing.
 - The local ticks in an exchange are trusted. Even one that's ignored moves the latest tick up to its
   `received_tick`, once the clock is set.
 - A correction starts at the latest tick, so an exchange that's reported late changes nothing before it.

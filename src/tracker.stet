@@ -18,8 +18,8 @@ pub type Verdict =
   | used
   // It agrees with the estimate, but its round trip was too long to improve on it.
   | slow
-  // It was sent before the exchange that the clock steers by, or it overlaps that one and doesn't
-  // improve on it, as a second copy wouldn't.
+  // It ended before the exchange that the clock steers by was sent, or it overlaps that one and
+  // doesn't improve on it, as a second copy wouldn't.
   | stale
   // Its timestamps contradict each other.
   | impossible
@@ -309,12 +309,13 @@ fn Tracker.suspect_explains(self, sample: Sample, settings: Settings) -> Bool {
   @suspect is some(suspect) and trusting(suspect, settings).explains(sample)
 }
 
-// A quick exchange can be over before the middle of a slow one that was sent no later.
+// A quick exchange can be over before the middle of a slow one, and one that the reference held can
+// be sent before a worse one. The two are compared from the later of their ticks on.
 fn Tracker.has_worse_anchor_than(self, sample: Sample) -> Bool {
-  anchor = @estimate.anchor
-  sample.sent_tick >= anchor.sent_tick
+  later = max(sample.tick, @estimate.anchor.tick)
+  sample.end_tick() > @estimate.anchor.sent_tick
     and @estimate.explains(sample)
-    and Estimate { ..@estimate, anchor: sample }.margin_at(anchor.tick) < anchor.margin
+    and Estimate { ..@estimate, anchor: sample }.margin_at(later) < @estimate.margin_at(later)
 }
 
 // An anchor that overlaps its successor is just dropped, and so is one that overlaps the baseline.
