@@ -636,7 +636,30 @@ pub fn truth_survives_a_restart(
   proof_only(reading.holds(tick, clock.settings, after))
 }
 
-// Nor does a restart spoil a good frequency. If the oscillator does run at that rate, honest
+// However wrong the clock is about when the last boot ended, it doesn't go without a time for good.
+// If an honest exchange is wild in a boot that isn't set, the next one sets any later boot.
+pub fn honest_boots_are_wild_only_once(
+  edit clock: DriftClock,
+  first: Exchange,
+  between: [Event],
+  second: Exchange,
+  before: ProofOnly<Truth>,
+  after: ProofOnly<Truth>,
+) -> Bool {
+  proved require clock.latest() < 0 and clock.frequency().holds(before)
+  proved require before.keeps_to(clock.settings) and before.allows(first, clock.settings)
+  proved require after.follows(before, first.received_tick, clock.settings)
+  proved require after.allows(second, clock.settings)
+  proved require every event in between { event is not :call(:record(_)) }
+  claim if succeeds { result }
+
+  if clock.record(first) is not :wild { return true }
+  clock.restart()
+  for event in between { happen(edit clock, event) }
+  clock.record(second) is :used | :relocked
+}
+
+// A restart doesn't spoil a good frequency. If the oscillator does run at that rate, honest
 // exchanges never take it more than the wander from the truth.
 pub fn restart_keeps_a_good_frequency(
   edit clock: DriftClock,
