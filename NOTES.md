@@ -7,7 +7,8 @@ None.
 1. A later tick never gets an earlier time, unless I accepted a step between the two. That's so across
    a restart, too.
 2. A tick that has been converted never converts to any other time.
-3. One wild sample changes neither the frequency estimate nor the time of a clock that's set.
+3. One wild sample alone never sets a boot, and changes neither the frequency estimate nor the time of
+   a clock that's set.
 4. A false sample that's too subtle to be noticed can't take the frequency estimate anywhere that
    the other samples wouldn't.
 5. Apart from steps, the clock never runs faster or slower than my limit allows.
@@ -18,7 +19,7 @@ None.
    one is precise. So is a calibration, even of 0, unless I give another. After a restart, the
    uncertainty grows no faster than before, until then, a relock or a new calibration.
 9. A restored clock answers just as the saved one would have, and a damaged save is refused. Saves from
-   before there were calibrations still restore.
+   earlier versions still restore.
 10. A calibration, which is a starting frequency that I give, never replaces a measured frequency.
 11. However wrong a calibration is, honest exchanges aren't called wild because of it.
 
@@ -78,8 +79,10 @@ How they're read:
   frequency that was kept or given, or at the counter's nominal speed if there's none.
 - Where that would put tick 0 below the floor, tick 0 gets the floor, and the difference is slewed away
   from tick 0 on. So part or all of it may be gone by the time of that exchange.
-- A wild exchange is never confirmed by one from another boot. In a boot that isn't set, a second one
-  only relocks if it's wild too, and is otherwise just used.
+- In a boot that isn't set, a wild exchange relocks if it agrees with the last wild one, even from an
+  earlier boot, provided that neither that boot nor any since was set. One that isn't wild is just used.
+- Across boots, two exchanges agree unless the later one has its boot begin before the middle of the
+  earlier one, allowing for the doubt in both. No frequency is measured across boots.
 - A past tick keeps the uncertainty that it had then, even if the clock has since learned better.
 - A lone wild exchange doesn't widen the uncertainty.
 - The uncertainty covers the whole of a tick, and includes the offset that's still to be slewed away.

@@ -315,7 +315,15 @@ pub fn DriftClock.record(edit self, exchange: Exchange) -> Verdict {
   spec is_refuted = suspect is some(a) and given is some(b) and contradicts(b, a, old @settings)
   claim if result is :relocked { suspect is not none }
   claim if result is :wild and suspect is some(a) and given is some(b) and b.is_after(a) {
-    is_refuted
+    is_refuted or old @state is none and a.is_from_earlier_boot()
+  }
+
+  // One from an earlier boot is confirmed by any that doesn't have this boot begin before it.
+  claim if old @state is none and suspect is some(a) and a.is_from_earlier_boot() {
+    (result is :relocked)
+      == (given is some(b)
+        and (old self).is_too_early(b)
+        and not (old self).begins_before(b, a.offset - a.margin))
   }
 
   claim @suspect() == match result {
@@ -495,10 +503,11 @@ internal fn DriftClock.source(self) -> tracker.Source {
 // has no time until an exchange sets it again, and that's no earlier than where it had got to.
 pub fn DriftClock.restart(edit self) fails TooManyBoots {
   claim fails == (old @boot == Int.max_value())
-  claim if fails {
-    identical(self, old self)
-  } else {
-    @boot == old @boot + 1 and @state is none and @suspect() is none
+  claim if fails { identical(self, old self) } else { @boot == old @boot + 1 and @state is none }
+
+  // Only a boot that wasn't set passes on a wild exchange.
+  claim if succeeds {
+    @suspect() == if old @state is none { (old self).suspect()?.after_restart() } else { none }
   }
 
   // The frequency stays, and so does the doubt in it.
@@ -545,7 +554,7 @@ pub fn DriftClock.restart(edit self) fails TooManyBoots {
     @earlier[@boot] = ended.timeline
   }
 
-  if edit @handover is some(left) { left.suspect = none }
+  if edit @handover is some(left) { left.suspect = left.suspect?.after_restart() }
   @boot = next
 }
 

@@ -106,11 +106,15 @@ internal spec fn DriftClock.inherits(self) -> Bool {
   @handover?.earliest_end is not none or @state is some(state) and state.tracker.is_inherited
 }
 
-// Even with all its doubt, the sample has this boot begin before the last one can have ended.
+// The sample has this boot begin before the last one can have ended.
 internal spec fn DriftClock.is_too_early(self, given: Sample) -> Bool {
-  left = @handover else return false
-  least_gained = given.tick * (left.frequency.rate - left.frequency.margin)
-  left.earliest_end is some(end) and given.offset + given.margin - least_gained < end
+  @handover?.earliest_end is some(end) and @begins_before(given, end)
+}
+
+// Even with all its doubt, the sample has this boot begin before that time, in nanoticks.
+internal spec fn DriftClock.begins_before(self, given: Sample, time: Int) -> Bool {
+  least_gained = given.tick * (@frequency().rate - @frequency().margin)
+  given.offset + given.margin - least_gained < time
 }
 
 // No tick of this boot is earlier than the floor, and none will be without a step.

@@ -9,14 +9,14 @@ import ./timeline { Timeline }
 import ./tracker { Source, Tracker, Verdict, judge_wild }
 import ./units { Floor, Rate, nanoticks_per_tick }
 
-// It holds none of that boot's samples, since the ticks of two boots can't be compared.
+// It holds none of that boot's samples, since no rate can be measured across an outage.
 pub type Handover {
   pub readonly frequency: Frequency,
   pub readonly source: Source,
   pub readonly floor: Floor,
   // The earliest that the boot can truly have ended, in nanoticks, or none if no boot has been set.
   pub readonly earliest_end: i128?,
-  // The current boot's last wild sample.
+  // The last wild sample since that boot, which may be from before the current one.
   pub suspect: Sample? = none,
 }
 
@@ -55,12 +55,18 @@ pub fn Handover.calibrate(edit self, rate: Rate, settings: Settings) {
   @source = :calibrated
 }
 
-// The outage may have been any length, so a sample can be too early but never too late.
+// The outage may have been any length, so a sample can be too early but never too late. That goes
+// for a suspect from an earlier boot too.
 pub fn Handover.judge(self, sample: Sample, settings: Settings) -> Verdict {
   earliest_end = @earliest_end else return :used
   estimate = Estimate { anchor: sample, frequency: @frequency }
   latest_start = estimate.offset_at(0) + estimate.margin_at(0)
-  if latest_start >= earliest_end { :used } else { judge_wild(sample, @suspect, settings) }
+  if latest_start >= earliest_end { return :used }
+  if @suspect is some(first) and first.is_from_earlier_boot() {
+    return if latest_start >= first.offset - first.margin { :relocked } else { :wild }
+  }
+
+  judge_wild(sample, @suspect, settings)
 }
 
 pub fn Handover.tracker_from(self, first: Sample) -> Tracker {

@@ -171,7 +171,7 @@ test "a second that agrees with it relocks, still from the floor" {
   expect daily_growth(clock) == day * 220
 }
 
-test "a wild exchange isn't confirmed by its copy, one that disagrees or one from another boot" {
+test "a wild exchange isn't confirmed by its copy, or by one that disagrees" {
   var clock = restarted()
   for _ in 0..2 {
     expect clock.record(second_boot.exchange(5000, a_day_early)) == :wild
@@ -179,6 +179,8 @@ test "a wild exchange isn't confirmed by its copy, one that disagrees or one fro
 
   expect clock.record(second_boot.exchange(69_000, 2 * a_day_early)) == :wild
   clock.restart()
+
+  // This has the new boot begin 69 s before that exchange.
   expect clock.record(second_boot.exchange(133_000, 2 * a_day_early)) == :wild
   expect clock.record(second_boot.exchange(197_000, 2 * a_day_early)) == :relocked
 }
