@@ -51,3 +51,17 @@ test "whenever the caller asks again, any change is measured in a day, after any
 
   expect (clock.frequency_ppb() - (ppm - 20) * 1000).abs() <= 1000
 }
+
+test "on a slow link, a change is measured in a day too" {
+  ticks = each(10, 150)
+  var clock = DriftClock.new(millis)
+  for n in 0..20 {
+    _ = clock.record(first_boot.exchange(n * hour, out: ticks, back: ticks))
+  }
+
+  for n in 740..=764 {
+    _ = clock.record(changed(740 * hour, 80).exchange(n * hour, out: 150, back: 150))
+  }
+
+  expect (clock.frequency_ppb() - 60_000).abs() <= 10_000
+}
