@@ -1,7 +1,9 @@
 # Notes
 
 ## Open questions
-None.
+- May rules 7 and 8 put off measuring a change beyond the day that's promised for a slow link? They do,
+  since they must always hold. It happens if a relock comes late in that day, or if the kept exchanges
+  could still all be honest. README.md gives those limits.
 
 ## Rules that must always hold
 1. A later tick never gets an earlier time, unless I accepted a step between the two. That's so across
@@ -90,6 +92,11 @@ How they're read:
   enough apart to say more than that setting does.
 - Where the exchanges disagree about the frequency, and only ones that are close together or held up
   could settle it, the frequency stays as it was until better ones come.
+- The kept exchanges show a change if, with the newest, there are six or more and they contradict each
+  other whichever one is left out. Two pairs of them then disagree the most about the rate, and those up
+  to the middle of the later pair are dropped. The verdict is still `:used`.
+- The frequency then stays, and the uncertainty grows, as after a relock. But rule 8 comes first, so a
+  doubt that's been kept from an earlier boot doesn't widen.
 - After any relock, the uncertainty grows at the worst rate that the settings allow, until there's a new
   measurement. That narrows it even if the frequency has to stay. A first frequency has to wait for five
   exchanges from the relock on.

@@ -253,7 +253,7 @@ pub fn DriftClock.record(edit self, exchange: Exchange) -> Verdict {
   claim if result is :relocked { @samples().size == 1 }
   claim if result is :relocked and (old self).has_measured() { @source() is :carried_over }
   claim if @source() is :carried_over {
-    (source is :carried_over or result is :relocked)
+    (source is :carried_over or result is :relocked or (old self).sees_a_change(exchange))
       and @frequency_ppb() == (old self).frequency_ppb()
   } else {
     source is not :carried_over

@@ -106,6 +106,12 @@ pub fn Baseline.add(edit self, sample: Sample, settings: Settings) {
   if @samples.size > capacity { _ = @samples.remove(least_useful(@samples, settings)) }
 }
 
+pub fn Baseline.keep_after(edit self, tick: Tick) {
+  claim every kept in @samples { (old @samples).has(kept) }
+
+  @samples.remove_range(0, @samples.partition_point(sample => sample.tick <= tick))
+}
+
 // A longer baseline gives a finer measurement, but a staler one. So the oldest sample goes once the
 // rest can measure well within the oscillator's wander. Until then, crowded samples are thinned
 // out, apart from any that the measurement needs. It can always do without the one that's just

@@ -128,6 +128,12 @@ internal spec fn DriftClock.has_step_since(self, tick: Tick) -> Bool {
   @state is some(state) and state.timeline.steps.any(step => tick <= step)
 }
 
+internal spec fn DriftClock.sees_a_change(self, exchange: Exchange) -> Bool {
+  @state is some(state)
+    and Sample.of(exchange, @settings) is some(next)
+    and state.tracker.sees_a_change(next, @settings)
+}
+
 internal spec fn DriftClock.is_precise(self) -> Bool {
   @state is some(state) and state.tracker.is_precise(@settings)
 }

@@ -1,9 +1,9 @@
-// Works out which rates some samples rule out, and whether they contradict each other.
+// Works out which rates some samples rule out, and whether and where they contradict each other.
 
 import ./sample { Sample }
 import ./settings { Settings }
 import ./truth { Truth, drift_adds_up }
-import ./units { Rate }
+import ./units { Rate, Tick }
 
 // Whether the rate is more than the wander from every steady rate that fits some two of them.
 pub fn rules_out(samples: [Sample], rate: Rate, settings: Settings) -> Bool {
@@ -48,6 +48,60 @@ pub fn is_consistent(samples: [Sample], settings: Settings) -> Bool {
 
   if highest < -999_999_999 { return false }
   allows(samples, Int(highest), Int(highest) + settings.max_wander_ppb, settings)
+}
+
+// If they contradict each other whichever one is left out, no one false sample is to blame. The
+// oscillator has changed or the reference has jumped, and this returns about when.
+//
+// The lowest ceiling on the rate is then far below the highest floor, so the later of those two
+// pairs shows the new rate. It may still start before the change, and a sample from then could rule
+// that rate out for days. So only its second half is trusted.
+pub fn find_change(samples: [Sample], likely_rate: Rate, settings: Settings) -> Tick? {
+  claim (result is not none) == show_a_change(samples, settings)
+
+  // The first test is far quicker, and usually settles it.
+  if fit_a_line(samples, likely_rate, settings) or is_consistent(samples, settings) { return none }
+  for at in 0..samples.size {
+    if is_consistent(samples[..at] + samples[at + 1..], settings) { return none }
+  }
+
+  max(middle_of_tightest(samples, 1, settings), middle_of_tightest(samples, -1, settings))
+}
+
+pub spec fn show_a_change(samples: [Sample], settings: Settings) -> Bool {
+  not is_consistent(samples, settings)
+    and every at in 0..samples.size { not is_consistent(samples.without(at), settings) }
+}
+
+// Whether an oscillator that kept to just this rate could have given them all.
+fn fit_a_line(samples: [Sample], rate: Rate, settings: Settings) -> Bool {
+  claim if result {
+    allows(samples, rate, rate + settings.max_wander_ppb, settings)
+  }
+
+  // The offset that the line has at tick 0 can be no lower than this.
+  least = samples.map(a => a.least_at_end(settings) - a.end_tick() * rate).max() else return true
+  samples.all(b => least <= b.most_at_start(settings) - i128(b.sent_tick) * rate)
+}
+
+// 1 is for a ceiling on the rate, and -1 for a floor.
+type Side = Int where it == 1 or it == -1
+
+// The tick that's halfway through the pair which limits the rate the most on that side.
+fn middle_of_tightest(samples: [Sample], side: Side, settings: Settings) -> Tick {
+  var tightest: i128? = none, middle: Tick = 0
+  for a in samples {
+    for b in samples {
+      ticks = side * ticks_between(a, b)
+      if ticks <= 0 { continue }
+      limit = most_gained(a, b, settings) / ticks
+      if tightest is some(found) and found <= limit { continue }
+      tightest = limit
+      middle = a.tick + (b.tick - a.tick) / 2
+    }
+  }
+
+  middle
 }
 
 // A rate, with or without the wander.
@@ -96,7 +150,24 @@ pub proof fn honest_samples_are_consistent(samples: [Sample], settings: Settings
   truth_is_allowed(samples, low, low + settings.max_wander_ppb, settings, truth)
 }
 
-// Nor do they rule out a rate that the oscillator may run at.
+// So one false sample never passes for a change.
+pub proof fn one_false_sample_shows_no_change(
+  samples: [Sample],
+  false_at: Size,
+  settings: Settings,
+  truth: Truth,
+) {
+  require truth.keeps_to(settings) and false_at < samples.size <= 1 << 48
+  require every at, sample in samples {
+    at == false_at or sample.holds_at_both_ends(truth, settings)
+  }
+
+  claim not show_a_change(samples, settings)
+
+  honest_samples_are_consistent(samples.without(false_at), settings, truth)
+}
+
+// Honest samples don't rule out a rate that the oscillator may run at.
 pub proof fn true_rate_is_not_ruled_out(
   samples: [Sample],
   rate: Rate,

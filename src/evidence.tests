@@ -44,3 +44,14 @@ test "samples contradict each other once their rates differ by more than the wan
     is_consistent(pair + [sample_at(2000, 140_000 + side * change * 1000, margin: 1000)], crystal)
   }) == [true, false]
 }
+
+test "it takes two samples to show a change, which is put halfway through the steepest pair" {
+  side = each(-1, 1)
+  likely_rate = each(0, 70)
+  steady = [0, 1000, 2000].map(tick => sample_at(tick, tick * 70, margin: 1000))
+  changed =
+    [3000, 4000].map(tick => sample_at(tick, tick * 70 + side * (tick - 2000) * 500, margin: 1000))
+  expect find_change(steady, likely_rate, crystal) is none
+  expect find_change(steady + changed[..1], likely_rate, crystal) is none
+  expect find_change(steady + changed, likely_rate, crystal) == 3000
+}

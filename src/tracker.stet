@@ -6,11 +6,14 @@ import ./baseline {
 }
 import ./consensus { Consensus }
 import ./estimate { Estimate, Frequency, holds_at_any_tick }
-import ./evidence { is_consistent, rules_out, tells_against, true_rate_is_not_ruled_out }
+import ./evidence {
+  find_change, honest_samples_are_consistent, is_consistent, rules_out, show_a_change,
+  tells_against, true_rate_is_not_ruled_out,
+}
 import ./sample { Sample, are_in_turn }
 import ./settings { Settings }
 import ./truth { Truth }
-import ./units { Rate }
+import ./units { Rate, Tick }
 
 // What became of an exchange. Only `used` and `relocked` change the clock.
 pub type Verdict =
@@ -37,7 +40,7 @@ pub type Source =
   // Nothing has been measured, and the caller gave it.
   | calibrated
   | measured
-  // It was measured before a relock or a restart emptied the baseline.
+  // It was measured before a relock, a restart or a change that the samples showed.
   | carried_over
 
 pub type Tracker {
@@ -115,6 +118,11 @@ pub spec fn Tracker.has_good_rate(self, truth: Truth, settings: Settings) -> Boo
       or @is_precise(settings) and truth.is_near(rate, settings.max_wander_ppb))
 }
 
+// Together with the next sample, those that it has kept show a change.
+pub spec fn Tracker.sees_a_change(self, next: Sample, settings: Settings) -> Bool {
+  show_a_change(@baseline.samples + [@estimate.anchor, next], settings)
+}
+
 pub spec fn Tracker.is_same_but_for_suspect(self, other: Tracker) -> Bool {
   @estimate == other.estimate
     and @source == other.source
@@ -189,6 +197,14 @@ pub fn Tracker.record(edit self, sample: Sample, settings: Settings) -> Verdict 
   claim result is :relocked
     or @source == old @source
     or @source is :measured and result is :used and @samples().size >= 5
+    or @source is :carried_over
+      and old @source is :measured
+      and (old self).sees_a_change(sample, settings)
+
+  // Only a relock or a change leaves it with fewer samples.
+  claim @samples().size >= (old self).samples().size
+    or result is :relocked
+    or (old self).sees_a_change(sample, settings)
 
   // An inherited margin doesn't grow, and it's only given up in a relock or for a measured rate.
   claim if @is_inherited {
@@ -322,12 +338,21 @@ fn Tracker.has_worse_anchor_than(self, sample: Sample) -> Bool {
 fn Tracker.follow(edit self, sample: Sample, settings: Settings) {
   anchor = @estimate.anchor
   if sample.is_after(anchor) and @baseline.ends_before(anchor.tick) {
+    change = @change_shown_by(sample, settings)
     @baseline.add(anchor, settings)
+    if change is some(tick) { @measure_after(tick, settings) }
   }
 
   @estimate.anchor = sample
   @suspect = none
   @refine(settings)
+}
+
+// This looks before the baseline makes room, which may drop the very samples that show the change.
+// The first five are left alone, so that there's a frequency as soon as there can be.
+fn Tracker.change_shown_by(self, sample: Sample, settings: Settings) -> Tick? {
+  if @baseline.samples.size < 4 { return none }
+  find_change(@baseline.samples + [@estimate.anchor, sample], @estimate.frequency.rate, settings)
 }
 
 // Takes up the rate that the baseline shows, unless the samples rule that out. Samples that
@@ -400,11 +425,18 @@ fn Tracker.relock(edit self, sample: Sample, settings: Settings) {
   @measure_again(settings)
 }
 
-// Keeps the rate as a guess, but allows for all the drift that there may be.
+// Drops all the earlier samples, and a margin that's from an earlier boot.
 pub fn Tracker.measure_again(edit self, settings: Settings) {
-  @baseline = Baseline.new()
-  @source = @source.carried()
   @is_inherited = false
+  @measure_after(Int.max_value(), settings)
+}
+
+// Drops the samples up to a tick. It keeps the rate as a guess, but allows for all the drift that
+// there may be.
+fn Tracker.measure_after(edit self, tick: Tick, settings: Settings) {
+  @baseline.keep_after(tick)
+  @source = @source.carried()
+  if @is_inherited { return }
   @estimate.frequency.margin = settings.max_drift_ppb + @estimate.frequency.rate.abs()
 }
 

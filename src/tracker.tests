@@ -134,9 +134,9 @@ test "a better sample that overlaps the anchor takes its place, unless it's wild
 
 test "the baseline stays in order when the anchor has moved back past its end" {
   var tracker = locked()
-  first = Sample { ..honest(20_000, margin: 500_000), sent_tick: 19_000 }
-  second = Sample { ..honest(20_050, margin: 500_000), sent_tick: 19_050 }
-  expect tracker.verdicts([first, second, honest(19_500), honest(21_000), honest(22_000)])
+  first = Sample { ..honest(20_000, margin: 900_000), sent_tick: 19_996 }
+  second = Sample { ..honest(20_001, margin: 900_000), sent_tick: 19_997 }
+  expect tracker.verdicts([first, second, honest(19_998), honest(21_000), honest(22_000)])
     == [:used, :used, :used, :used, :used]
   expect tracker.baseline.samples.last_items(2) == [first, honest(21_000)]
 }

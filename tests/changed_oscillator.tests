@@ -2,7 +2,9 @@
 
 import driftclock { DriftClock, Tick, Verdict }
 import random
-import ./boots { Counter, first_boot, hour, millis }
+import ./boots {
+  Counter, daily_growth, first_boot, hour, millis, restarted, second_boot, six_hours_old,
+}
 
 // The first boot's counter, once its ticks have become longer by `ppm` at that tick.
 fn changed(at: Tick, ppm: Int) -> Counter {
@@ -101,10 +103,11 @@ test "with round trips of up to 300 ms, any change of 30 ppm or more is measured
   hours_offline: u16,
   drawn_ppm: LargeChange,
   habit: Habit,
+  before: Link,
   seed: u64,
 ) {
   ppm = each(drawn_ppm, 30 * drawn_ppm.sign())
-  (before, after) = (each(Link.all), each(Link.all))
+  after = each(Link.all)
   back_at = 20 + Int(hours_offline)
   var clock = DriftClock.new(millis), rng = random.new(seed)
   for n in 0..20 {
@@ -116,5 +119,98 @@ test "with round trips of up to 300 ms, any change of 30 ppm or more is measured
     if n >= 24 {
       expect (clock.frequency_ppb() - (ppm - 20) * 1000).abs() <= 10_000
     }
+  }
+}
+
+// After these the baseline has no room for a slow exchange, as it can spare none that it has.
+const crowding: List<(Int, Int)> = [
+  (150, 150),
+  (13, 32),
+  (150, 150),
+  (151, 79),
+  (150, 150),
+  (91, 91),
+  (238, 62),
+  (51, 249),
+  (97, 97),
+  (105, 105),
+  (150, 150),
+  (108, 42),
+  (262, 38),
+  (300, 0),
+  (118, 118),
+  (150, 150),
+  (150, 150),
+  (7, 148),
+  (10, 10),
+  (150, 150),
+]
+
+// The last of these rules out the new rate, and it takes days for the rest to contradict it.
+const lingering: List<(Int, Int)> = [
+  (45, 103),
+  (106, 150),
+  (110, 114),
+  (133, 4),
+  (111, 64),
+  (127, 11),
+  (58, 32),
+  (65, 35),
+  (109, 21),
+  (7, 144),
+  (68, 52),
+  (122, 80),
+  (7, 123),
+  (110, 118),
+  (134, 32),
+  (9, 85),
+  (80, 24),
+  (111, 120),
+  (123, 23),
+  (114, 127),
+]
+
+test "the exchanges from before a change neither crowd out the new ones nor overrule them" {
+  (delays, ppm) = each((crowding, -89), (lingering, -96), (List.filled(20, (150, 150)), -30))
+  var clock = DriftClock.new(millis)
+  for n, (out, back) in delays {
+    _ = clock.record(first_boot.exchange(n * hour, 0, out, back))
+  }
+
+  for n in 20..=44 {
+    _ = clock.record(changed(20 * hour, ppm).exchange(n * hour, 0, 150, 150))
+  }
+
+  expect clock.frequency_ppb() == (ppm - 20) * 1000
+}
+
+test "once the exchanges show a change, the uncertainty allows for it" {
+  counter = changed(740 * hour, 80)
+  var clock = twenty_hours_old()
+  for n in 740..=764 {
+    _ = clock.record(counter.exchange(n * hour, out: 150, back: 150))
+    var offline = copy clock
+    reading = offline.now((n + 24) * hour)
+    expect n < 743 or counter.error_ns((n + 24) * hour, reading) <= reading.uncertainty_ns
+  }
+}
+
+// The reference jumps by 20 ms at each of three exchanges, which is too little to make one wild.
+fn creep_ns(n: Int) -> Int { (n - 7).clamp(0, 3) * 20_000_000 }
+
+test "jumps that pass for a change don't trade a good frequency for a rough one" {
+  var clock = twenty_hours_old()
+  for n in 0..30 {
+    lopsided = first_boot.exchange(20 * hour + n * 64_000, creep_ns(n), 10 + n % 3, 12 - n % 3)
+    expect clock.record(lopsided) == :used
+    expect (clock.frequency_ppb() + 20_000).abs() <= 1000
+  }
+}
+
+test "nor, after a restart, do they make the uncertainty grow faster" {
+  var clock = restarted()
+  for n in 0..15 {
+    expect clock.record(second_boot.exchange(n * 64_000, creep_ns(n))) == :used
+    expect clock.frequency_ppb() == -20_000 and daily_growth(clock) == daily_growth(six_hours_old())
   }
 }
