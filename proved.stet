@@ -2,10 +2,11 @@
 
 import ./driftclock { Boot, DriftClock, Exchange, Reading, Settings, Tick, Verdict }
 import ./src/consensus { Consensus }
+import ./src/estimate { Estimate, holds_at_any_tick }
 import ./src/evidence { honest_samples_are_consistent, pair_allows, rules_out }
 import ./src/sample { Sample, are_in_turn, honest_exchange_holds }
 import ./src/tracker { contradicts, honest_samples_agree }
-import ./src/truth { Truth }
+import ./src/truth { Truth, drift_adds_up }
 import ./src/units { Floor, Margin, Rate }
 
 // Every call that changes a clock within one boot.
@@ -159,7 +160,7 @@ pub fn uncertainty_recovers(
     invariant clock.holds_but_for(false_tick, truth)
     invariant clock.holds_after(since, truth)
 
-    _ = make(edit clock, call)
+    make_honestly(edit clock, call, proof_only(false_tick), proof_only(since), truth)
   }
 
   reading = clock.time_at(tick) catch _ { return proof_only(true) }
@@ -168,6 +169,23 @@ pub fn uncertainty_recovers(
   }
 
   proof_only(tick <= since or reading.holds(tick, settings, truth))
+}
+
+// One of those later calls.
+fn make_honestly(
+  edit clock: DriftClock,
+  call: Call,
+  false_tick: ProofOnly<Int>,
+  since: ProofOnly<Int>,
+  truth: ProofOnly<Truth>,
+) {
+  proved require call.is_honest(clock.settings, truth)
+  proved require clock.holds_but_for(false_tick, truth) and clock.holds_after(since, truth)
+  claim clock.settings == old clock.settings and clock.latest() >= (old clock).latest()
+  claim clock.holds_but_for(false_tick, truth)
+  claim clock.holds_after(since, truth)
+
+  _ = make(edit clock, call)
 }
 
 // However the clock was misled, and even if the reference has jumped, it doesn't go on calling
@@ -478,9 +496,25 @@ fn make_both(edit one: DriftClock, edit other: DriftClock, call: Call) -> (Verdi
   claim if result.0 is some(:used) or old one == old other { one == other }
 
   match call {
-    :record(exchange) => (one.record(exchange), other.record(exchange))
+    :record(exchange) => record_both(edit one, edit other, exchange)
     else => (make(edit one, call), make(edit other, call))
   }
+}
+
+fn record_both(
+  edit one: DriftClock,
+  edit other: DriftClock,
+  exchange: Exchange,
+) -> (Verdict?, Verdict?) {
+  proved require one.is_same_but_for_suspect(other)
+  claim if result.0 is not some(:wild | :relocked) { result.0 == result.1 }
+  claim if result.0 is not some(:wild | :relocked) { one.is_same_but_for_suspect(other) }
+  claim if result.0 is some(:used) { one == other }
+  claim if old one == old other {
+    result.0 == result.1 and one == other and one.is_same_but_for_suspect(other)
+  }
+
+  (one.record(exchange), other.record(exchange))
 }
 
 // All that a caller can ask about a tick. A call that's refused gives none.
@@ -655,8 +689,38 @@ pub fn honest_boots_are_wild_only_once(
 
   if clock.record(first) is not :wild { return true }
   clock.restart()
-  for event in between { happen(edit clock, event) }
+
+  // The new boot began after the first exchange, and no later than the second allows.
+  proof honest_exchange_holds(first, clock.settings, before)
+  proof honest_exchange_holds(second, clock.settings, after)
+  proof {
+    if Sample.of(first, clock.settings) is some(wild) {
+      drift_adds_up(before, clock.settings, wild.tick, first.received_tick)
+    }
+  }
+
+  for event in between {
+    invariant clock.settings == old clock.settings and awaits_a_second(clock, after)
+
+    happen(edit clock, event)
+  }
+
+  proof {
+    if Sample.of(second, clock.settings) is some(anchor) {
+      holds_at_any_tick(Estimate { anchor, frequency: clock.frequency() }, 0, clock.settings, after)
+    }
+  }
+
   clock.record(second) is :used | :relocked
+}
+
+// The clock isn't set, and has a suspect from an earlier boot that this one did begin after.
+spec fn awaits_a_second(clock: DriftClock, truth: Truth) -> Bool {
+  clock.latest() < 0
+    and clock.frequency().holds(truth)
+    and clock.suspect() is some(wild)
+    and wild.is_from_earlier_boot()
+    and wild.offset - wild.margin <= truth.origin
 }
 
 // A restart doesn't spoil a good frequency. If the oscillator does run at that rate, honest

@@ -287,6 +287,7 @@ pub fn Tracker.record(edit self, sample: Sample, settings: Settings) -> Verdict 
   }
 
   verdict = @judge(sample, settings)
+  if verdict is :used | :relocked { @suspect = none }
   match verdict {
     :used => @follow(sample, settings)
     :relocked => @relock(sample, settings)
@@ -336,6 +337,14 @@ fn Tracker.has_worse_anchor_than(self, sample: Sample) -> Bool {
 
 // An anchor that overlaps its successor is just dropped, and so is one that overlaps the baseline.
 fn Tracker.follow(edit self, sample: Sample, settings: Settings) {
+  claim every truth: Truth {
+    if truth.keeps_to(settings)
+        and (old self).has_good_rate(truth, settings)
+        and sample.is_honest(truth, settings) {
+      @has_good_rate(truth, settings)
+    }
+  }
+
   anchor = @estimate.anchor
   if sample.is_after(anchor) and @baseline.ends_before(anchor.tick) {
     change = @change_shown_by(sample, settings)
@@ -344,21 +353,42 @@ fn Tracker.follow(edit self, sample: Sample, settings: Settings) {
   }
 
   @estimate.anchor = sample
-  @suspect = none
   @refine(settings)
 }
 
 // This looks before the baseline makes room, which may drop the very samples that show the change.
 // The first five are left alone, so that there's a frequency as soon as there can be.
 fn Tracker.change_shown_by(self, sample: Sample, settings: Settings) -> Tick? {
+  claim every truth: Truth {
+    if truth.keeps_to(settings)
+        and every kept in @samples() + [sample] { kept.is_honest(truth, settings) } {
+      result is none
+    }
+  }
+
   if @baseline.samples.size < 4 { return none }
-  find_change(@baseline.samples + [@estimate.anchor, sample], @estimate.frequency.rate, settings)
+  samples = @baseline.samples + [@estimate.anchor, sample]
+  prove every truth: Truth {
+    if truth.keeps_to(settings) and every kept in samples { kept.is_honest(truth, settings) } {
+      is_consistent(samples, settings)
+    }
+  } by {
+    honest_samples_are_consistent(samples, settings, truth)
+  }
+
+  find_change(samples, @estimate.frequency.rate, settings)
 }
 
 // Takes up the rate that the baseline shows, unless the samples rule that out. Samples that
 // contradict each other get no such say, since a false one could rule out the truth. A rate that's
 // carried over or calibrated also stays until they tell against it, or the new one is precise.
 fn Tracker.refine(edit self, settings: Settings) {
+  claim every truth: Truth {
+    if truth.keeps_to(settings) and (old self).has_good_rate(truth, settings) {
+      @has_good_rate(truth, settings)
+    }
+  }
+
   prove every truth: Truth {
     every false_tick: Int {
       every rate: Rate {
@@ -420,7 +450,6 @@ fn Tracker.refine(edit self, settings: Settings) {
 // Two samples have contradicted the anchor. It may have been false, or the reference may have
 // jumped or the oscillator changed. A margin can hide any of those, so no older sample is trusted.
 fn Tracker.relock(edit self, sample: Sample, settings: Settings) {
-  @suspect = none
   @estimate.anchor = sample
   @measure_again(settings)
 }
