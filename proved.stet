@@ -495,10 +495,10 @@ fn make_both(edit one: DriftClock, edit other: DriftClock, call: Call) -> (Verdi
 
   claim if result.0 is some(:used) or old one == old other { one == other }
 
-  match call {
-    :record(exchange) => record_both(edit one, edit other, exchange)
-    else => (make(edit one, call), make(edit other, call))
-  }
+  if call is :record(exchange) { return record_both(edit one, edit other, exchange) }
+  verdicts = (make(edit one, call), make(edit other, call))
+  prove one.is_same_but_for_suspect(other) by { cases call }
+  verdicts
 }
 
 fn record_both(
