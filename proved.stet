@@ -156,7 +156,6 @@ pub fn uncertainty_recovers(
 
   spec since = clock.latest()
   for call in after {
-    invariant clock.settings == settings and clock.latest() >= since
     invariant clock.holds_but_for(false_tick, truth)
     invariant clock.holds_after(since, truth)
 
