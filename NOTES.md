@@ -2,8 +2,8 @@
 
 ## Open questions
 - May rules 7 and 8 put off measuring a change beyond the day that's promised for a slow link? They do,
-  since they must always hold. It happens if a relock comes late in that day, or if the kept exchanges
-  could still all be honest. README.md gives those limits.
+  since they must always hold. It can happen if the kept exchanges could still all be honest well into that
+  day, or if a relock comes late in it. README.md gives those limits.
 
 ## Rules that must always hold
 1. A later tick never gets an earlier time, unless I accepted a step between the two. That's so across
@@ -72,8 +72,8 @@ How they're read:
 - A measured rate that's ruled out isn't taken up, and the frequency stays as it was.
 - A relock steers by the second of its two exchanges, even if the first was more precise.
 - An exchange overlaps the one in use even if its reply came in the very tick when that one was sent. It
-  improves on it if it leaves less doubt at the ticks after both. If it's wild and doesn't come after that
-  one, it's called stale, and confirms nothing.
+  improves on it if it leaves less doubt at the ticks after both. One that was sent first and is
+  wild is called stale, and confirms nothing.
 - The local ticks in an exchange are trusted. Even one that's ignored moves the latest tick up to its
   `received_tick`, once the clock is set.
 - A correction starts at the latest tick, so an exchange that's reported late changes nothing before it.
