@@ -1,10 +1,5 @@
 # Notes
 
-## Open questions
-- May rules 7 and 8 put off measuring a change beyond the day that's promised for a slow link? They do,
-  since they must always hold. It can happen if the kept exchanges could still all be honest well into that
-  day, or if a relock comes late in it. README.md gives those limits.
-
 ## Rules that must always hold
 1. A later tick never gets an earlier time, unless I accepted a step between the two. That's so across
    a restart, too.
@@ -52,6 +47,8 @@ How they're read:
   the one that relocked. They're precise once two pairs that share no exchange each give the rate to
   within `max_wander_ppb`. If they contradict each other, they have to rule the frequency out whichever
   one is left out. For a calibration, all the kept exchanges count, even those from before it was given.
+- Rules 7 and 8 outrank README.md's promise that a changed oscillator is measured in a day. They put that
+  off if the kept exchanges could still all be honest well into the day, or if a relock comes late in it.
 - A new calibration can make the uncertainty grow faster after a restart (rule 8), since rule 6 needs
   it to. That never happens to a clock that has measured a frequency.
 - Rule 11 is about a clock that no false exchange has misled. A calibration widens the clock's doubt, as
