@@ -1,11 +1,10 @@
 // Compares the clock with the true time in a simulated world.
 
 import driftclock { DriftClock, Exchange, Settings }
-import ./world { Network, World, ms }
+import ./helpers { day_ns, hour_ticks, millis, ms, second_ns }
+import ./world { Network, World, internet }
 
-const second = 1000 * ms
 const watch_crystal = Settings { ticks_per_second: 32_768 }
-const internet = Network { least_delay_ns: 10 * ms, jitter_ns: 4 * ms, jam_percent: 20 }
 
 const devices: List<Settings> = [
   watch_crystal,
@@ -38,9 +37,9 @@ test "in a world that keeps to the settings, the truth is always within the unce
       room = 2 * settings.max_drift_ppb - settings.max_wander_ppb
       drift = room * min(drift_percent, 100) / 100 - settings.max_drift_ppb
       var world = World.new(settings, network, drift, seed), clock = DriftClock.new(settings)
-      world.wait(100 * second)
+      world.wait(100 * second_ns)
       early = (world.tick, world.time_ns)
-      world.wait(100 * second)
+      world.wait(100 * second_ns)
       expect clock.record(world.exchange()) == :used
       expect (clock.time_at(early.0).time_ns - early.1).abs()
         <= clock.time_at(early.0).uncertainty_ns
@@ -61,7 +60,7 @@ fn act(edit world: World, edit clock: DriftClock, event: Event) {
   match event {
     :contact => expect clock.record(world.exchange()) is :used | :slow | :stale
     :wait_ms(n) => world.wait(n * ms)
-    :wait_seconds(n) => world.wait(n * second)
+    :wait_seconds(n) => world.wait(n * second_ns)
     :change_temperature => world.change_temperature()
     :step => clock.accept_step()
   }
@@ -70,7 +69,7 @@ fn act(edit world: World, edit clock: DriftClock, event: Event) {
 fn run(edit world: World, edit clock: DriftClock, seconds: Int, every_seconds: Int) {
   for _ in 0..seconds / every_seconds {
     _ = clock.record(world.exchange())
-    world.wait(every_seconds * second)
+    world.wait(every_seconds * second_ns)
   }
 }
 
@@ -99,7 +98,7 @@ test "after a day without contact, it's far better than the bare counter, and sa
   run(edit world, edit clock, 6 * 3600, every_seconds: 64)
   var uncertainty = clock.now(world.tick).uncertainty_ns
   for _ in 0..24 {
-    world.wait(3600 * second)
+    world.wait(3600 * second_ns)
     expect clock.now(world.tick).uncertainty_ns > uncertainty
     uncertainty = clock.now(world.tick).uncertainty_ns
   }
@@ -113,7 +112,7 @@ test "a wild exchange anywhere in a noisy run never shows in the frequency or th
   var world = World.new(watch_crystal, internet, -87_000, 1), clock = DriftClock.new(watch_crystal)
   var undisturbed = DriftClock.new(watch_crystal)
   wild_at = each(1..60)
-  error = each(-10 * second, 86_400 * second)
+  error = each(-10 * second_ns, day_ns)
   for n in 0..80 {
     exchange = world.exchange()
     if n == wild_at {
@@ -123,7 +122,7 @@ test "a wild exchange anywhere in a noisy run never shows in the frequency or th
     }
 
     expect clock.frequency_ppb() == undisturbed.frequency_ppb()
-    world.wait(64 * second)
+    world.wait(64 * second_ns)
     expect clock.now(world.tick) == undisturbed.now(world.tick)
   }
 
@@ -145,7 +144,7 @@ test "a false exchange spoils the uncertainty only until an honest one steers th
   var world = World.new(watch_crystal, internet, -87_000, seed)
   var clock = DriftClock.new(watch_crystal)
   false_at = each(0, 1, 3, 20)
-  gap = each(64, 86_400) * second
+  gap = each(64, 86_400) * second_ns
   var is_misled = false
   for n in 0..40 {
     exchange = world.exchange()
@@ -166,7 +165,7 @@ test "a few minutes of contact don't undo what a day has shown about the frequen
   var clock = DriftClock.new(watch_crystal)
   for day in 0..4 {
     run(edit world, edit clock, 600, every_seconds: 10)
-    world.wait(86_400 * second)
+    world.wait(day_ns)
 
     // The wander alone accounts for 864 ms.
     if day > 0 { expect clock.now(world.tick).uncertainty_ns < 1000 * ms }
@@ -183,13 +182,13 @@ test "however each day's contact goes, a frequency that's well measured stays so
   var clock = DriftClock.new(watch_crystal)
   for _ in 0..2 {
     run(edit world, edit clock, 3600, every_seconds: 600)
-    world.wait(86_400 * second)
+    world.wait(day_ns)
   }
 
   for contact in contacts {
     gap = Int(contact.gap_seconds) + 1
     run(edit world, edit clock, (Int(contact.exchanges) + 1) * gap, every_seconds: gap)
-    world.wait(86_400 * second)
+    world.wait(day_ns)
 
     // That's the wander and half as much again.
     expect clock.now(world.tick).uncertainty_ns < 1300 * ms
@@ -223,7 +222,7 @@ test "exchanges that overlap leave the clock as sure as the best of them would a
 }
 
 fn uncertainty_after(exchanges: [Exchange]) -> Int {
-  var clock = DriftClock.new(Settings { ticks_per_second: 1000 })
+  var clock = DriftClock.new(millis)
   for one in exchanges { expect clock.record(one) is :used | :slow | :stale }
   clock.accept_step()
   clock.now(10_000).uncertainty_ns
@@ -231,7 +230,7 @@ fn uncertainty_after(exchanges: [Exchange]) -> Int {
 
 // An exchange of 20 ms at that hour. From the hour `changed_at`, the counter loses `ppm`.
 fn hourly(hour: Int, changed_at: Int, ppm: Int) -> Exchange {
-  sent_tick = hour * 3_600_000
+  sent_tick = hour * hour_ticks
   time = (sent_tick + 10) * ms + max(hour - changed_at, 0) * 3600 * 1000 * ppm
   Exchange {
     sent_tick,
@@ -242,7 +241,7 @@ fn hourly(hour: Int, changed_at: Int, ppm: Int) -> Exchange {
 }
 
 test "an oscillator that changes just after a month offline is measured again within hours" {
-  var clock = DriftClock.new(Settings { ticks_per_second: 1000 })
+  var clock = DriftClock.new(millis)
   for hour in 0..20 { _ = clock.record(hourly(hour, 740, 30)) }
   for hour in 740..750 { _ = clock.record(hourly(hour, 740, 30)) }
   expect clock.frequency_ppb() == 30_000
@@ -253,7 +252,7 @@ test "after any silence, any change in the oscillator is measured within a day o
   ppm: i8,
 ) {
   back_at = 20 + Int(hours_offline)
-  var clock = DriftClock.new(Settings { ticks_per_second: 1000 })
+  var clock = DriftClock.new(millis)
   for hour in 0..20 { _ = clock.record(hourly(hour, back_at, ppm)) }
   for hour in back_at..back_at + 24 { _ = clock.record(hourly(hour, back_at, ppm)) }
   expect clock.frequency_ppb() == Int(ppm) * 1000
@@ -278,8 +277,8 @@ test "two quick exchanges follow any jump in the reference, whatever is held up 
   jump_ms: i16,
   delays: [Delay; 3],
 ) {
-  var clock = DriftClock.new(Settings { ticks_per_second: 1000 }), tick = 20 * 3_600_000
-  for hour in 0..20 { _ = clock.record(delayed(hour * 3_600_000, quick, 0)) }
+  var clock = DriftClock.new(millis), tick = 20 * hour_ticks
+  for hour in 0..20 { _ = clock.record(delayed(hour * hour_ticks, quick, 0)) }
   for delay in [quick] + delays[..each(0..=3)] + [quick] {
     exchange = delayed(tick, delay, jump_ms)
     _ = clock.record(exchange)

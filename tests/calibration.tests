@@ -1,8 +1,9 @@
 // Checks a clock that's given a frequency to start from.
 
 import driftclock { DriftClock, Exchange, Verdict }
-import ./boots { Counter, daily_growth, day, first_boot, hour, millis, second }
-import ./world { ms }
+import ./helpers {
+  Counter, daily_growth, day_ns, day_ticks, first_boot, hour_ticks, millis, ms, second_ns,
+}
 
 fn calibrated(frequency_ppb: Int) -> DriftClock {
   var clock = DriftClock.new(millis)
@@ -14,13 +15,13 @@ test "a calibration doesn't set the clock, but dates the ticks before and after 
   var clock = calibrated(-20_000), plain = DriftClock.new(millis)
   expect clock.frequency_ppb() == -20_000
   expect clock.now(100) fails :not_set
-  expect clock.record(first_boot.exchange(day)) == :used
+  expect clock.record(first_boot.exchange(day_ticks)) == :used
   expect first_boot.error_ns(0, clock.time_at(0)) <= ms
-  reading = clock.now(2 * day)
-  expect first_boot.error_ns(2 * day, reading) <= ms
+  reading = clock.now(2 * day_ticks)
+  expect first_boot.error_ns(2 * day_ticks, reading) <= ms
 
-  _ = plain.record(first_boot.exchange(day))
-  expect reading.uncertainty_ns >= plain.now(2 * day).uncertainty_ns >= 17_290 * ms
+  _ = plain.record(first_boot.exchange(day_ticks))
+  expect reading.uncertainty_ns >= plain.now(2 * day_ticks).uncertainty_ns >= 17_290 * ms
 }
 
 test "one that's beyond the drift is refused" {
@@ -44,18 +45,18 @@ fn expect_refusals(edit clock: DriftClock) {
 test "a measured frequency is never replaced, even if it's 0 or from before a relock or a restart" {
   counter = Counter { began_ns: 0, tick_ns: each(999_980, ms) }
   var clock = DriftClock.new(millis)
-  for n in 0..6 { _ = clock.record(counter.exchange(n * hour)) }
+  for n in 0..6 { _ = clock.record(counter.exchange(n * hour_ticks)) }
   expect clock.frequency_ppb() == (counter.tick_ns - ms) * 1000
   expect_refusals(edit clock)
   if each(false, true) {
-    expect clock.record(counter.exchange(6 * hour, 60 * second)) == :wild
-    expect clock.record(counter.exchange(7 * hour, 60 * second)) == :relocked
+    expect clock.record(counter.exchange(6 * hour_ticks, 60 * second_ns)) == :wild
+    expect clock.record(counter.exchange(7 * hour_ticks, 60 * second_ns)) == :relocked
     expect_refusals(edit clock)
   }
 
   clock.restart()
   expect_refusals(edit clock)
-  expect clock.record(Counter { began_ns: day * ms }.exchange(0)) == :used
+  expect clock.record(Counter { began_ns: day_ns }.exchange(0)) == :used
   expect_refusals(edit clock)
 }
 
@@ -64,9 +65,10 @@ test "the last one that's given lasts through saves and restarts" {
   clock.calibrate(-20_000)
   expect clock.save() == calibrated(-20_000).save()
   for boot in 0..3 {
-    counter = Counter { began_ns: boot * 2 * day * ms }
+    counter = Counter { began_ns: boot * 2 * day_ns }
     expect clock.record(counter.exchange(5000)) == :used
-    expect clock.frequency_ppb() == -20_000 and counter.error_ns(day, clock.now(day)) <= ms
+    expect clock.frequency_ppb() == -20_000
+      and counter.error_ns(day_ticks, clock.now(day_ticks)) <= ms
     clock = DriftClock.restore(clock.save())
     clock.restart()
   }
@@ -78,15 +80,16 @@ test "the last one that's given lasts through saves and restarts" {
 test "it lasts through boots that are never set, and no first exchange is too early for it" {
   var clock = DriftClock.restore(calibrated(-20_000).save())
   clock.restart()
-  counter = Counter { began_ns: -9_000_000_000 * second }
-  expect clock.record(counter.exchange(day)) == :used
+  counter = Counter { began_ns: -9_000_000_000 * second_ns }
+  expect clock.record(counter.exchange(day_ticks)) == :used
   expect counter.error_ns(0, clock.time_at(0)) <= ms and clock.offset_ns() == 0
 }
 
 test "it lasts through a relock, and can still be replaced" {
   var clock = calibrated(-20_000)
   for n, verdict in [Verdict.used, :used, :wild, :relocked] {
-    expect clock.record(first_boot.exchange(n * hour, if n < 2 { 0 } else { day * ms })) == verdict
+    expect clock.record(first_boot.exchange(n * hour_ticks, if n < 2 { 0 } else { day_ns }))
+      == verdict
     expect clock.frequency_ppb() == -20_000
   }
 
@@ -97,25 +100,29 @@ test "it lasts through a relock, and can still be replaced" {
 // It has run at the nominal speed for a day since its one exchange, and so is 1.728 s ahead.
 fn a_day_adrift() -> DriftClock {
   var clock = DriftClock.new(millis)
-  _ = clock.record(first_boot.exchange(hour))
-  _ = clock.now(hour + day)
+  _ = clock.record(first_boot.exchange(hour_ticks))
+  _ = clock.now(hour_ticks + day_ticks)
   clock
 }
 
 test "a clock that's set keeps its past, and slews away what it gained since the last exchange" {
   var clock = a_day_adrift()
   clock.calibrate(-20_000)
-  for tick in [0, hour, hour + day] { expect clock.time_at(tick) == a_day_adrift().time_at(tick) }
+  for tick in [0, hour_ticks, hour_ticks + day_ticks] {
+    expect clock.time_at(tick) == a_day_adrift().time_at(tick)
+  }
+
   expect (clock.offset_ns() + 1728 * ms).abs() <= ms
-  expect first_boot.error_ns(hour + day + 1, clock.now(hour + day + 1)) > 1700 * ms
-  expect first_boot.error_ns(2 * day, clock.now(2 * day)) <= ms
-  expect not clock.has_step_between(0, 2 * day)
+  expect first_boot.error_ns(hour_ticks + day_ticks + 1, clock.now(hour_ticks + day_ticks + 1))
+    > 1700 * ms
+  expect first_boot.error_ns(2 * day_ticks, clock.now(2 * day_ticks)) <= ms
+  expect not clock.has_step_between(0, 2 * day_ticks)
 }
 
 test "the same one again changes nothing, so it can be given at each wake" {
   var clock = a_day_adrift()
   clock.calibrate(-20_000)
-  _ = clock.now(hour + day + 1000)
+  _ = clock.now(hour_ticks + day_ticks + 1000)
   saved = clock.save()
   clock.calibrate(-20_000)
   expect clock.save() == saved
@@ -123,17 +130,17 @@ test "the same one again changes nothing, so it can be given at each wake" {
 
 test "one that's given after a restart dates the new boot, and keeps the floor and the suspect" {
   var clock = a_day_adrift()
-  floor = clock.time_at(hour + day).time_ns
+  floor = clock.time_at(hour_ticks + day_ticks).time_ns
   clock.restart()
-  counter = Counter { began_ns: 89_999 * second }
-  expect clock.record(counter.exchange(0, -day * ms)) == :wild
+  counter = Counter { began_ns: 89_999 * second_ns }
+  expect clock.record(counter.exchange(0, -day_ns)) == :wild
   clock.calibrate(-20_000)
   expect clock.now(100) fails :not_set
   if each(false, true) {
-    expect clock.record(counter.exchange(hour, -day * ms)) == :relocked
+    expect clock.record(counter.exchange(hour_ticks, -day_ns)) == :relocked
   } else {
-    expect clock.record(counter.exchange(hour)) == :used
-    expect counter.error_ns(day, clock.now(day)) <= ms
+    expect clock.record(counter.exchange(hour_ticks)) == :used
+    expect counter.error_ns(day_ticks, clock.now(day_ticks)) <= ms
   }
 
   expect clock.time_at(0).time_ns == floor and clock.frequency_ppb() == -20_000
@@ -146,10 +153,10 @@ test "the worst one there can be makes no honest exchange wild, whenever it's gi
   var clock = DriftClock.new(millis)
   for n in 0..8 {
     if n == given_at { clock.calibrate(-sign * 200_000) }
-    reading = clock.now(n * day) catch :not_set { none }
+    reading = clock.now(n * day_ticks) catch :not_set { none }
     expect reading is none
-      or reading is some(read) and counter.error_ns(n * day, read) <= read.uncertainty_ns
-    expect clock.record(counter.exchange(n * day)) == :used
+      or reading is some(read) and counter.error_ns(n * day_ticks, read) <= read.uncertainty_ns
+    expect clock.record(counter.exchange(n * day_ticks)) == :used
   }
 
   expect clock.frequency_ppb() == sign * 200_000
@@ -183,7 +190,7 @@ test "nor do they after a restart or a relock" {
   frequency = each(-19_000, 0)
   var clock = calibrated(frequency)
   _ = clock.record(first_boot.exchange(0))
-  counter = Counter { began_ns: 60 * second }
+  counter = Counter { began_ns: 60 * second_ns }
   if each(false, true) { clock.restart() } else { _ = clock.record(counter.exchange(1000)) }
   for n in 0..5 {
     expect clock.record(rough(counter, n))
@@ -196,7 +203,7 @@ test "it's replaced once the exchanges rule it out, or are precise" {
   frequency = each(50_000, -19_000)
   var clock = calibrated(frequency)
   for n in 0..24 {
-    expect clock.record(first_boot.exchange(n * hour)) == :used
+    expect clock.record(first_boot.exchange(n * hour_ticks)) == :used
     expect clock.frequency_ppb() == if n < 4 { frequency } else { -20_000 }
   }
 
@@ -213,7 +220,7 @@ const five_minutes = 300_000
 test "it doesn't narrow the uncertainty, but measurements do while it stays" {
   frequency = each(-19_000, 0)
   var clock = calibrated(frequency)
-  worst = day * (200_000 - frequency) / 1000
+  worst = day_ticks * (200_000 - frequency) / 1000
   for n in 0..5 {
     _ = clock.record(first_boot.exchange(n * five_minutes))
     expect clock.frequency_ppb() == frequency
@@ -228,8 +235,8 @@ test "another keeps what they showed, and adds its distance from the first" {
   is_restarted = each(false, true)
   if is_restarted { clock.restart() }
   clock.calibrate(-24_000)
-  if is_restarted { _ = clock.record(Counter { began_ns: day * ms }.exchange(0)) }
-  expect clock.frequency_ppb() == -24_000 and daily_growth(clock) == narrowed + day * 5
+  if is_restarted { _ = clock.record(Counter { began_ns: day_ns }.exchange(0)) }
+  expect clock.frequency_ppb() == -24_000 and daily_growth(clock) == narrowed + day_ticks * 5
 }
 
 test "one that's already ruled out is taken, until the next exchange" {

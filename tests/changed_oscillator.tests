@@ -2,8 +2,8 @@
 
 import driftclock { DriftClock, Tick, Verdict }
 import random
-import ./boots {
-  Counter, daily_growth, first_boot, hour, millis, restarted, second_boot, six_hours_old,
+import ./helpers {
+  Counter, daily_growth, first_boot, hour_ticks, millis, restarted, second_boot, six_hours_old,
 }
 
 // The first boot's counter, once its ticks have become longer by `ppm` at that tick.
@@ -13,13 +13,16 @@ fn changed(at: Tick, ppm: Int) -> Counter {
 
 fn twenty_hours_old() -> DriftClock {
   var clock = DriftClock.new(millis)
-  for n in 0..20 { _ = clock.record(first_boot.exchange(n * hour)) }
+  for n in 0..20 { _ = clock.record(first_boot.exchange(n * hour_ticks)) }
   clock
 }
 
 test "after a month offline, a change is measured in a day by a caller that asks again" {
   var clock = twenty_hours_old()
-  for n in 740..=764 { _ = changed(740 * hour, 20).contact(edit clock, n * hour) }
+  for n in 740..=764 {
+    _ = changed(740 * hour_ticks, 20).contact(edit clock, n * hour_ticks)
+  }
+
   expect clock.frequency_ppb().abs() <= 1000
 }
 
@@ -44,11 +47,11 @@ test "whenever the caller asks again, any change is measured in a day, after any
   habit = each(Habit.all)
   again_after = each(2000, 64_000)
   back_at = 20 + Int(hours_offline)
-  counter = changed(back_at * hour, ppm)
+  counter = changed(back_at * hour_ticks, ppm)
   var clock = twenty_hours_old()
   for n in back_at..=back_at + 24 {
-    if habit.asks_again(clock.record(counter.exchange(n * hour))) {
-      _ = clock.record(counter.exchange(n * hour + again_after, out: 11, back: 11))
+    if habit.asks_again(clock.record(counter.exchange(n * hour_ticks))) {
+      _ = clock.record(counter.exchange(n * hour_ticks + again_after, out: 11, back: 11))
     }
   }
 
@@ -59,11 +62,11 @@ test "on a slow link, a change is measured in a day too" {
   ticks = each(10, 150)
   var clock = DriftClock.new(millis)
   for n in 0..20 {
-    _ = clock.record(first_boot.exchange(n * hour, out: ticks, back: ticks))
+    _ = clock.record(first_boot.exchange(n * hour_ticks, out: ticks, back: ticks))
   }
 
   for n in 740..=764 {
-    _ = clock.record(changed(740 * hour, 80).exchange(n * hour, out: 150, back: 150))
+    _ = clock.record(changed(740 * hour_ticks, 80).exchange(n * hour_ticks, out: 150, back: 150))
   }
 
   expect (clock.frequency_ppb() - 60_000).abs() <= 10_000
@@ -111,11 +114,17 @@ test "with round trips of up to 300 ms, any change of 30 ppm or more is measured
   back_at = 20 + Int(hours_offline)
   var clock = DriftClock.new(millis), rng = random.new(seed)
   for n in 0..20 {
-    habit.contact(edit clock, first_boot, n * hour, before, edit rng)
+    habit.contact(edit clock, first_boot, n * hour_ticks, before, edit rng)
   }
 
   for n in 0..36 {
-    habit.contact(edit clock, changed(back_at * hour, ppm), (back_at + n) * hour, after, edit rng)
+    habit.contact(
+      edit clock,
+      changed(back_at * hour_ticks, ppm),
+      (back_at + n) * hour_ticks,
+      after,
+      edit rng,
+    )
     if n >= 24 {
       expect (clock.frequency_ppb() - (ppm - 20) * 1000).abs() <= 10_000
     }
@@ -174,24 +183,24 @@ test "the exchanges from before a change neither crowd out the new ones nor over
   (delays, ppm) = each((crowding, -89), (lingering, -96), (List.filled(20, (150, 150)), -30))
   var clock = DriftClock.new(millis)
   for n, (out, back) in delays {
-    _ = clock.record(first_boot.exchange(n * hour, 0, out, back))
+    _ = clock.record(first_boot.exchange(n * hour_ticks, 0, out, back))
   }
 
   for n in 20..=44 {
-    _ = clock.record(changed(20 * hour, ppm).exchange(n * hour, 0, 150, 150))
+    _ = clock.record(changed(20 * hour_ticks, ppm).exchange(n * hour_ticks, 0, 150, 150))
   }
 
   expect clock.frequency_ppb() == (ppm - 20) * 1000
 }
 
 test "once the exchanges show a change, the uncertainty allows for it" {
-  counter = changed(740 * hour, 80)
+  counter = changed(740 * hour_ticks, 80)
   var clock = twenty_hours_old()
   for n in 740..=764 {
-    _ = clock.record(counter.exchange(n * hour, out: 150, back: 150))
+    _ = clock.record(counter.exchange(n * hour_ticks, out: 150, back: 150))
     var offline = copy clock
-    reading = offline.now((n + 24) * hour)
-    expect n < 743 or counter.error_ns((n + 24) * hour, reading) <= reading.uncertainty_ns
+    reading = offline.now((n + 24) * hour_ticks)
+    expect n < 743 or counter.error_ns((n + 24) * hour_ticks, reading) <= reading.uncertainty_ns
   }
 }
 
@@ -201,7 +210,8 @@ fn creep_ns(n: Int) -> Int { (n - 7).clamp(0, 3) * 20_000_000 }
 test "jumps that pass for a change don't trade a good frequency for a rough one" {
   var clock = twenty_hours_old()
   for n in 0..30 {
-    lopsided = first_boot.exchange(20 * hour + n * 64_000, creep_ns(n), 10 + n % 3, 12 - n % 3)
+    lopsided =
+      first_boot.exchange(20 * hour_ticks + n * 64_000, creep_ns(n), 10 + n % 3, 12 - n % 3)
     expect clock.record(lopsided) == :used
     expect (clock.frequency_ppb() + 20_000).abs() <= 1000
   }

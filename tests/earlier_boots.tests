@@ -1,17 +1,16 @@
 // Checks converting and forgetting by boot and tick.
 
-import ./boots { day, epoch, hour, restarted, second_boot, six_hours_old }
-import ./world { ms }
+import ./helpers { day_ticks, epoch, hour_ticks, ms, restarted, second_boot, six_hours_old }
 
 test "a tick of an earlier boot keeps its time and uncertainty, and a later one isn't reached" {
   var clock = restarted()
-  if each(false, true) { _ = clock.record(second_boot.exchange(day)) }
+  if each(false, true) { _ = clock.record(second_boot.exchange(day_ticks)) }
   expect clock.time_in_boot(0, 1_000_000).time_ns == epoch + 999_999_499_700
-  for tick in [0, 1_000_000, 6 * hour] {
+  for tick in [0, 1_000_000, 6 * hour_ticks] {
     expect clock.time_in_boot(0, tick) == six_hours_old().time_at(tick)
   }
 
-  expect clock.time_in_boot(0, 6 * hour + 1) fails :not_reached
+  expect clock.time_in_boot(0, 6 * hour_ticks + 1) fails :not_reached
   expect clock.time_in_boot(2, 0) fails :not_reached
 }
 
@@ -28,14 +27,14 @@ test "forgetting takes in all earlier boots, but not the floor or the frequency"
   var clock = restarted()
   clock.restart()
   expect clock.boot == 2 and clock.frequency_ppb() == -20_000
-  expect clock.time_in_boot(1, each(0, day)) fails :not_set
+  expect clock.time_in_boot(1, each(0, day_ticks)) fails :not_set
 
   clock.forget_before_in_boot(0, 2_000_000)
   expect clock.time_in_boot(0, 2_000_000) == six_hours_old().time_at(2_000_000)
   expect clock.time_in_boot(0, 1_000_000) fails :forgotten
 
   if each(false, true) { clock.forget_before_in_boot(2, 0) } else { clock.forget_before(0) }
-  for tick in [0, 6 * hour, day] {
+  for tick in [0, 6 * hour_ticks, day_ticks] {
     expect clock.time_in_boot(0, tick) fails :forgotten
     expect clock.time_in_boot(1, tick) fails :forgotten
   }
@@ -48,11 +47,11 @@ test "forgetting leaves a boot that hasn't begun, later boots and the named one'
   var clock = restarted()
   _ = clock.record(second_boot.exchange(5000))
   first = clock.time_at(0)
-  clock.forget_before_in_boot(2, day)
+  clock.forget_before_in_boot(2, day_ticks)
   expect clock.time_in_boot(0, 0) == six_hours_old().time_at(0)
-  clock.forget_before_in_boot(0, day)
-  expect clock.time_in_boot(0, 6 * hour - 1) fails :forgotten
-  expect clock.time_in_boot(0, 6 * hour) == six_hours_old().time_at(6 * hour)
+  clock.forget_before_in_boot(0, day_ticks)
+  expect clock.time_in_boot(0, 6 * hour_ticks - 1) fails :forgotten
+  expect clock.time_in_boot(0, 6 * hour_ticks) == six_hours_old().time_at(6 * hour_ticks)
   expect clock.time_at(0) == first
 }
 

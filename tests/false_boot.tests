@@ -1,10 +1,7 @@
 // Checks how a clock that has one exchange in each boot gets over a false time that's far ahead.
 
 import driftclock { DriftClock, Verdict }
-import ./boots { Counter, day, hour, millis }
-import ./world { ms }
-
-const day_ns = day * ms
+import ./helpers { Counter, day_ns, hour_ticks, millis, ms }
 
 // Boot n truly begins n days after the first.
 fn counter(boot: Int) -> Counter { Counter { began_ns: boot * day_ns } }
@@ -24,7 +21,7 @@ fn misled(is_saved: Bool) -> DriftClock {
   clock.calibrate(-20_000)
   expect clock.record(counter(0).exchange(5000)) == :used
   for n in 1..=3 {
-    _ = clock.now(hour)
+    _ = clock.now(hour_ticks)
     expect boot(edit clock, is_saved, if n == 3 { 365 * day_ns } else { 0 }) == :used
   }
 
@@ -34,25 +31,25 @@ fn misled(is_saved: Bool) -> DriftClock {
 test "the second boot after a false time relocks, and starts from the floor until a step" {
   is_saved = each(false, true)
   var clock = misled(is_saved)
-  floor = clock.now(hour).time_ns
+  floor = clock.now(hour_ticks).time_ns
   expect boot(edit clock, is_saved) == :wild
-  expect clock.now(hour) fails :not_set
+  expect clock.now(hour_ticks) fails :not_set
   expect boot(edit clock, is_saved) == :relocked
   expect clock.time_in_boot(4, 5020) fails :not_set
   expect clock.time_at(0).time_ns >= floor
   expect -364 * day_ns <= clock.offset_ns() <= -363 * day_ns
   clock.accept_step()
-  expect counter(5).error_ns(hour, clock.now(hour)) <= ms
+  expect counter(5).error_ns(hour_ticks, clock.now(hour_ticks)) <= ms
   expect boot(edit clock, is_saved) == :used
 }
 
 test "one that has its boot begin before the last wild exchange is wild, and takes its place" {
   is_saved = each(false, true)
   var clock = misled(is_saved)
-  _ = clock.now(hour)
+  _ = clock.now(hour_ticks)
   expect boot(edit clock, is_saved) == :wild
   expect boot(edit clock, is_saved, -10 * day_ns) == :wild
-  expect clock.now(hour) fails :not_set
+  expect clock.now(hour_ticks) fails :not_set
   expect boot(edit clock, is_saved) == :relocked
 }
 
@@ -60,7 +57,7 @@ test "a wild exchange from a boot that was set isn't confirmed by a later boot" 
   is_saved = each(false, true)
   var clock = misled(is_saved)
   expect clock.record(counter(3).exchange(69_000)) == :wild
-  _ = clock.now(hour)
+  _ = clock.now(hour_ticks)
   expect boot(edit clock, is_saved) == :wild
 }
 

@@ -1,12 +1,10 @@
 // Compares a whole run that has one false exchange with the same run without it.
 
-import driftclock { DriftClock, Exchange, Settings }
+import driftclock { DriftClock, Exchange }
 import random
-import ./world { ms }
+import ./helpers { day_ticks, hour_ticks, millis, ms }
 
-const millis = Settings { ticks_per_second: 1000 }
 const drift_ppb = -87_000
-const day = 86_400_000
 
 // It takes 20 ticks of a counter that's 87 ppm fast, and the reference is off by `error_ns`.
 fn exchange(sent_tick: Int, error_ns: Int = 0) -> Exchange {
@@ -22,13 +20,13 @@ fn exchange(sent_tick: Int, error_ns: Int = 0) -> Exchange {
 test "a first exchange that's 10 s early is used, but doesn't bend the frequency" {
   var clock = DriftClock.new(millis)
   for n in 0..30 {
-    expect clock.record(exchange(n * day, if n == 0 { -10_000 * ms } else { 0 })) == :used
+    expect clock.record(exchange(n * day_ticks, if n == 0 { -10_000 * ms } else { 0 })) == :used
     expect clock.frequency_ppb() == if n < 4 { 0 } else { drift_ppb }
   }
 }
 
 test "wherever the false exchange is, the frequency goes straight from 0 to the truth" {
-  gap = each(600_000, day / 24, day)
+  gap = each(600_000, hour_ticks, day_ticks)
   false_at = each(0..20)
 
   // From far less than the drift between two exchanges can hide, to far more.
@@ -88,7 +86,7 @@ test "after a burst at startup, an exchange that's 8 s late doesn't set the freq
   var clock = DriftClock.new(millis)
   for n in 0..4 { expect clock.record(exchange(n * 2000, n * 3 * ms)) == :used }
   for n in 1..8 {
-    expect clock.record(exchange(n * day, if n == 1 { 8000 * ms } else { 0 })) == :used
+    expect clock.record(exchange(n * day_ticks, if n == 1 { 8000 * ms } else { 0 })) == :used
     if clock.frequency_ppb() != 0 { expect (clock.frequency_ppb() - drift_ppb).abs() < 100 }
   }
 
@@ -113,7 +111,7 @@ test "however a run began, a false daily exchange only ever moves the frequency 
   for n in 1..12 {
     before = clock.frequency_ppb()
     error_ns = if n == false_at { Int(error_ms) * ms } else { rng.between(-noise_ns, noise_ns) }
-    if clock.record(exchange(n * day, error_ns)) is :used { days_used += 1 }
+    if clock.record(exchange(n * day_ticks, error_ns)) is :used { days_used += 1 }
 
     // The first two can still bring a rough estimate from the burst itself.
     if days_used > 2 and clock.frequency_ppb() != before {

@@ -1,12 +1,8 @@
 // Checks that the clock only takes up a frequency that its exchanges support.
 
 import driftclock { DriftClock, Exchange, Settings }
-import ./world { Network, World, ms }
-
-const millis = Settings { ticks_per_second: 1000 }
-const epoch = 1_800_000_000_000 * ms
-const hour = 3_600_000
-const day = 24 * hour
+import ./helpers { day_ticks, epoch, hour_ticks, millis, ms }
+import ./world { Network, World, internet }
 
 // The true time, for a counter that's 20 ppm fast.
 fn true_time(tick: Int) -> Int { epoch + tick * 999_980 }
@@ -27,7 +23,7 @@ test "two held-up exchanges don't overrule the quick ones" {
   for n in 0..10 {
     out = if n == 0 { 1500 } else { 10 }
     back = if n == 2 { 1000 } else { 10 }
-    expect clock.record(exchange(n * hour, out, back)) == :used
+    expect clock.record(exchange(n * hour_ticks, out, back)) == :used
     expect clock.frequency_ppb() is 0 | -33_000..=-7000
   }
 
@@ -37,7 +33,7 @@ test "two held-up exchanges don't overrule the quick ones" {
 test "five quick exchanges give the frequency at the fifth" {
   var clock = DriftClock.new(millis)
   for n in 0..5 {
-    expect clock.record(exchange(n * hour)) == :used
+    expect clock.record(exchange(n * hour_ticks)) == :used
     expect clock.frequency_ppb() == if n < 4 { 0 } else { -20_000 }
   }
 }
@@ -48,7 +44,7 @@ test "a false exchange that contradicts the rest can't make the frequency wait" 
   false_at = each(0..5)
   var clock = DriftClock.new(millis)
   for n in 0..5 {
-    expect clock.record(exchange(n * day, ahead_ns: if n == false_at { error_ns } else { 0 }))
+    expect clock.record(exchange(n * day_ticks, ahead_ns: if n == false_at { error_ns } else { 0 }))
       == :used
     expect clock.frequency_ppb() == if n < 4 { 0 } else { -20_000 }
   }
@@ -75,7 +71,7 @@ test "a jump in the reference doesn't spoil a good frequency" {
     if n >= 99 { expect clock.frequency_ppb() == -20_000 }
   }
 
-  tick = 105 * gap + day
+  tick = 105 * gap + day_ticks
   expect (clock.now(tick).time_ns - true_time(tick) - 1000 * ms).abs() <= 10 * ms
 }
 
@@ -86,7 +82,7 @@ test "after a jump, the clock becomes sure of its frequency again" {
     if n >= 99 { expect (clock.frequency_ppb() + 20_000).abs() <= 10_000 }
   }
 
-  expect clock.now(199 * gap + day).uncertainty_ns < 2000 * ms
+  expect clock.now(199 * gap + day_ticks).uncertainty_ns < 2000 * ms
 }
 
 test "an oscillator that changes as the reference jumps is measured again" {
@@ -122,7 +118,7 @@ test "a relock doesn't put off the first frequency, however rough that is" {
 
 test "after a jump, the fifth exchange replaces the frequency if they rule it out or are precise" {
   // Ten minutes apart, they can only rule it out. An hour apart, they give the rate to 3 ppm.
-  (ticks, change_ppm) = each((600_000, 30), (hour, 4))
+  (ticks, change_ppm) = each((600_000, 30), (hour_ticks, 4))
   var clock = DriftClock.new(millis)
   for n in 0..=25 {
     ahead_ns = if n >= 20 { 1000 * ms + ((n - 20) * ticks + 10) * change_ppm } else { 0 }
@@ -137,7 +133,7 @@ test "the uncertainty narrows after a jump, even if no measurement can be precis
   var clock = DriftClock.new(Settings { ..millis, max_wander_ppb: 0 })
   for n in 0..=199 { _ = clock.record(around_a_jump(n)) }
   expect clock.frequency_ppb() == -20_000
-  expect clock.now(199 * gap + day).uncertainty_ns < 1000 * ms
+  expect clock.now(199 * gap + day_ticks).uncertainty_ns < 1000 * ms
 }
 
 const devices: List<Settings> = [
@@ -174,12 +170,7 @@ test "however they're held up, honest exchanges never give a rate that two of th
   jam_percent: u8,
   seed: u64,
 ) {
-  network = Network {
-    least_delay_ns: 10 * ms,
-    jitter_ns: 4 * ms,
-    jam_percent: 20 + jam_percent % 50,
-  }
-
+  network = Network { ..internet, jam_percent: 20 + jam_percent % 50 }
   for settings in devices {
     var world = World.new(settings, network, -87_000, seed), clock = DriftClock.new(settings)
     var used = List<Exchange>()
@@ -198,7 +189,7 @@ test "however they're held up, honest exchanges never give a rate that two of th
 }
 
 test "the first frequency is no rougher than its round trips allow" (gap_seconds: u16, seed: u64) {
-  network = Network { least_delay_ns: 10 * ms, jitter_ns: 4 * ms, jam_percent: each(0, 20) }
+  network = Network { ..internet, jam_percent: each(0, 20) }
   var world = World.new(millis, network, -87_000, seed), clock = DriftClock.new(millis)
   var longest_ms = 0
   seconds = Int(gap_seconds) + 10
@@ -226,7 +217,7 @@ test "after any jump, the frequency stays until it's ruled out or the new one is
   new_ppm = old_ppm + each(0, Int(change_ppm))
   var clock = DriftClock.new(millis), tick = 0
   for n in 0..20 {
-    tick = n * hour
+    tick = n * hour_ticks
     _ = clock.record(exchange(tick, ahead_ns: (tick + 10) * (old_ppm + 20)))
   }
 
@@ -236,7 +227,7 @@ test "after any jump, the frequency stays until it's ruled out or the new one is
   second_jump_at = each(none, some(3))
   for n, delay in delays[..] + List.filled(12, Delay { out: 0, back: 0 }) {
     if n == 0 or n == second_jump_at { jump_ns += 5000 * ms }
-    tick += if n < delays.size { (Int(gap_seconds) + 1) * 1000 } else { hour }
+    tick += if n < delays.size { (Int(gap_seconds) + 1) * 1000 } else { hour_ticks }
     arrived = tick + 10 + delay.out
     ahead_ns = jump_ns + arrived * (old_ppm + 20) + (arrived - changed_at) * (new_ppm - old_ppm)
     next = exchange(tick, 10 + Int(delay.out), 10 + Int(delay.back), ahead_ns)
@@ -253,8 +244,8 @@ test "after any jump, the frequency stays until it's ruled out or the new one is
     // Whether or not the frequency waits, the uncertainty holds the time until the next jump.
     if verdict is :used | :relocked {
       var offline = copy clock
-      reading = offline.now(arrived + day)
-      time = true_time(arrived + day) + ahead_ns + day * (new_ppm + 20)
+      reading = offline.now(arrived + day_ticks)
+      time = true_time(arrived + day_ticks) + ahead_ns + day_ticks * (new_ppm + 20)
       expect (reading.time_ns - time).abs() <= reading.uncertainty_ns
     }
   }

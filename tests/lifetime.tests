@@ -2,8 +2,8 @@
 // readings.
 
 import driftclock { Boot, DriftClock, Exchange, Reading, Settings, Tick }
-import ./boots { second }
-import ./world { Network, World, ms }
+import ./helpers { ms, second_ns }
+import ./world { World, internet }
 
 type Event =
   | contact
@@ -28,8 +28,6 @@ const devices: List<Settings> = [
   Settings { ticks_per_second: 1 },
   Settings { ticks_per_second: 3_000_000_000, max_wander_ppb: 0, reference_error_ns: ms },
 ]
-
-const internet = Network { least_delay_ns: 10 * ms, jitter_ns: 4 * ms, jam_percent: 20 }
 
 type Device {
   world: World,
@@ -77,14 +75,14 @@ test "through restarts and saves, time goes forward, the past stays put and the 
 fn Device.act(edit self, event: Event) {
   match event {
     :contact | :brief_contact => {
-      @world.wait(600 * second)
+      @world.wait(600 * second_ns)
       @contact(0)
     }
     :calibrate(n) => @calibrate(Int(n) * 7)
     :lie(seconds, is_repeated) => if not @is_honest {
-      for _ in 0..if is_repeated { 2 } else { 1 } { @contact(Int(seconds) * second) }
+      for _ in 0..if is_repeated { 2 } else { 1 } { @contact(Int(seconds) * second_ns) }
     }
-    :wait_seconds(n) => @world.wait(n * second)
+    :wait_seconds(n) => @world.wait(n * second_ns)
     :change_temperature => @world.change_temperature()
     :step => {
       offset = @clock.offset_ns() catch :not_set { return }
@@ -94,7 +92,7 @@ fn Device.act(edit self, event: Event) {
       @stepped_at = @world.tick
     }
     :restart_after_ms(n) => @restart(n * ms)
-    :restart_after_hours(n) => @restart(Int(n) * 3600 * second)
+    :restart_after_hours(n) => @restart(Int(n) * 3600 * second_ns)
     :restore => @clock = DriftClock.restore(@clock.save())
     :forget(n) => if not @log.is_empty() {
       entry = @log[n % @log.size]

@@ -2,7 +2,7 @@
 
 import codec
 import driftclock { DriftClock }
-import ./boots { first_boot, hour, millis }
+import ./helpers { first_boot, hour_ticks, millis }
 
 // The clock had this many hourly exchanges, and its history was then forgotten.
 data OldSave { exchanges: Int, is_restarted: Bool, base64: Text }
@@ -63,7 +63,7 @@ const old_saves: List<OldSave> = [
 test "an old save restores, and the same clock still saves as those bytes" {
   for saved in old_saves {
     var clock = DriftClock.new(millis)
-    for n in 0..saved.exchanges { _ = clock.record(first_boot.exchange(n * hour)) }
+    for n in 0..saved.exchanges { _ = clock.record(first_boot.exchange(n * hour_ticks)) }
     clock.forget_before(Int.max_value())
     if saved.is_restarted { clock.restart() }
 

@@ -1,11 +1,10 @@
 // Checks what a clock takes with it when its counter starts again.
 
 import driftclock { DriftClock, Exchange, Settings }
-import ./boots {
-  Counter, daily_growth, day, epoch, first_boot, hour, millis, restarted, second, second_boot,
-  six_hours_ns, six_hours_old,
+import ./helpers {
+  Counter, daily_growth, day_ns, day_ticks, epoch, first_boot, hour_ticks, millis, ms, restarted,
+  second_boot, second_ns, six_hours_ns, six_hours_old,
 }
-import ./world { ms }
 
 test "a restarted clock has its frequency, but no time" {
   var clock = restarted()
@@ -21,17 +20,17 @@ test "one exchange sets it again, and it keeps good time for a day" {
   for _ in 0..each(0, 1) { clock.restart() }
   expect clock.record(second_boot.exchange(5000)) == :used
   expect second_boot.error_ns(0, clock.time_at(0)) <= 2 * ms
-  reading = clock.now(day)
-  expect second_boot.error_ns(day, reading) <= 2 * ms and reading.uncertainty_ns < 1200 * ms
+  reading = clock.now(day_ticks)
+  expect second_boot.error_ns(day_ticks, reading) <= 2 * ms and reading.uncertainty_ns < 1200 * ms
 }
 
 test "a clock that was never set restarts as a new one" {
   var clock = DriftClock.new(millis), fresh = DriftClock.new(millis)
   clock.restart()
   for n in 0..6 {
-    expect clock.record(second_boot.exchange(n * hour))
-      == fresh.record(second_boot.exchange(n * hour))
-    expect clock.now((n + 1) * hour) == fresh.now((n + 1) * hour)
+    expect clock.record(second_boot.exchange(n * hour_ticks))
+      == fresh.record(second_boot.exchange(n * hour_ticks))
+    expect clock.now((n + 1) * hour_ticks) == fresh.now((n + 1) * hour_ticks)
   }
 
   expect clock.boot == 1 and fresh.boot == 0
@@ -39,10 +38,10 @@ test "a clock that was never set restarts as a new one" {
 
 test "exchanges from different boots are never paired" {
   var clock = DriftClock.new(millis)
-  for n in 0..4 { _ = clock.record(first_boot.exchange(n * hour)) }
+  for n in 0..4 { _ = clock.record(first_boot.exchange(n * hour_ticks)) }
   clock.restart()
   for n in 0..5 {
-    expect clock.record(second_boot.exchange((n + 4) * hour)) == :used
+    expect clock.record(second_boot.exchange((n + 4) * hour_ticks)) == :used
     expect clock.frequency_ppb() == if n < 4 { 0 } else { -20_000 }
   }
 }
@@ -60,14 +59,14 @@ test "rough exchanges change neither the kept frequency nor how fast the uncerta
 test "a frequency that the new boot rules out, or measures precisely, is replaced" {
   counter = Counter { ..second_boot, tick_ns: each(999_920, 999_975) }
   var clock = restarted()
-  for n in 0..24 { _ = clock.record(counter.exchange(5000 + n * hour)) }
+  for n in 0..24 { _ = clock.record(counter.exchange(5000 + n * hour_ticks)) }
   expect (clock.frequency_ppb() - (counter.tick_ns - ms) * 1000).abs() <= 1000
 }
 
 test "a frequency that had lost its margin in a relock is kept, and narrows again" {
   var clock = six_hours_old()
-  expect clock.record(first_boot.exchange(6 * hour, second)) == :wild
-  expect clock.record(first_boot.exchange(6 * hour + 64_000, second)) == :relocked
+  expect clock.record(first_boot.exchange(6 * hour_ticks, second_ns)) == :wild
+  expect clock.record(first_boot.exchange(6 * hour_ticks + 64_000, second_ns)) == :relocked
   worst = daily_growth(clock)
   clock.restart()
   for n in 0..5 {
@@ -80,18 +79,18 @@ test "a frequency that had lost its margin in a relock is kept, and narrows agai
 test "a clock that was ahead starts the next boot from its floor, and slews back" {
   var clock = DriftClock.new(millis)
   _ = clock.record(first_boot.exchange(0))
-  floor = clock.now(day).time_ns
+  floor = clock.now(day_ticks).time_ns
   expect floor == epoch + 86_399_999_499_700
 
   // Neither a boot that isn't set nor forgetting loses the floor.
-  if each(false, true) { clock.forget_before(day) }
+  if each(false, true) { clock.forget_before(day_ticks) }
   for _ in 0..each(1, 2) { clock.restart() }
   counter = Counter { began_ns: 86_398_772 * ms }
   expect clock.record(counter.exchange(1000)) == :used
   expect clock.time_at(0).time_ns == floor and (clock.offset_ns() + 1228 * ms).abs() <= 5 * ms
-  _ = clock.now(hour)
-  expect clock.offset_ns() == 0 and not clock.has_step_between(0, hour)
-  for tick in [0, 1020, hour] {
+  _ = clock.now(hour_ticks)
+  expect clock.offset_ns() == 0 and not clock.has_step_between(0, hour_ticks)
+  for tick in [0, 1020, hour_ticks] {
     expect counter.error_ns(tick, clock.time_at(tick)) <= clock.time_at(tick).uncertainty_ns
   }
 }
@@ -99,13 +98,13 @@ test "a clock that was ahead starts the next boot from its floor, and slews back
 // It was set a year ahead, and has relocked at tick 128,020.
 fn a_year_ahead() -> DriftClock {
   var clock = DriftClock.new(millis)
-  expect clock.record(first_boot.exchange(0, 365 * day * ms)) == :used
+  expect clock.record(first_boot.exchange(0, 365 * day_ns)) == :used
   expect clock.record(first_boot.exchange(64_000)) == :wild
   expect clock.record(first_boot.exchange(128_000)) == :relocked
   clock
 }
 
-const soon_after = Counter { began_ns: 200 * second }
+const soon_after = Counter { began_ns: 200 * second_ns }
 
 test "a step at the very end of a boot lowers the floor" {
   var clock = a_year_ahead()
@@ -113,7 +112,7 @@ test "a step at the very end of a boot lowers the floor" {
   clock.restart()
   expect clock.record(soon_after.exchange(5000)) == :used
   expect soon_after.error_ns(5020, clock.now(5020)) <= 2 * ms
-  expect first_boot.error_ns(128_020, clock.time_in_boot(0, 128_020)) / second == 365 * 86_400
+  expect first_boot.error_ns(128_020, clock.time_in_boot(0, 128_020)) / second_ns == 365 * 86_400
 }
 
 test "without that step the floor stands, until one is accepted in the new boot" {
@@ -149,7 +148,7 @@ test "floors that add up beyond any time are out of range, until a step" {
   expect clock.offset_ns() == 0
 }
 
-const a_day_early = -day * ms
+const a_day_early = -day_ns
 
 test "an exchange from before the last boot ended is wild, and an honest one then sets the clock" {
   var clock = restarted()
@@ -164,11 +163,11 @@ test "a second that agrees with it relocks, still from the floor" {
   expect clock.record(second_boot.exchange(5000, a_day_early)) == :wild
   expect clock.record(second_boot.exchange(69_000, a_day_early)) == :relocked
   expect clock.time_at(0).time_ns == six_hours_ns and clock.frequency_ppb() == -20_000
-  expect (clock.offset_ns() + 82_799_600 * ms).abs() <= second
+  expect (clock.offset_ns() + 82_799_600 * ms).abs() <= second_ns
 
   // As after any relock, the uncertainty then grows at the worst rate.
   clock.accept_step()
-  expect daily_growth(clock) == day * 220
+  expect daily_growth(clock) == day_ticks * 220
 }
 
 test "a wild exchange isn't confirmed by its copy, or by one that disagrees" {
@@ -198,7 +197,7 @@ test "an exchange is only wild once the doubt in both boots can't explain it" {
 
 test "the last boot's end counts an offset that was still to be slewed away" {
   var clock = DriftClock.new(millis)
-  _ = clock.record(first_boot.exchange(0, -365 * day * ms))
+  _ = clock.record(first_boot.exchange(0, -365 * day_ns))
   _ = clock.record(first_boot.exchange(64_000))
   expect clock.record(first_boot.exchange(128_000)) == :relocked
   clock.restart()

@@ -2,11 +2,13 @@
 
 import driftclock { Exchange, Settings, Tick }
 import random
+import ./helpers { epoch, ms }
 
-pub const ms = 1_000_000
 const billion = 1_000_000_000
 
 pub data Network { least_delay_ns: Int, jitter_ns: Int, jam_percent: Int = 0 }
+
+pub const internet = Network { least_delay_ns: 10 * ms, jitter_ns: 4 * ms, jam_percent: 20 }
 
 pub type World {
   settings: Settings,
@@ -22,15 +24,14 @@ pub type World {
 }
 
 pub fn World.new(settings: Settings, network: Network, drift_ppb: Int, seed: u64) -> World {
-  time_ns = 1_800_000_000 * billion
   World {
     settings,
     network,
     rng: random.new(seed),
     least_drift_ppb: drift_ppb,
     drift_ppb,
-    tick_began: i128(time_ns) * settings.ticks_per_second,
-    time_ns,
+    tick_began: i128(epoch) * settings.ticks_per_second,
+    time_ns: epoch,
   }
 }
 

@@ -1,21 +1,24 @@
-// Exchanges and clocks for the tests of saving and restarting.
+// The units, exchanges and clocks that the tests share.
 
 import driftclock { DriftClock, Exchange, Reading, Settings, Tick, Verdict }
-import ./world { ms }
 
-pub const second = 1000 * ms
-pub const epoch = 1_800_000_000 * second
+// In nanoseconds.
+pub const ms = 1_000_000
+pub const second_ns = 1000 * ms
+pub const day_ns = 86_400 * second_ns
+pub const epoch = 1_800_000_000 * second_ns
+
 pub const millis = Settings { ticks_per_second: 1000 }
 
-// In ticks.
-pub const hour = 3_600_000
-pub const day = 24 * hour
+// In ticks of a counter that has those settings.
+pub const hour_ticks = 3_600_000
+pub const day_ticks = 24 * hour_ticks
 
 // One boot of a counter, whose tick 0 was truly `began_ns` after the epoch.
 pub data Counter { began_ns: Int, tick_ns: Int = 999_980 }
 
 pub const first_boot = Counter { began_ns: 0 }
-pub const second_boot = Counter { began_ns: 25_200 * second }
+pub const second_boot = Counter { began_ns: 25_200 * second_ns }
 
 pub fn Counter.true_time(self, tick: Tick) -> Int { epoch + @began_ns + tick * @tick_ns }
 
@@ -57,16 +60,19 @@ pub const six_hours_ns = epoch + 21_599_567_499_900
 
 pub fn six_hours_old() -> DriftClock {
   var clock = DriftClock.new(millis)
-  for n in 0..6 { expect clock.record(first_boot.exchange(n * hour)) == :used }
-  expect clock.now(6 * hour).time_ns == six_hours_ns and clock.frequency_ppb() == -20_000
+  for n in 0..6 {
+    expect clock.record(first_boot.exchange(n * hour_ticks)) == :used
+  }
+
+  expect clock.now(6 * hour_ticks).time_ns == six_hours_ns and clock.frequency_ppb() == -20_000
   clock
 }
 
 // How much the uncertainty grows in a day, once any offset has been slewed away.
 pub fn daily_growth(clock: DriftClock) -> Int {
   var reader = copy clock
-  before = reader.now(100 * day).uncertainty_ns
-  reader.now(101 * day).uncertainty_ns - before
+  before = reader.now(100 * day_ticks).uncertainty_ns
+  reader.now(101 * day_ticks).uncertainty_ns - before
 }
 
 pub fn restarted() -> DriftClock {
