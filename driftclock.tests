@@ -1,16 +1,8 @@
-const ms = 1_000_000
-const epoch = 1_800_000_000_000 * ms
-const millis = Settings { ticks_per_second: 1000 }
+import ./tests/helpers { Counter, epoch, millis, ms }
 
 // An exchange that takes 20 ticks, with a reference that's `ahead_ns` from the counter.
 fn exchange(sent_tick: Tick, ahead_ns: Int = 0) -> Exchange {
-  time = epoch + (sent_tick + 10) * ms + ahead_ns
-  Exchange {
-    sent_tick,
-    reference_received_ns: time,
-    reference_replied_ns: time,
-    received_tick: sent_tick + 19,
-  }
+  Counter { began_ns: 0, tick_ns: ms }.exchange(sent_tick, ahead_ns, back: 9)
 }
 
 fn clock_set_at(tick: Tick) -> DriftClock {

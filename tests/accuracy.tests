@@ -1,7 +1,7 @@
 // Compares the clock with the true time in a simulated world.
 
 import driftclock { DriftClock, Exchange, Settings }
-import ./helpers { day_ns, hour_ticks, millis, ms, second_ns }
+import ./helpers { day_ns, hour_ticks, millis, ms, perfect, second_ns, shifted }
 import ./world { Network, World, internet }
 
 const watch_crystal = Settings { ticks_per_second: 32_768 }
@@ -129,14 +129,6 @@ test "a wild exchange anywhere in a noisy run never shows in the frequency or th
   expect (clock.frequency_ppb() - world.drift_ppb).abs() < 2000
 }
 
-fn shifted(exchange: Exchange, ns: Int) -> Exchange {
-  Exchange {
-    ..exchange,
-    reference_received_ns: exchange.reference_received_ns + ns,
-    reference_replied_ns: exchange.reference_replied_ns + ns,
-  }
-}
-
 test "a false exchange spoils the uncertainty only until an honest one steers the clock" (
   error_ms: i16,
   seed: u64,
@@ -228,22 +220,11 @@ fn uncertainty_after(exchanges: [Exchange]) -> Int {
   clock.now(10_000).uncertainty_ns
 }
 
-// An exchange of 20 ms at that hour. From the hour `changed_at`, the counter loses `ppm`.
-fn hourly(hour: Int, changed_at: Int, ppm: Int) -> Exchange {
-  sent_tick = hour * hour_ticks
-  time = (sent_tick + 10) * ms + max(hour - changed_at, 0) * 3600 * 1000 * ppm
-  Exchange {
-    sent_tick,
-    reference_received_ns: time,
-    reference_replied_ns: time,
-    received_tick: sent_tick + 19,
-  }
-}
-
 test "an oscillator that changes just after a month offline is measured again within hours" {
+  counter = perfect.changed(740 * hour_ticks + 10, 30)
   var clock = DriftClock.new(millis)
-  for hour in 0..20 { _ = clock.record(hourly(hour, 740, 30)) }
-  for hour in 740..750 { _ = clock.record(hourly(hour, 740, 30)) }
+  for n in 0..20 { _ = clock.record(perfect.exchange(n * hour_ticks, back: 9)) }
+  for n in 740..750 { _ = clock.record(counter.exchange(n * hour_ticks, back: 9)) }
   expect clock.frequency_ppb() == 30_000
 }
 
@@ -252,9 +233,10 @@ test "after any silence, any change in the oscillator is measured within a day o
   ppm: i8,
 ) {
   back_at = 20 + Int(hours_offline)
+  counter = perfect.changed(back_at * hour_ticks + 10, ppm)
   var clock = DriftClock.new(millis)
-  for hour in 0..20 { _ = clock.record(hourly(hour, back_at, ppm)) }
-  for hour in back_at..back_at + 24 { _ = clock.record(hourly(hour, back_at, ppm)) }
+  for n in 0..20 { _ = clock.record(perfect.exchange(n * hour_ticks, back: 9)) }
+  for n in back_at..back_at + 24 { _ = clock.record(counter.exchange(n * hour_ticks, back: 9)) }
   expect clock.frequency_ppb() == Int(ppm) * 1000
 }
 
@@ -262,25 +244,14 @@ data Delay { out_ms: u16, back_ms: u16 }
 
 const quick = Delay { out_ms: 0, back_ms: 0 }
 
-// An exchange of 20 ms and the delay, with a reference that's `ahead_ms` from the counter.
-fn delayed(sent_tick: Int, delay: Delay, ahead_ms: Int) -> Exchange {
-  arrived = sent_tick + 10 + delay.out_ms
-  Exchange {
-    sent_tick,
-    reference_received_ns: (arrived + ahead_ms) * ms,
-    reference_replied_ns: (arrived + ahead_ms) * ms,
-    received_tick: arrived + 9 + delay.back_ms,
-  }
-}
-
 test "two quick exchanges follow any jump in the reference, whatever is held up between them" (
   jump_ms: i16,
   delays: [Delay; 3],
 ) {
   var clock = DriftClock.new(millis), tick = 20 * hour_ticks
-  for hour in 0..20 { _ = clock.record(delayed(hour * hour_ticks, quick, 0)) }
+  for n in 0..20 { _ = clock.record(perfect.exchange(n * hour_ticks, back: 9)) }
   for delay in [quick] + delays[..each(0..=3)] + [quick] {
-    exchange = delayed(tick, delay, jump_ms)
+    exchange = perfect.exchange(tick, jump_ms * ms, 10 + Int(delay.out_ms), 9 + Int(delay.back_ms))
     _ = clock.record(exchange)
     tick = exchange.received_tick + 1000
   }

@@ -1,6 +1,6 @@
 // Checks a clock that's given a frequency to start from.
 
-import driftclock { DriftClock, Exchange, Verdict }
+import driftclock { DriftClock, Verdict }
 import ./helpers {
   Counter, daily_growth, day_ns, day_ticks, first_boot, hour_ticks, millis, ms, second_ns,
 }
@@ -162,15 +162,8 @@ test "the worst one there can be makes no honest exchange wild, whenever it's gi
   expect clock.frequency_ppb() == sign * 200_000
 }
 
-// Five of these measure -51,249, which is far off.
-fn rough(counter: Counter, n: Int) -> Exchange {
-  out = if n < 2 { 14 } else { 10 }
-  back = if n is 2 | 3 { 14 } else { 10 }
-  counter.exchange(5000 + n * 64_000, 0, out, back)
-}
-
 fn after_rough_exchanges(take clock: DriftClock) -> DriftClock {
-  for n in 0..5 { expect clock.record(rough(first_boot, n)) == :used }
+  for n in 0..5 { expect clock.record(first_boot.rough_exchange(n)) == :used }
   clock
 }
 
@@ -181,7 +174,7 @@ test "rough exchanges don't replace it, even if it's 0, or was given among them"
   var clock = DriftClock.new(millis)
   for n in 0..5 {
     if n == given_at { clock.calibrate(frequency) }
-    expect clock.record(rough(first_boot, n)) == :used
+    expect clock.record(first_boot.rough_exchange(n)) == :used
     expect clock.frequency_ppb() == if n < given_at { 0 } else { frequency }
   }
 }
@@ -193,7 +186,7 @@ test "nor do they after a restart or a relock" {
   counter = Counter { began_ns: 60 * second_ns }
   if each(false, true) { clock.restart() } else { _ = clock.record(counter.exchange(1000)) }
   for n in 0..5 {
-    expect clock.record(rough(counter, n))
+    expect clock.record(counter.rough_exchange(n))
       == if n == 0 and clock.boot == 0 { :relocked } else { :used }
     expect clock.frequency_ppb() == frequency
   }
@@ -243,6 +236,6 @@ test "one that's already ruled out is taken, until the next exchange" {
   var clock = after_rough_exchanges(calibrated(-19_000))
   clock.calibrate(150_000)
   expect clock.frequency_ppb() == 150_000
-  expect clock.record(rough(first_boot, 5)) == :used
+  expect clock.record(first_boot.rough_exchange(5)) == :used
   expect clock.frequency_ppb() < 0
 }

@@ -6,11 +6,6 @@ import ./helpers {
   Counter, daily_growth, first_boot, hour_ticks, millis, restarted, second_boot, six_hours_old,
 }
 
-// The first boot's counter, once its ticks have become longer by `ppm` at that tick.
-fn changed(at: Tick, ppm: Int) -> Counter {
-  Counter { began_ns: -at * ppm, tick_ns: first_boot.tick_ns + ppm }
-}
-
 fn twenty_hours_old() -> DriftClock {
   var clock = DriftClock.new(millis)
   for n in 0..20 { _ = clock.record(first_boot.exchange(n * hour_ticks)) }
@@ -20,7 +15,7 @@ fn twenty_hours_old() -> DriftClock {
 test "after a month offline, a change is measured in a day by a caller that asks again" {
   var clock = twenty_hours_old()
   for n in 740..=764 {
-    _ = changed(740 * hour_ticks, 20).contact(edit clock, n * hour_ticks)
+    _ = first_boot.changed(740 * hour_ticks, 20).contact(edit clock, n * hour_ticks)
   }
 
   expect clock.frequency_ppb().abs() <= 1000
@@ -47,7 +42,7 @@ test "whenever the caller asks again, any change is measured in a day, after any
   habit = each(Habit.all)
   again_after = each(2000, 64_000)
   back_at = 20 + Int(hours_offline)
-  counter = changed(back_at * hour_ticks, ppm)
+  counter = first_boot.changed(back_at * hour_ticks, ppm)
   var clock = twenty_hours_old()
   for n in back_at..=back_at + 24 {
     if habit.asks_again(clock.record(counter.exchange(n * hour_ticks))) {
@@ -66,7 +61,9 @@ test "on a slow link, a change is measured in a day too" {
   }
 
   for n in 740..=764 {
-    _ = clock.record(changed(740 * hour_ticks, 80).exchange(n * hour_ticks, out: 150, back: 150))
+    _ = clock.record(
+      first_boot.changed(740 * hour_ticks, 80).exchange(n * hour_ticks, out: 150, back: 150)
+    )
   }
 
   expect (clock.frequency_ppb() - 60_000).abs() <= 10_000
@@ -120,7 +117,7 @@ test "with round trips of up to 300 ms, any change of 30 ppm or more is measured
   for n in 0..36 {
     habit.contact(
       edit clock,
-      changed(back_at * hour_ticks, ppm),
+      first_boot.changed(back_at * hour_ticks, ppm),
       (back_at + n) * hour_ticks,
       after,
       edit rng,
@@ -187,14 +184,14 @@ test "the exchanges from before a change neither crowd out the new ones nor over
   }
 
   for n in 20..=44 {
-    _ = clock.record(changed(20 * hour_ticks, ppm).exchange(n * hour_ticks, 0, 150, 150))
+    _ = clock.record(first_boot.changed(20 * hour_ticks, ppm).exchange(n * hour_ticks, 0, 150, 150))
   }
 
   expect clock.frequency_ppb() == (ppm - 20) * 1000
 }
 
 test "once the exchanges show a change, the uncertainty allows for it" {
-  counter = changed(740 * hour_ticks, 80)
+  counter = first_boot.changed(740 * hour_ticks, 80)
   var clock = twenty_hours_old()
   for n in 740..=764 {
     _ = clock.record(counter.exchange(n * hour_ticks, out: 150, back: 150))

@@ -1,20 +1,15 @@
 // Compares a whole run that has one false exchange with the same run without it.
 
-import driftclock { DriftClock, Exchange }
+import driftclock { DriftClock, Exchange, Tick }
 import random
-import ./helpers { day_ticks, hour_ticks, millis, ms }
+import ./helpers { day_ticks, hour_ticks, millis, ms, perfect }
 
 const drift_ppb = -87_000
+const fast_counter = perfect.changed(0, drift_ppb / 1000)
 
-// It takes 20 ticks of a counter that's 87 ppm fast, and the reference is off by `error_ns`.
-fn exchange(sent_tick: Int, error_ns: Int = 0) -> Exchange {
-  time = (sent_tick + 10) * (ms + drift_ppb / 1000) + error_ns
-  Exchange {
-    sent_tick,
-    reference_received_ns: time,
-    reference_replied_ns: time,
-    received_tick: sent_tick + 19,
-  }
+// The tests below count on each exchange lasting 20 ticks.
+fn exchange(sent_tick: Tick, error_ns: Int = 0) -> Exchange {
+  fast_counter.exchange(sent_tick, error_ns, back: 9)
 }
 
 test "a first exchange that's 10 s early is used, but doesn't bend the frequency" {

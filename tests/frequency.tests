@@ -1,29 +1,15 @@
 // Checks that the clock only takes up a frequency that its exchanges support.
 
 import driftclock { DriftClock, Exchange, Settings }
-import ./helpers { day_ticks, epoch, hour_ticks, millis, ms }
+import ./helpers { day_ticks, first_boot, hour_ticks, millis, ms, second_ns, shifted }
 import ./world { Network, World, internet }
-
-// The true time, for a counter that's 20 ppm fast.
-fn true_time(tick: Int) -> Int { epoch + tick * 999_980 }
-
-// The request takes `out` ticks and the reply takes `back`.
-fn exchange(sent_tick: Int, out: Int = 10, back: Int = 10, ahead_ns: Int = 0) -> Exchange {
-  time = true_time(sent_tick + out) + ahead_ns
-  Exchange {
-    sent_tick,
-    reference_received_ns: time,
-    reference_replied_ns: time,
-    received_tick: sent_tick + out + back,
-  }
-}
 
 test "two held-up exchanges don't overrule the quick ones" {
   var clock = DriftClock.new(millis)
   for n in 0..10 {
     out = if n == 0 { 1500 } else { 10 }
     back = if n == 2 { 1000 } else { 10 }
-    expect clock.record(exchange(n * hour_ticks, out, back)) == :used
+    expect clock.record(first_boot.exchange(n * hour_ticks, 0, out, back)) == :used
     expect clock.frequency_ppb() is 0 | -33_000..=-7000
   }
 
@@ -33,7 +19,7 @@ test "two held-up exchanges don't overrule the quick ones" {
 test "five quick exchanges give the frequency at the fifth" {
   var clock = DriftClock.new(millis)
   for n in 0..5 {
-    expect clock.record(exchange(n * hour_ticks)) == :used
+    expect clock.record(first_boot.exchange(n * hour_ticks)) == :used
     expect clock.frequency_ppb() == if n < 4 { 0 } else { -20_000 }
   }
 }
@@ -44,8 +30,9 @@ test "a false exchange that contradicts the rest can't make the frequency wait" 
   false_at = each(0..5)
   var clock = DriftClock.new(millis)
   for n in 0..5 {
-    expect clock.record(exchange(n * day_ticks, ahead_ns: if n == false_at { error_ns } else { 0 }))
-      == :used
+    expect clock.record(
+      first_boot.exchange(n * day_ticks, ahead_ns: if n == false_at { error_ns } else { 0 })
+    ) == :used
     expect clock.frequency_ppb() == if n < 4 { 0 } else { -20_000 }
   }
 }
@@ -54,9 +41,7 @@ const gap = 64_000
 
 // The reference jumps by a second at exchange 100, and the four after it are a little lopsided.
 fn around_a_jump(n: Int) -> Exchange {
-  out = if n is 101 | 102 { 14 } else { 10 }
-  back = if n is 103 | 104 { 14 } else { 10 }
-  exchange(n * gap, out, back, ahead_ns: if n >= 100 { 1000 * ms } else { 0 })
+  shifted(first_boot.rough_exchange(n - 101, 101 * gap), if n >= 100 { second_ns } else { 0 })
 }
 
 test "a jump in the reference doesn't spoil a good frequency" {
@@ -72,7 +57,7 @@ test "a jump in the reference doesn't spoil a good frequency" {
   }
 
   tick = 105 * gap + day_ticks
-  expect (clock.now(tick).time_ns - true_time(tick) - 1000 * ms).abs() <= 10 * ms
+  expect (clock.now(tick).time_ns - first_boot.true_time(tick) - 1000 * ms).abs() <= 10 * ms
 }
 
 test "after a jump, the clock becomes sure of its frequency again" {
@@ -90,7 +75,7 @@ test "an oscillator that changes as the reference jumps is measured again" {
   for n in 0..=139 {
     // From exchange 100 on, each tick is 60 ns shorter.
     ahead_ns = if n >= 100 { 1000 * ms - ((n - 100) * gap + 10) * 60 } else { 0 }
-    _ = clock.record(exchange(n * gap, ahead_ns: ahead_ns))
+    _ = clock.record(first_boot.exchange(n * gap, ahead_ns))
   }
 
   expect (clock.frequency_ppb() + 80_000).abs() <= 1000
@@ -101,9 +86,7 @@ test "a false exchange that contradicts the rest can't unseat a frequency after 
   error_ns = each(-30, 30) * ms
   var clock = DriftClock.new(millis)
   for n in 0..=110 {
-    honest = around_a_jump(n)
-    time = honest.reference_received_ns + if n == false_at { error_ns } else { 0 }
-    _ = clock.record(Exchange { ..honest, reference_received_ns: time, reference_replied_ns: time })
+    _ = clock.record(shifted(around_a_jump(n), if n == false_at { error_ns } else { 0 }))
     if n >= 99 { expect clock.frequency_ppb() == -20_000 }
   }
 }
@@ -122,7 +105,7 @@ test "after a jump, the fifth exchange replaces the frequency if they rule it ou
   var clock = DriftClock.new(millis)
   for n in 0..=25 {
     ahead_ns = if n >= 20 { 1000 * ms + ((n - 20) * ticks + 10) * change_ppm } else { 0 }
-    _ = clock.record(exchange(n * ticks, ahead_ns: ahead_ns))
+    _ = clock.record(first_boot.exchange(n * ticks, ahead_ns))
     if n >= 4 {
       expect clock.frequency_ppb() == -20_000 + if n < 25 { 0 } else { change_ppm * 1000 }
     }
@@ -218,7 +201,7 @@ test "after any jump, the frequency stays until it's ruled out or the new one is
   var clock = DriftClock.new(millis), tick = 0
   for n in 0..20 {
     tick = n * hour_ticks
-    _ = clock.record(exchange(tick, ahead_ns: (tick + 10) * (old_ppm + 20)))
+    _ = clock.record(first_boot.exchange(tick, ahead_ns: (tick + 10) * (old_ppm + 20)))
   }
 
   // The reference may jump again before the clock has measured anything.
@@ -230,7 +213,7 @@ test "after any jump, the frequency stays until it's ruled out or the new one is
     tick += if n < delays.size { (Int(gap_seconds) + 1) * 1000 } else { hour_ticks }
     arrived = tick + 10 + delay.out
     ahead_ns = jump_ns + arrived * (old_ppm + 20) + (arrived - changed_at) * (new_ppm - old_ppm)
-    next = exchange(tick, 10 + Int(delay.out), 10 + Int(delay.back), ahead_ns)
+    next = first_boot.exchange(tick, ahead_ns, 10 + Int(delay.out), 10 + Int(delay.back))
     verdict = clock.record(next)
     if verdict is :relocked { since.clear() }
     if verdict is :used | :relocked { since.push(next) }
@@ -245,7 +228,7 @@ test "after any jump, the frequency stays until it's ruled out or the new one is
     if verdict is :used | :relocked {
       var offline = copy clock
       reading = offline.now(arrived + day_ticks)
-      time = true_time(arrived + day_ticks) + ahead_ns + day_ticks * (new_ppm + 20)
+      time = first_boot.true_time(arrived + day_ticks) + ahead_ns + day_ticks * (new_ppm + 20)
       expect (reading.time_ns - time).abs() <= reading.uncertainty_ns
     }
   }

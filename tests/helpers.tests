@@ -20,7 +20,15 @@ pub data Counter { began_ns: Int, tick_ns: Int = 999_980 }
 pub const first_boot = Counter { began_ns: 0 }
 pub const second_boot = Counter { began_ns: 25_200 * second_ns }
 
+// It has no drift, and its tick 0 is at time 0.
+pub const perfect = Counter { began_ns: -epoch, tick_ns: ms }
+
 pub fn Counter.true_time(self, tick: Tick) -> Int { epoch + @began_ns + tick * @tick_ns }
+
+// The same counter, once its ticks have become longer by `ppm` at that tick.
+pub fn Counter.changed(self, at: Tick, ppm: Int) -> Counter {
+  Counter { began_ns: @began_ns - at * ppm, tick_ns: @tick_ns + ppm }
+}
 
 // The request takes `out` ticks and the reply takes `back`.
 pub fn Counter.exchange(
@@ -36,6 +44,23 @@ pub fn Counter.exchange(
     reference_received_ns: time,
     reference_replied_ns: time,
     received_tick: sent_tick + out + back,
+  }
+}
+
+// The nth of some exchanges that are 64,000 ticks apart. Numbers 0 to 3 are lopsided, so the first
+// five measure a frequency of -20,000 as -51,249.
+pub fn Counter.rough_exchange(self, n: Int, first_tick: Tick = 5000) -> Exchange {
+  out = if n is 0 | 1 { 14 } else { 10 }
+  back = if n is 2 | 3 { 14 } else { 10 }
+  @exchange(first_tick + n * 64_000, 0, out, back)
+}
+
+// The same exchange with a reference that's further ahead.
+pub fn shifted(exchange: Exchange, ahead_ns: Int) -> Exchange {
+  Exchange {
+    ..exchange,
+    reference_received_ns: exchange.reference_received_ns + ahead_ns,
+    reference_replied_ns: exchange.reference_replied_ns + ahead_ns,
   }
 }
 

@@ -1,8 +1,8 @@
 // Takes a clock through restarts and saves in a simulated world, against a plain record of its
 // readings.
 
-import driftclock { Boot, DriftClock, Exchange, Reading, Settings, Tick }
-import ./helpers { ms, second_ns }
+import driftclock { Boot, DriftClock, Reading, Settings, Tick }
+import ./helpers { ms, second_ns, shifted }
 import ./world { World, internet }
 
 type Event =
@@ -104,13 +104,7 @@ fn Device.act(edit self, event: Event) {
 }
 
 fn Device.contact(edit self, error_ns: Int) {
-  honest = @world.exchange()
-  exchange = Exchange {
-    ..honest,
-    reference_received_ns: honest.reference_received_ns + error_ns,
-    reference_replied_ns: honest.reference_replied_ns + error_ns,
-  }
-
+  exchange = shifted(@world.exchange(), error_ns)
   was_set = @log.last()?.boot == @clock.boot
   frequency = @clock.frequency_ppb()
   verdict = @clock.record(exchange)

@@ -49,9 +49,7 @@ test "exchanges from different boots are never paired" {
 test "rough exchanges change neither the kept frequency nor how fast the uncertainty grows" {
   var clock = restarted()
   for n in 0..5 {
-    out = if n < 2 { 14 } else { 10 }
-    back = if n is 2 | 3 { 14 } else { 10 }
-    expect clock.record(second_boot.exchange(5000 + n * 64_000, 0, out, back)) == :used
+    expect clock.record(second_boot.rough_exchange(n)) == :used
     expect clock.frequency_ppb() == -20_000 and daily_growth(clock) == daily_growth(six_hours_old())
   }
 }
