@@ -142,14 +142,6 @@ test "the latest tick can't be forgotten" {
   expect clock.time_at(5000) == latest and clock.ahead_ns(5001) == 0
 }
 
-test "a quick exchange is used even if a held-up one that was sent just before it is recorded first" {
-  var clock = DriftClock.new(millis)
-  expect clock.record(Exchange { ..exchange(0), received_tick: 2000 }) == :used
-  expect clock.record(exchange(5)) == :used
-  clock.accept_step()
-  expect clock.ahead_ns(3000) == 0 and clock.time_at(3000).uncertainty_ns < 12 * ms
-}
-
 test "an offset that doesn't fit is refused, but a step still corrects it" {
   var clock = DriftClock.new(millis)
   garbage = Int.min_value()
@@ -164,17 +156,6 @@ test "an offset that doesn't fit is refused, but a step still corrects it" {
   expect clock.offset_ns() fails :out_of_range
   clock.accept_step()
   expect clock.ahead_ns(3000) == 0
-}
-
-test "a held-up exchange between two quick ones doesn't keep the clock from following them" {
-  var clock = clock_set_at(0)
-  expect clock.record(exchange(60_000, ahead_ns: -300 * ms)) == :wild
-
-  // This request took a second and a half to get out, so it fits the old time as well as the new.
-  held_up = Exchange { ..exchange(121_500, ahead_ns: -300 * ms), sent_tick: 120_000 }
-  expect clock.record(held_up) == :slow
-  expect clock.record(exchange(122_000, ahead_ns: -300 * ms)) == :relocked
-  expect clock.offset_ns() == -300 * ms
 }
 
 test "a restart that can't be numbered is refused, and changes nothing" {

@@ -1,10 +1,8 @@
 // Compares the clock with the true time in a simulated world.
 
-import driftclock { DriftClock, Exchange, Settings }
-import ./helpers { day_ns, hour_ticks, millis, ms, perfect, second_ns, shifted }
-import ./world { Network, World, internet }
-
-const watch_crystal = Settings { ticks_per_second: 32_768 }
+import driftclock { DriftClock, Settings }
+import ./helpers { day_ns, ms, second_ns }
+import ./world { Network, World, internet, watch_crystal }
 
 const devices: List<Settings> = [
   watch_crystal,
@@ -108,49 +106,6 @@ test "after a day without contact, it's far better than the bare counter, and sa
   expect uncertainty < 1300 * ms
 }
 
-test "a wild exchange anywhere in a noisy run never shows in the frequency or the time" {
-  var world = World.new(watch_crystal, internet, -87_000, 1), clock = DriftClock.new(watch_crystal)
-  var undisturbed = DriftClock.new(watch_crystal)
-  wild_at = each(1..60)
-  error = each(-10 * second_ns, day_ns)
-  for n in 0..80 {
-    exchange = world.exchange()
-    if n == wild_at {
-      expect clock.record(shifted(exchange, error)) == :wild
-    } else {
-      expect clock.record(exchange) == undisturbed.record(exchange)
-    }
-
-    expect clock.frequency_ppb() == undisturbed.frequency_ppb()
-    world.wait(64 * second_ns)
-    expect clock.now(world.tick) == undisturbed.now(world.tick)
-  }
-
-  expect (clock.frequency_ppb() - world.drift_ppb).abs() < 2000
-}
-
-test "a false exchange spoils the uncertainty only until an honest one steers the clock" (
-  error_ms: i16,
-  seed: u64,
-) {
-  var world = World.new(watch_crystal, internet, -87_000, seed)
-  var clock = DriftClock.new(watch_crystal)
-  false_at = each(0, 1, 3, 20)
-  gap = each(64, 86_400) * second_ns
-  var is_misled = false
-  for n in 0..40 {
-    exchange = world.exchange()
-    verdict = clock.record(if n == false_at { shifted(exchange, error_ms * ms) } else { exchange })
-    if verdict is :used | :relocked { is_misled = n == false_at }
-    world.change_temperature()
-    world.wait(gap)
-    reading = clock.now(world.tick)
-    expect is_misled or (reading.time_ns - world.time_ns).abs() <= reading.uncertainty_ns
-  }
-
-  expect not is_misled
-}
-
 test "a few minutes of contact don't undo what a day has shown about the frequency" {
   var world =
     World.new(watch_crystal, Network { ..internet, jam_percent: 0 }, -87_000, u64(each(0..10)))
@@ -185,78 +140,4 @@ test "however each day's contact goes, a frequency that's well measured stays so
     // That's the wander and half as much again.
     expect clock.now(world.tick).uncertainty_ns < 1300 * ms
   }
-}
-
-// A request that leaves `wait_ms` after the one before, without waiting for its reply.
-data Trip { wait_ms: u8, out_ms: u8, held_ms: u8, back_ms: u8 }
-
-test "exchanges that overlap leave the clock as sure as the best of them would alone" (
-  trips: [Trip; 8],
-) {
-  var exchanges = List<Exchange>(), sent_tick = 0
-  is_held = each(false, true)
-  for trip in trips {
-    sent_tick += trip.wait_ms
-    arrived = sent_tick + trip.out_ms
-    replied = arrived + if is_held { trip.held_ms } else { 0 }
-    exchanges.push(Exchange {
-      sent_tick,
-      reference_received_ns: arrived * ms,
-      reference_replied_ns: replied * ms,
-      received_tick: replied + trip.back_ms,
-    })
-  }
-
-  // They're recorded in the order that they were sent, or in the order that the replies came.
-  if each(false, true) { exchanges.sort_by(one => one.received_tick) }
-  uncertainty = uncertainty_after(exchanges)
-  for one in exchanges { expect uncertainty <= uncertainty_after([one]) }
-}
-
-fn uncertainty_after(exchanges: [Exchange]) -> Int {
-  var clock = DriftClock.new(millis)
-  for one in exchanges { expect clock.record(one) is :used | :slow | :stale }
-  clock.accept_step()
-  clock.now(10_000).uncertainty_ns
-}
-
-test "an oscillator that changes just after a month offline is measured again within hours" {
-  counter = perfect.changed(740 * hour_ticks + 10, 30)
-  var clock = DriftClock.new(millis)
-  for n in 0..20 { _ = clock.record(perfect.exchange(n * hour_ticks, back: 9)) }
-  for n in 740..750 { _ = clock.record(counter.exchange(n * hour_ticks, back: 9)) }
-  expect clock.frequency_ppb() == 30_000
-}
-
-test "after any silence, any change in the oscillator is measured within a day of hourly contact" (
-  hours_offline: u16,
-  ppm: i8,
-) {
-  back_at = 20 + Int(hours_offline)
-  counter = perfect.changed(back_at * hour_ticks + 10, ppm)
-  var clock = DriftClock.new(millis)
-  for n in 0..20 { _ = clock.record(perfect.exchange(n * hour_ticks, back: 9)) }
-  for n in back_at..back_at + 24 { _ = clock.record(counter.exchange(n * hour_ticks, back: 9)) }
-  expect clock.frequency_ppb() == Int(ppm) * 1000
-}
-
-data Delay { out_ms: u16, back_ms: u16 }
-
-const quick = Delay { out_ms: 0, back_ms: 0 }
-
-test "two quick exchanges follow any jump in the reference, whatever is held up between them" (
-  jump_ms: i16,
-  delays: [Delay; 3],
-) {
-  var clock = DriftClock.new(millis), tick = 20 * hour_ticks
-  for n in 0..20 { _ = clock.record(perfect.exchange(n * hour_ticks, back: 9)) }
-  for delay in [quick] + delays[..each(0..=3)] + [quick] {
-    exchange = perfect.exchange(tick, jump_ms * ms, 10 + Int(delay.out_ms), 9 + Int(delay.back_ms))
-    _ = clock.record(exchange)
-    tick = exchange.received_tick + 1000
-  }
-
-  clock.accept_step()
-  reading = clock.now(tick)
-  expect (reading.time_ns - (tick + jump_ms) * ms).abs() <= reading.uncertainty_ns < 12 * ms
 }

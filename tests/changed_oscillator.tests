@@ -3,7 +3,8 @@
 import driftclock { DriftClock, Tick, Verdict }
 import random
 import ./helpers {
-  Counter, daily_growth, first_boot, hour_ticks, millis, restarted, second_boot, six_hours_old,
+  Counter, daily_growth, first_boot, hour_ticks, millis, ms, perfect, restarted, second_boot,
+  six_hours_old,
 }
 
 fn twenty_hours_old() -> DriftClock {
@@ -220,4 +221,36 @@ test "nor, after a restart, do they make the uncertainty grow faster" {
     expect clock.record(second_boot.exchange(n * 64_000, creep_ns(n))) == :used
     expect clock.frequency_ppb() == -20_000 and daily_growth(clock) == daily_growth(six_hours_old())
   }
+}
+
+test "an oscillator that changes as the reference jumps is measured again" {
+  gap = 64_000
+  var clock = DriftClock.new(millis)
+  for n in 0..=139 {
+    // From exchange 100 on, each tick is 60 ns shorter.
+    ahead_ns = if n >= 100 { 1000 * ms - ((n - 100) * gap + 10) * 60 } else { 0 }
+    _ = clock.record(first_boot.exchange(n * gap, ahead_ns))
+  }
+
+  expect (clock.frequency_ppb() + 80_000).abs() <= 1000
+}
+
+test "an oscillator that changes just after a month offline is measured again within hours" {
+  counter = perfect.changed(740 * hour_ticks + 10, 30)
+  var clock = DriftClock.new(millis)
+  for n in 0..20 { _ = clock.record(perfect.exchange(n * hour_ticks, back: 9)) }
+  for n in 740..750 { _ = clock.record(counter.exchange(n * hour_ticks, back: 9)) }
+  expect clock.frequency_ppb() == 30_000
+}
+
+test "after any silence, any change in the oscillator is measured within a day of hourly contact" (
+  hours_offline: u16,
+  ppm: i8,
+) {
+  back_at = 20 + Int(hours_offline)
+  counter = perfect.changed(back_at * hour_ticks + 10, ppm)
+  var clock = DriftClock.new(millis)
+  for n in 0..20 { _ = clock.record(perfect.exchange(n * hour_ticks, back: 9)) }
+  for n in back_at..back_at + 24 { _ = clock.record(counter.exchange(n * hour_ticks, back: 9)) }
+  expect clock.frequency_ppb() == Int(ppm) * 1000
 }

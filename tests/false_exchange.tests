@@ -1,8 +1,11 @@
-// Compares a whole run that has one false exchange with the same run without it.
+// Checks what one false exchange can do to a whole run.
 
 import driftclock { DriftClock, Exchange, Tick }
 import random
-import ./helpers { day_ticks, hour_ticks, millis, ms, perfect }
+import ./helpers {
+  day_ns, day_ticks, first_boot, hour_ticks, millis, ms, perfect, second_ns, shifted,
+}
+import ./world { World, internet, watch_crystal }
 
 const drift_ppb = -87_000
 const fast_counter = perfect.changed(0, drift_ppb / 1000)
@@ -115,4 +118,60 @@ test "however a run began, a false daily exchange only ever moves the frequency 
   }
 
   expect (clock.frequency_ppb() - drift_ppb).abs() < 100
+}
+
+test "a false exchange that contradicts the rest can't make the frequency wait" {
+  // The smaller errors only just contradict the rest, since the wander can hide 864 ms in a day.
+  error_ns = each(-10_000, -1300, -950, 950, 1300) * ms
+  false_at = each(0..5)
+  var clock = DriftClock.new(millis)
+  for n in 0..5 {
+    expect clock.record(
+      first_boot.exchange(n * day_ticks, ahead_ns: if n == false_at { error_ns } else { 0 })
+    ) == :used
+    expect clock.frequency_ppb() == if n < 4 { 0 } else { -20_000 }
+  }
+}
+
+test "a wild exchange anywhere in a noisy run never shows in the frequency or the time" {
+  var world = World.new(watch_crystal, internet, -87_000, 1), clock = DriftClock.new(watch_crystal)
+  var undisturbed = DriftClock.new(watch_crystal)
+  wild_at = each(1..60)
+  error = each(-10 * second_ns, day_ns)
+  for n in 0..80 {
+    exchange = world.exchange()
+    if n == wild_at {
+      expect clock.record(shifted(exchange, error)) == :wild
+    } else {
+      expect clock.record(exchange) == undisturbed.record(exchange)
+    }
+
+    expect clock.frequency_ppb() == undisturbed.frequency_ppb()
+    world.wait(64 * second_ns)
+    expect clock.now(world.tick) == undisturbed.now(world.tick)
+  }
+
+  expect (clock.frequency_ppb() - world.drift_ppb).abs() < 2000
+}
+
+test "a false exchange spoils the uncertainty only until an honest one steers the clock" (
+  error_ms: i16,
+  seed: u64,
+) {
+  var world = World.new(watch_crystal, internet, -87_000, seed)
+  var clock = DriftClock.new(watch_crystal)
+  false_at = each(0, 1, 3, 20)
+  gap = each(64, 86_400) * second_ns
+  var is_misled = false
+  for n in 0..40 {
+    exchange = world.exchange()
+    verdict = clock.record(if n == false_at { shifted(exchange, error_ms * ms) } else { exchange })
+    if verdict is :used | :relocked { is_misled = n == false_at }
+    world.change_temperature()
+    world.wait(gap)
+    reading = clock.now(world.tick)
+    expect is_misled or (reading.time_ns - world.time_ns).abs() <= reading.uncertainty_ns
+  }
+
+  expect not is_misled
 }

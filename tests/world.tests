@@ -8,6 +8,7 @@ const billion = 1_000_000_000
 
 pub data Network { least_delay_ns: Int, jitter_ns: Int, jam_percent: Int = 0 }
 
+pub const watch_crystal = Settings { ticks_per_second: 32_768 }
 pub const internet = Network { least_delay_ns: 10 * ms, jitter_ns: 4 * ms, jam_percent: 20 }
 
 pub type World {
