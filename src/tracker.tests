@@ -109,14 +109,14 @@ test "an oscillator that changes by more than its wander is measured again" {
   expect tracker.estimate.frequency.rate == 5070
 }
 
-test "a jump is kept out of the baseline even if the sample that confirms it is vague" {
+test "a jump relocks and empties the baseline, though the sample that confirms it is vague" {
   var tracker = locked()
   vague = honest(11_000, error: 1_000_000, margin: 750_000)
   expect tracker.verdicts([honest(10_000, error: 1_000_000), vague]) == [:wild, :relocked]
   expect tracker.baseline.samples.is_empty()
 }
 
-test "a jump is kept out of the baseline even if the first sample of it is vague" {
+test "a jump relocks and empties the baseline, though its first sample is vague" {
   var tracker = locked()
   vague = honest(10_000, error: 1_000_000, margin: 850_000)
   expect tracker.verdicts([vague, honest(11_000, error: 1_000_000)]) == [:wild, :relocked]

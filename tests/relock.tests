@@ -77,7 +77,7 @@ test "a false exchange that contradicts the rest can't unseat a frequency after 
   }
 }
 
-test "a relock doesn't put off the first frequency, however rough that is" {
+test "the first frequency comes with the fifth exchange from a relock on, however rough it is" {
   var clock = DriftClock.new(millis)
   for n in 98..=105 {
     _ = clock.record(around_a_jump(n))
