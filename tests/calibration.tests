@@ -167,6 +167,15 @@ fn after_rough_exchanges(take clock: DriftClock) -> DriftClock {
   clock
 }
 
+test "a rough frequency that was measured first shuts it out, even after a restart" {
+  var clock = after_rough_exchanges(DriftClock.new(millis))
+  for _ in 0..2 {
+    expect clock.calibrate(-20_000) fails :already_measured
+    expect clock.frequency_ppb() == -51_249
+    clock.restart()
+  }
+}
+
 test "rough exchanges don't replace it, even if it's 0, or was given among them" {
   expect after_rough_exchanges(DriftClock.new(millis)).frequency_ppb() == -51_249
   frequency = each(-19_000, 0)

@@ -1,6 +1,9 @@
 // Checks converting and forgetting by boot and tick.
 
-import ./helpers { day_ticks, epoch, hour_ticks, ms, restarted, second_boot, six_hours_old }
+import driftclock { DriftClock }
+import ./helpers {
+  day_ticks, epoch, first_boot, hour_ticks, millis, ms, restarted, second_boot, six_hours_old,
+}
 
 test "a tick of an earlier boot keeps its time and uncertainty, and a later one isn't reached" {
   var clock = restarted()
@@ -60,4 +63,17 @@ test "what's forgotten stays forgotten, if an earlier boot is named later" {
   clock.forget_before(0)
   clock.forget_before_in_boot(0, 0)
   expect clock.time_in_boot(0, 0) fails :forgotten
+}
+
+test "a step is still known once its tick is forgotten, but not after a restart" {
+  var clock = DriftClock.new(millis)
+  _ = clock.record(first_boot.exchange(0))
+  _ = clock.now(1000)
+  clock.accept_step()
+  _ = clock.now(5000)
+  clock.forget_before(5000)
+  expect clock.time_at(1000) fails :forgotten
+  expect clock.has_step_between(1000, 1001) and not clock.has_step_between(1001, 5000)
+  clock.restart()
+  expect not clock.has_step_between(1000, 1001)
 }

@@ -78,3 +78,20 @@ test "two boots only disagree once the doubt in both exchanges can't explain it"
   next = Counter { began_ns: counter(4).true_time(5010) - counter(0).true_time(0) - early_ms * ms }
   expect clock.record(next.exchange(1_000_000)) == if early_ms == 240 { :relocked } else { :wild }
 }
+
+test "a wild exchange is still confirmed after an idle boot, a calibration, forgetting and a save" {
+  var clock = misled(false)
+  floor = clock.now(hour_ticks).time_ns
+  expect boot(edit clock, false) == :wild
+  clock.restart()
+  clock.calibrate(-19_000)
+  clock.forget_before(0)
+  clock = DriftClock.restore(clock.save())
+  clock.restart()
+  expect clock.record(counter(6).exchange(5000)) == :relocked
+  expect clock.frequency_ppb() == -19_000
+  expect clock.time_in_boot(3, hour_ticks) fails :forgotten
+  expect clock.time_at(0).time_ns == floor
+  clock.accept_step()
+  expect counter(6).error_ns(hour_ticks, clock.now(hour_ticks)) <= 5 * ms
+}

@@ -175,3 +175,12 @@ test "a false exchange spoils the uncertainty only until an honest one steers th
 
   expect not is_misled
 }
+
+test "a reply's tick is trusted even if it's far too high, so only time_at takes the real ones" {
+  var clock = DriftClock.new(millis)
+  for n in 0..=5 { _ = clock.record(first_boot.exchange(n * hour_ticks)) }
+  expect clock.record(first_boot.exchange(6 * hour_ticks, back: 1 << 32)) == :slow
+  expect clock.now(7 * hour_ticks) fails :counter_went_back
+  expect first_boot.error_ns(7 * hour_ticks, clock.time_at(7 * hour_ticks)) <= ms
+  expect clock.frequency_ppb() == -20_000
+}

@@ -1,7 +1,7 @@
 // Checks that the clock only takes up a frequency that its exchanges support.
 
 import driftclock { DriftClock, Exchange, Settings }
-import ./helpers { first_boot, hour_ticks, millis, ms }
+import ./helpers { first_boot, hour_ticks, millis, ms, second_ns, shifted }
 import ./ruling_out { any_two_rule_out }
 import ./world { Network, World, internet }
 
@@ -75,4 +75,16 @@ test "the first frequency is no rougher than its round trips allow" (gap_seconds
 
   allowed_ppb = min(longest_ms * ms / (2 * seconds), millis.max_drift_ppb)
   expect (clock.frequency_ppb() - world.drift_ppb).abs() <= allowed_ppb
+}
+
+test "a reference that counts whole seconds gives a rough frequency, and the uncertainty owns up" {
+  var clock = DriftClock.new(Settings { ..millis, reference_error_ns: second_ns })
+  for n in 0..=6 {
+    exact = first_boot.exchange(n * hour_ticks + 100)
+    expect clock.record(shifted(exact, -(exact.reference_received_ns % second_ns))) == :used
+    expect clock.frequency_ppb() == if n < 6 { 0 } else { -69_444 }
+  }
+
+  reading = clock.now(30 * hour_ticks)
+  expect first_boot.error_ns(30 * hour_ticks, reading) <= reading.uncertainty_ns < 15 * second_ns
 }

@@ -1,7 +1,7 @@
 // Checks exchanges that overlap, because a message was held up or the reference was slow to answer.
 
 import driftclock { DriftClock, Exchange }
-import ./helpers { day_ticks, first_boot, hour_ticks, millis, ms, perfect }
+import ./helpers { day_ticks, first_boot, hour_ticks, millis, ms, perfect, second_ns, shifted }
 
 fn five_days_old() -> DriftClock {
   var clock = DriftClock.new(millis)
@@ -38,6 +38,15 @@ test "a better one is still stale if it ended before the one in use was sent" {
   var clock = five_days_old()
   expect clock.record(first_boot.exchange(held.received_tick + ticks_later, out: 1500)) == :used
   expect clock.record(held) == if ticks_later == 0 { :used } else { :stale }
+}
+
+test "a wild one that was sent first is stale, and confirms nothing" {
+  ahead_ns = 60 * second_ns
+  var clock = five_days_old()
+  expect clock.record(first_boot.exchange(6 * day_ticks + 1000, out: 1500)) == :used
+  expect clock.record(shifted(held, ahead_ns)) == :stale
+  expect clock.record(first_boot.exchange(145 * hour_ticks, ahead_ns)) == :wild
+  expect clock.record(first_boot.exchange(146 * hour_ticks, ahead_ns)) == :relocked
 }
 
 // A request that leaves `wait_ms` after the one before, without waiting for its reply.

@@ -156,7 +156,14 @@ test "an exchange from before the last boot ended is wild, and an honest one the
   expect second_boot.error_ns(69_020, clock.now(69_020)) <= 2 * ms
 }
 
-test "a second that agrees with it relocks, still from the floor" {
+test "it does so even if it was sent first, since the wild one's ticks aren't taken as reached" {
+  var clock = restarted()
+  expect clock.record(second_boot.exchange(69_000, a_day_early)) == :wild
+  expect clock.record(second_boot.exchange(5000)) == :used
+  expect second_boot.error_ns(6000, clock.now(6000)) <= ms
+}
+
+test "a second that agrees with the wild one relocks, still from the floor" {
   var clock = restarted()
   expect clock.record(second_boot.exchange(5000, a_day_early)) == :wild
   expect clock.record(second_boot.exchange(69_000, a_day_early)) == :relocked
