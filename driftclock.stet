@@ -438,7 +438,7 @@ fn DriftClock.set(edit self, first: Sample, latest: Tick) -> Verdict {
   }
 
   var resumed = left.tracker_from(first)
-  if verdict is :relocked { resumed.measure_again(@settings) }
+  if verdict is :relocked { resumed.relock(first, @settings) }
   timeline = Timeline.above(left.floor, latest, resumed.estimate, @settings)
   @handover = none
   @state = State { tracker: resumed, timeline }

@@ -4,7 +4,7 @@ part baseline_proofs
 
 import bytes { Bytes }
 import ./consensus { Consensus, measurement_is_between, rate_is_between }
-import ./estimate { Frequency }
+import ./estimate { Frequency, worst_margin }
 import ./sample { Sample }
 import ./settings { Settings }
 import ./truth { Truth, drift_adds_up }
@@ -106,6 +106,8 @@ pub fn Baseline.add(edit self, sample: Sample, settings: Settings) {
   if @samples.size > capacity { _ = @samples.remove(least_useful(@samples, settings)) }
 }
 
+pub fn Baseline.clear(edit self) { @samples.clear() }
+
 pub fn Baseline.keep_after(edit self, tick: Tick) {
   claim every kept in @samples { (old @samples).has(kept) }
 
@@ -201,7 +203,7 @@ pub fn Measurement.is_precise(self, settings: Settings) -> Bool {
 // Gives any rate a margin that holds the truth, whichever of the two slopes is right.
 pub fn Measurement.frequency_at(self, rate: Rate, settings: Settings) -> Frequency {
   measured = max(@even.furthest_from(rate), @odd.furthest_from(rate)) + settings.max_wander_ppb
-  Frequency { rate, margin: Int(min(measured, settings.max_drift_ppb + rate.abs())) }
+  Frequency { rate, margin: Int(min(measured, worst_margin(rate, settings))) }
 }
 
 // The middle one of the rates from the first three samples to the last three, with the widest of

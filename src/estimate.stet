@@ -12,15 +12,20 @@ pub type RateMargin = Int where 0 <= it < 2_000_000_000
 // The reference runs faster than the counter by `rate`, give or take `margin`.
 pub data Frequency { rate: Rate, margin: RateMargin }
 
+// The margin that allows for all the drift there may be, so no rate needs a wider one.
+pub fn worst_margin(rate: Rate, settings: Settings) -> RateMargin {
+  settings.max_drift_ppb + rate.abs()
+}
+
 // All that can be said before anything is measured.
 pub fn Frequency.unknown(settings: Settings) -> Frequency {
-  Frequency { rate: 0, margin: settings.max_drift_ppb }
+  Frequency { rate: 0, margin: worst_margin(0, settings) }
 }
 
 // Moves to a rate that's only a guess, so the margin grows to cover all that it did before, as far
 // as the settings allow such drift.
 pub fn Frequency.moved_to(self, rate: Rate, settings: Settings) -> Frequency {
-  margin = min(@margin + (rate - @rate).abs(), settings.max_drift_ppb + rate.abs())
+  margin = min(@margin + (rate - @rate).abs(), worst_margin(rate, settings))
   Frequency { rate, margin }
 }
 

@@ -5,7 +5,7 @@ import ./baseline {
   Baseline, follows_the_consensus, measured_frequency_holds, precise_rate_is_near,
 }
 import ./consensus { Consensus }
-import ./estimate { Estimate, Frequency, holds_at_any_tick }
+import ./estimate { Estimate, Frequency, RateMargin, holds_at_any_tick, worst_margin }
 import ./evidence {
   find_change, honest_samples_are_consistent, is_consistent, rules_out, show_a_change,
   tells_against, true_rate_is_not_ruled_out,
@@ -15,7 +15,9 @@ import ./settings { Settings }
 import ./truth { Truth }
 import ./units { Rate, Tick }
 
-// What became of an exchange. Only `used` and `relocked` change the clock.
+// What became of an exchange. Only `used` and `relocked` steer the clock, but the others can still
+// change it. Any verdict can move its latest tick on, a wild exchange is remembered and may call
+// for a save, and a slow one can have that forgotten.
 pub type Verdict =
   // The clock now steers by it.
   | used
@@ -48,8 +50,8 @@ pub type Tracker {
   pub readonly source: Source = :nominal,
   // The frequency's margin is from an earlier boot, and so no sample may widen it.
   pub readonly is_inherited: Bool = false,
-  // The earlier anchors. An anchor only joins them once a later one agrees with it, so a sample
-  // that slips in when the estimate is vague is dropped unused if the next two contradict it.
+  // Earlier anchors, to measure the frequency from. A relock drops them all, and a change drops
+  // those from before it. An anchor only joins them once a later sample has been used after it.
   baseline: Baseline = Baseline.new(),
   // The last wild sample, until one that's used or slow tells against it.
   pub readonly suspect: Sample? = none,
@@ -349,7 +351,10 @@ fn Tracker.follow(edit self, sample: Sample, settings: Settings) {
   if sample.is_after(anchor) and @baseline.ends_before(anchor.tick) {
     change = @change_shown_by(sample, settings)
     @baseline.add(anchor, settings)
-    if change is some(tick) { @measure_after(tick, settings) }
+    if change is some(tick) {
+      @baseline.keep_after(tick)
+      @doubt_rate(settings)
+    }
   }
 
   @estimate.anchor = sample
@@ -448,25 +453,25 @@ fn Tracker.refine(edit self, settings: Settings) {
 }
 
 // Two samples have contradicted the anchor. It may have been false, or the reference may have
-// jumped or the oscillator changed. A margin can hide any of those, so no older sample is trusted.
-fn Tracker.relock(edit self, sample: Sample, settings: Settings) {
+// jumped or the oscillator changed. A margin can hide any of those, so no older sample is trusted,
+// and nor is a margin from an earlier boot.
+pub fn Tracker.relock(edit self, sample: Sample, settings: Settings) {
   @estimate.anchor = sample
-  @measure_again(settings)
-}
-
-// Drops all the earlier samples, and a margin that's from an earlier boot.
-pub fn Tracker.measure_again(edit self, settings: Settings) {
+  @baseline.clear()
   @is_inherited = false
-  @measure_after(Int.max_value(), settings)
+  @doubt_rate(settings)
 }
 
-// Drops the samples up to a tick. It keeps the rate as a guess, but allows for all the drift that
-// there may be.
-fn Tracker.measure_after(edit self, tick: Tick, settings: Settings) {
-  @baseline.keep_after(tick)
+// Keeps the rate as a guess until it's measured again, but allows for all the drift there may be.
+fn Tracker.doubt_rate(edit self, settings: Settings) {
   @source = @source.carried()
-  if @is_inherited { return }
-  @estimate.frequency.margin = settings.max_drift_ppb + @estimate.frequency.rate.abs()
+  @set_margin(worst_margin(@estimate.frequency.rate, settings))
+}
+
+// A margin that's inherited can only narrow.
+fn Tracker.set_margin(edit self, margin: RateMargin) {
+  if @is_inherited and margin > @estimate.frequency.margin { return }
+  @estimate.frequency.margin = margin
 }
 
 // Two samples that both hold the truth never contradict each other.
