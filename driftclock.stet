@@ -17,7 +17,7 @@ import ./src/consensus { Consensus }
 import ./src/correction { lag_runs_out }
 import ./src/estimate { Estimate, Frequency, holds_at_any_tick }
 import ./src/evidence { rules_out }
-import ./src/handover { Handover }
+import ./src/handover { Handover, LastBoot, Suspect }
 import ./src/sample { Sample, are_in_turn, honest_exchange_holds }
 import ./src/settings
 import ./src/timeline { Timeline }
@@ -75,7 +75,7 @@ pub type DriftClock {
   // The current boot, which is the one that a call means unless it names another.
   pub readonly boot: Boot = 0,
   state: State? = none,
-  // What the last boot that was set has left, and any calibration, until the current one is set.
+  // It's dropped once the clock is set. Until then, read it by `handover_or_new`.
   handover: Handover? = none,
   // The lowest boot that hasn't been forgotten.
   earliest_boot: Boot = 0,
@@ -104,7 +104,7 @@ pub type DriftClock {
       and left.frequency.is_within(@settings.max_drift_ppb)
       and left.frequency.is_no_vaguer_than(@settings.max_drift_ppb)
   }
-  claim if @handover is some(left) and left.earliest_end is none {
+  claim if @handover is some(left) and left.last_boot is none {
     left.frequency.margin >= @settings.max_drift_ppb
   }
   // A past tick always converts to the same time, until the caller has it forgotten.
@@ -312,22 +312,26 @@ pub fn DriftClock.record(edit self, exchange: Exchange) -> Verdict {
   // wild or contradicts it.
   spec suspect = (old self).suspect()
   spec given = Sample.of(exchange, old @settings)
-  spec is_refuted = suspect is some(a) and given is some(b) and contradicts(b, a, old @settings)
+  spec is_refuted =
+    suspect is some(:this_boot(a)) and given is some(b) and contradicts(b, a, old @settings)
   claim if result is :relocked { suspect is not none }
-  claim if result is :wild and suspect is some(a) and given is some(b) and b.is_after(a) {
-    is_refuted or old @state is none and a.is_from_earlier_boot()
+  claim if result is :wild
+      and suspect is some(:this_boot(a))
+      and given is some(b)
+      and b.is_after(a) {
+    is_refuted
   }
 
   // One from an earlier boot is confirmed by any that doesn't have this boot begin before it.
-  claim if old @state is none and suspect is some(a) and a.is_from_earlier_boot() {
+  claim if suspect is some(:earlier_boot(a)) {
     (result is :relocked)
       == (given is some(b)
         and (old self).is_too_early(b)
-        and not (old self).begins_before(b, a.offset - a.margin))
+        and not (old self).begins_before(b, a.time - a.margin))
   }
 
   claim @suspect() == match result {
-    :wild => given
+    :wild => as_suspect(given)
     :used | :relocked => none
     :slow if is_refuted => none
     else => suspect
@@ -423,27 +427,27 @@ pub fn DriftClock.record(edit self, exchange: Exchange) -> Verdict {
 
 // Starts the current boot's time from a sample, unless that's wild.
 fn DriftClock.set(edit self, first: Sample, latest: Tick) -> Verdict {
-  proved require @state is none
+  proved require @state is none and first.end_tick() > 0
 
-  edit left = @handover else {
-    fresh = Tracker.new(first, @settings)
-    @state = State { timeline: Timeline.new(latest, fresh.estimate), tracker: fresh }
-    return :used
-  }
-
+  var left = @handover_or_new()
   verdict = left.judge(first, @settings)
   if verdict is :wild {
-    left.suspect = first
+    left.remember(first)
+    @handover = left
     return :wild
   }
 
-  var resumed = left.tracker_from(first)
-  if verdict is :relocked { resumed.relock(first, @settings) }
-  timeline = Timeline.above(left.floor, latest, resumed.estimate, @settings)
+  var started = left.start_tracker(first)
+  if verdict is :relocked { started.relock(first, @settings) }
+  timeline = left.start_timeline(latest, started.estimate, @settings)
   @handover = none
-  @state = State { tracker: resumed, timeline }
+  @state = State { tracker: started, timeline }
   verdict
 }
+
+// What a clock that isn't set has to go on. A new clock's handover isn't stored until it changes,
+// since such a clock has always been saved without one, and saves have to keep their bytes.
+fn DriftClock.handover_or_new(self) -> Handover { @handover else Handover.new(@settings) }
 
 // Gives the clock a frequency to start from, in the terms of `frequency_ppb`. It stays until the
 // exchanges rule it out or are precise, and doesn't narrow the uncertainty. A clock that's set
@@ -462,7 +466,7 @@ pub fn DriftClock.calibrate(edit self, frequency_ppb: Int) fails CalibrationErro
   // It doesn't set the clock, or touch what the exchanges have left.
   claim @latest() == (old self).latest() and @samples() == (old self).samples()
   claim @suspect() == (old self).suspect() and @inherits() == (old self).inherits()
-  claim @handover?.earliest_end == (old @handover)?.earliest_end
+  claim @last_boot() == (old self).last_boot()
 
   // It's only a guess, so the clock still allows for any drift that it allowed for before.
   spec before = (old self).frequency()
@@ -489,14 +493,18 @@ pub fn DriftClock.calibrate(edit self, frequency_ppb: Int) fails CalibrationErro
     state.tracker.calibrate(frequency_ppb, @settings)
     if is_new { state.timeline.steer(state.tracker.estimate, @settings) }
   } else {
-    var left = @handover else Handover.blank(@settings)
+    var left = @handover_or_new()
     left.calibrate(frequency_ppb, @settings)
     @handover = left
   }
 }
 
+internal fn DriftClock.frequency(self) -> Frequency {
+  @state?.tracker.estimate.frequency else @handover_or_new().frequency
+}
+
 internal fn DriftClock.source(self) -> tracker.Source {
-  @state?.tracker.source else @handover?.source else :nominal
+  @state?.tracker.source else @handover_or_new().source
 }
 
 // Begins a new boot, once the counter has started again from 0. The clock keeps its frequency, but
@@ -517,7 +525,7 @@ pub fn DriftClock.restart(edit self) fails TooManyBoots {
 
   // The floor is where the clock had got to.
   claim if succeeds and old @state is some(before) {
-    @inherits() and @handover?.floor == min(before.timeline.end(), 1 << 106)
+    @inherits() and @last_boot()?.floor == min(before.timeline.end(), 1 << 106)
   }
 
   // What it believes is still true, however long the outage.
@@ -552,9 +560,10 @@ pub fn DriftClock.restart(edit self) fails TooManyBoots {
   if @state.take() is some(ended) {
     @handover = Handover.of(ended.tracker, ended.timeline)
     @earlier[@boot] = ended.timeline
+  } else if edit @handover is some(left) {
+    left.restart()
   }
 
-  if edit @handover is some(left) { left.suspect = left.suspect?.after_restart() }
   @boot = next
 }
 
@@ -624,13 +633,7 @@ pub fn DriftClock.time_in_boot(self, boot: Boot, tick: Tick) -> Reading fails Cl
 
 // How much longer than nominal a tick is estimated to be, in parts per billion. It's negative for
 // an oscillator that runs fast. Until it has been measured, it's the calibration, or else 0.
-pub fn DriftClock.frequency_ppb(self) -> Int {
-  if @state is some(state) {
-    state.tracker.estimate.frequency.rate
-  } else {
-    @handover?.frequency.rate else 0
-  }
-}
+pub fn DriftClock.frequency_ppb(self) -> Int { @frequency().rate }
 
 // How far the reference is estimated to be ahead of the clock, just after the latest tick. That's
 // what is still to be slewed away, and how far `accept_step` would jump.

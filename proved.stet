@@ -204,7 +204,8 @@ pub fn honest_exchanges_are_wild_only_once(
   spec settings = clock.settings
   if clock.record(first) is not :wild { return true }
   for call in between {
-    invariant clock.settings == settings and clock.suspect() == Sample.of(first, settings)
+    invariant clock.settings == settings
+      and clock.suspect() == driftclock.as_suspect(Sample.of(first, settings))
 
     // An honest exchange that's slow can't contradict the suspect, so that stays.
     proof {
@@ -717,9 +718,8 @@ pub fn honest_boots_are_wild_only_once(
 spec fn awaits_a_second(clock: DriftClock, truth: Truth) -> Bool {
   clock.latest() < 0
     and clock.frequency().holds(truth)
-    and clock.suspect() is some(wild)
-    and wild.is_from_earlier_boot()
-    and wild.offset - wild.margin <= truth.origin
+    and clock.suspect() is some(:earlier_boot(wild))
+    and wild.time - wild.margin <= truth.origin
 }
 
 // A restart doesn't spoil a good frequency. If the oscillator does run at that rate, honest

@@ -12,16 +12,14 @@ internal spec fn Reading.holds(self, tick: Tick, settings: Settings, truth: Trut
 // All that the clock believes is true, apart from any sample at one tick. If there is such a tick,
 // it may also be wrong about when the last boot ended.
 internal spec fn DriftClock.holds_but_for(self, false_tick: Int, truth: Truth) -> Bool {
-  if @handover is some(left) {
-    return truth.keeps_to(@settings)
-      and left.frequency.holds(truth)
-      and (false_tick >= 0 or (left.earliest_end else truth.origin) <= truth.origin)
+  if not truth.keeps_to(@settings) { return false }
+  if @state is some(state) {
+    return state.tracker.holds_but_for(false_tick, truth)
+      and state.timeline.holds_but_for(false_tick, truth)
   }
 
-  state = @state else return truth.keeps_to(@settings)
-  truth.keeps_to(@settings)
-    and state.tracker.holds_but_for(false_tick, truth)
-    and state.timeline.holds_but_for(false_tick, truth)
+  @frequency().holds(truth)
+    and if false_tick < 0 and @last_boot() is some(last) { last.earliest_end <= truth.origin }
 }
 
 internal spec fn DriftClock.holds(self, truth: Truth) -> Bool { @holds_but_for(-1, truth) }
@@ -97,18 +95,17 @@ internal spec fn DriftClock.refutes_its_measurement(self) -> Bool {
 // In this boot or an earlier one.
 internal spec fn DriftClock.has_measured(self) -> Bool { @source() is :measured | :carried_over }
 
-internal spec fn DriftClock.frequency(self) -> Frequency {
-  @state?.tracker.estimate.frequency else @handover?.frequency else Frequency.unknown(@settings)
-}
+// The last boot that was set, until the current one is.
+internal spec fn DriftClock.last_boot(self) -> LastBoot? { @handover_or_new().last_boot }
 
 // The doubt in its frequency is still from an earlier boot.
 internal spec fn DriftClock.inherits(self) -> Bool {
-  @handover?.earliest_end is not none or @state is some(state) and state.tracker.is_inherited
+  @last_boot() is not none or @state is some(state) and state.tracker.is_inherited
 }
 
 // The sample has this boot begin before the last one can have ended.
 internal spec fn DriftClock.is_too_early(self, given: Sample) -> Bool {
-  @handover?.earliest_end is some(end) and @begins_before(given, end)
+  @last_boot() is some(last) and @begins_before(given, last.earliest_end)
 }
 
 // Even with all its doubt, the sample has this boot begin before that time, in nanoticks.
@@ -119,7 +116,7 @@ internal spec fn DriftClock.begins_before(self, given: Sample, time: Int) -> Boo
 
 // No tick of this boot is earlier than the floor, and none will be without a step.
 internal spec fn DriftClock.stays_above(self, floor: Floor) -> Bool {
-  @handover is some(left) and left.floor >= floor
+  @last_boot() is some(last) and last.floor >= floor
     or @state is some(state) and state.timeline.stays_above(floor)
 }
 
@@ -143,18 +140,19 @@ internal spec fn DriftClock.holds_over(self) -> Bool {
 }
 
 internal spec fn DriftClock.has_good_rate(self, truth: Truth) -> Bool {
-  if @handover is some(left) {
-    return left.source is :carried_over | :calibrated
-      and left.frequency.holds(truth)
-      and truth.is_near(left.frequency.rate, 0)
-  }
-
-  @state is some(state) and state.tracker.has_good_rate(truth, @settings)
+  if @state is some(state) { return state.tracker.has_good_rate(truth, @settings) }
+  @source() is :carried_over | :calibrated
+    and @frequency().holds(truth)
+    and truth.is_near(@frequency().rate, 0)
 }
 
 // The wild sample that a second one could still confirm.
-internal spec fn DriftClock.suspect(self) -> Sample? {
-  if @handover is some(left) { left.suspect } else { @state?.tracker.suspect }
+internal spec fn DriftClock.suspect(self) -> Suspect? {
+  if @state is some(state) { as_suspect(state.tracker.suspect) } else { @last_boot()?.suspect }
+}
+
+internal spec fn as_suspect(wild: Sample?) -> Suspect? {
+  if wild is some(found) { :this_boot(found) } else { none }
 }
 
 internal spec fn DriftClock.is_same_but_for_suspect(self, other: DriftClock) -> Bool {

@@ -109,17 +109,6 @@ pub fn Sample.is_after(self, other: Sample) -> Bool {
   @sent_tick > other.sent_tick and @tick > other.tick
 }
 
-// The same sample as a later boot sees it, which is as one that was over by tick 0. An outage came
-// between them, so it only says how early that boot can have begun. It's none if its time is too
-// large, which takes a forged save.
-pub fn Sample.after_restart(self) -> Sample? {
-  offset = try Offset.of(@tick * nanoticks_per_tick + @offset)
-  Sample { sent_tick: 0, tick: 0, ticks_back: 0, offset, margin: @margin }
-}
-
-// An exchange of this boot lasts at least to the end of tick 0.
-pub fn Sample.is_from_earlier_boot(self) -> Bool { @end_tick() == 0 }
-
 pub spec fn are_in_turn(samples: [Sample]) -> Bool {
   every at in 1..samples.size { samples[at].is_after(samples[at - 1]) }
 }

@@ -61,12 +61,7 @@ pub type Tracker {
 
 pub Tracker is Bytes
 
-pub fn Tracker.new(first: Sample, settings: Settings) -> Tracker {
-  Tracker { estimate: trusting(first, settings) }
-}
-
-// Starts a boot with a frequency that's from an earlier one, or was given beforehand.
-pub fn Tracker.resume(estimate: Estimate, source: Source, is_inherited: Bool) -> Tracker {
+pub fn Tracker.new(estimate: Estimate, source: Source, is_inherited: Bool) -> Tracker {
   Tracker { estimate, source, is_inherited }
 }
 
@@ -78,8 +73,18 @@ pub fn Source.carried(self) -> Source {
 }
 
 pub fn Tracker.calibrate(edit self, rate: Rate, settings: Settings) {
-  @estimate.frequency = @estimate.frequency.moved_to(rate, settings)
-  @source = :calibrated
+  apply_calibration(edit @estimate.frequency, edit @source, rate, settings)
+}
+
+// A Handover uses this too. It takes the two fields, since a saved Tracker keeps them apart.
+pub fn apply_calibration(
+  edit frequency: Frequency,
+  edit source: Source,
+  rate: Rate,
+  settings: Settings,
+) {
+  frequency = frequency.moved_to(rate, settings)
+  source = :calibrated
 }
 
 pub fn Tracker.record(edit self, sample: Sample, settings: Settings) -> Verdict {
@@ -240,17 +245,12 @@ fn Tracker.judge(self, sample: Sample, settings: Settings) -> Verdict {
     return if sample.margin > @estimate.margin_at(sample.tick) { :slow } else { :used }
   }
 
-  judge_wild(sample, @suspect, settings)
+  if @suspect is some(first) and confirms(sample, first, settings) { :relocked } else { :wild }
 }
 
 // A wild sample relocks if it's later than the last wild one, and agrees with it.
-pub fn judge_wild(sample: Sample, suspect: Sample?, settings: Settings) -> Verdict {
-  first = suspect else return :wild
-  if sample.is_after(first) and trusting(first, settings).explains(sample) {
-    :relocked
-  } else {
-    :wild
-  }
+pub fn confirms(sample: Sample, suspect: Sample, settings: Settings) -> Bool {
+  sample.is_after(suspect) and trusting(suspect, settings).explains(sample)
 }
 
 fn Tracker.suspect_explains(self, sample: Sample, settings: Settings) -> Bool {

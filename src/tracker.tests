@@ -9,9 +9,13 @@ fn honest(tick: Tick, error: Int = 0, margin: Margin = 1000) -> Sample {
   sample_at(tick, tick * 70 + error, margin)
 }
 
+fn started_by(first: Sample) -> Tracker {
+  Tracker.new(trusting(first, crystal), :nominal, is_inherited: false)
+}
+
 // It has learned the rate, and its anchor is at tick 9000.
 fn locked() -> Tracker {
-  var tracker = Tracker.new(honest(0), crystal)
+  var tracker = started_by(honest(0))
   for n in 1..10 { _ = tracker.record(honest(n * 1000), crystal) }
   tracker
 }
@@ -23,7 +27,7 @@ fn Tracker.verdicts(edit self, samples: [Sample]) -> List<Verdict> {
 }
 
 test "the fifth sample gives a frequency" {
-  var tracker = Tracker.new(honest(0), crystal)
+  var tracker = started_by(honest(0))
   for n in 1..=4 {
     expect tracker.record(honest(n * 1000), crystal) == :used
     expect tracker.estimate.frequency.rate == if n == 4 { 70 } else { 0 }
@@ -83,7 +87,7 @@ test "a reference that jumps is followed, and the jump isn't taken for drift" {
 }
 
 test "a wild first sample is outvoted" {
-  var tracker = Tracker.new(honest(0, far), crystal)
+  var tracker = started_by(honest(0, far))
   expect tracker.verdicts(List.filled_by(6, n => honest((n + 1) * 1000)))
     == [:wild, :relocked, :used, :used, :used, :used]
   expect tracker.estimate.frequency.rate == 70
