@@ -9,7 +9,7 @@ pub module
 
 must not panic
 
-part src/clock_proofs
+part src/clock_proofs, src/record_claims
 
 import bytes { Bytes }
 import crc
@@ -211,181 +211,53 @@ pub fn DriftClock.restore(saved: [u8]) -> DriftClock fails DamagedSave {
 // from the latest tick on. Whatever the verdict, a clock that's set takes `received_tick` as
 // reached.
 pub fn DriftClock.record(edit self, exchange: Exchange) -> Verdict {
-  claim if result is not :used { @frequency_ppb() == (old self).frequency_ppb() }
-  claim if old @state is some(before) and Sample.of(exchange, @settings) is some(measured) {
-    if tracker.is_wild(measured, before.tracker.estimate) { result is not :used }
-  }
+  // These are spelled out in src/record_claims.stet, and the rules are those of NOTES.md.
+  spec call = Recording { before: old self, exchange }
 
-  claim if @state is not none {
-    @latest() == max((old self).latest(), exchange.received_tick)
-  }
-
-  // An exchange that's accepted leaves the estimate at least as precise as it is itself.
-  claim if result is :used | :slow | :relocked {
-    Sample.of(exchange, @settings) is some(accepted) and @is_as_precise_as(accepted)
-  }
-
-  // While it's still collecting samples, it uses any that's worth the wait and isn't wild. It keeps
-  // them all, unless they overlap. With a frequency from an earlier boot, it's choosier.
-  claim if (old self).samples().size < 5
-      and not (old self).inherits()
-      and Sample.of(exchange, @settings) is some(next) {
-    if result is :used {
-      @samples() == (old self).samples() + [next] or not are_in_turn((old self).samples() + [next])
-    } else {
-      (old self).samples().last() is some(last)
-        and (result is :wild | :relocked
-          or next.sent_tick <= last.sent_tick
-          or next.tick <= last.tick
-          or next.margin > (next.tick - last.tick) * @settings.max_drift_ppb)
-    }
-  }
-
-  claim every kept in @samples() {
-    Sample.of(exchange, @settings) == kept or (old self).samples().has(kept)
-  }
-
-  claim @frequency_ppb() == (old self).frequency_ppb() or not @refutes(@frequency_ppb())
-
-  // After a relock, a frequency that was measured stays until the samples since then rule it out,
-  // or are precise.
-  spec source = (old self).source()
+  // What it takes from the exchange.
+  claim call.reaches_the_received_tick(self)
+  claim call.sets_a_boot_unless_too_early(self, result)
+  claim call.is_as_precise_as_the_exchange(self, result)
+  claim call.collects_five_samples(self, result)
+  claim call.makes_up_no_sample(self)
   claim if result is :relocked { @samples().size == 1 }
-  claim if result is :relocked and (old self).has_measured() { @source() is :carried_over }
-  claim if @source() is :carried_over {
-    (source is :carried_over or result is :relocked or (old self).sees_a_change(exchange))
-      and @frequency_ppb() == (old self).frequency_ppb()
-  } else {
-    source is not :carried_over
-      or rules_out(@samples(), (old self).frequency_ppb(), @settings)
-      or @is_precise()
+
+  // Wild exchanges and the suspect (rule 3).
+  claim call.uses_no_wild_sample(result)
+  claim call.does_not_steer_if_ignored(self, result)
+  claim call.remembers_the_suspect(self, result)
+  claim call.confirms_within_a_boot(result)
+  claim call.confirms_across_boots(result)
+  claim if result is :relocked { (old self).suspect() is not none }
+
+  // When the frequency moves (rules 3, 4 and 7).
+  claim result is :used or call.keeps_the_rate(self)
+  claim every consensus: Consensus, false_tick: Int {
+    call.follows(self, result, consensus, false_tick)
   }
 
-  // So does a calibration, and it takes five samples to measure a first frequency.
-  claim if source is :calibrated and @source() is not :calibrated {
-    rules_out(@samples(), (old self).frequency_ppb(), @settings) or @is_precise()
+  claim call.takes_no_refuted_rate(self)
+  claim call.needs_five_samples_to_measure(self, result)
+
+  // When the frequency stays (rule 8).
+  claim call.carries_a_rate_over_a_relock(self, result)
+  claim call.holds_a_carried_rate(self, result)
+  claim call.holds_a_calibration(self)
+  claim call.holds_an_inherited_margin(self, result)
+  claim every truth: Truth { call.keeps_a_good_rate(self, truth) }
+  claim every truth: Truth { call.relocks_to_a_good_rate(self, result, truth) }
+
+  // The true time (rules 6 and 11).
+  claim every truth: Truth, false_tick: Int {
+    call.is_only_misled_by_a_lie(self, result, false_tick, truth)
   }
 
-  claim if @has_measured() and not (old self).has_measured() {
-    result is :used and @samples().size >= 5
+  claim every truth: Truth, false_tick: Int {
+    call.recovers_from_a_lie(self, result, false_tick, truth)
   }
 
-  // After a restart, the doubt grows no faster until a relock or until that frequency is replaced.
-  claim if @inherits() {
-    (old self).inherits() and @frequency().margin <= (old self).frequency().margin
-  } else {
-    not (old self).inherits() or result is :relocked or @source() is :measured
-  }
-
-  // So honest exchanges keep a good one good.
-  claim every truth: Truth {
-    if truth.keeps_to(@settings) and (old self).has_good_rate(truth) {
-      @has_good_rate(truth)
-        or Sample.of(exchange, @settings) is not none and not truth.allows(exchange, @settings)
-    }
-  }
-
-  claim every truth: Truth {
-    if truth.keeps_to(@settings) and truth.allows(exchange, @settings) and result is :relocked {
-      @has_good_rate(truth) or source is :nominal or not truth.is_near(@frequency_ppb(), 0)
-    }
-  }
-
-  // The frequency only ever moves into the range that the other samples show, and does once it may.
-  claim every consensus: Consensus {
-    every false_tick: Int {
-      if consensus.is_sound(@settings) and (old self).rests_on(consensus, false_tick) {
-        (@rests_on(consensus, false_tick)
-            or Sample.of(exchange, @settings) is some(other)
-              and not consensus.admits(other, false_tick))
-          and (consensus.has_rate(@frequency_ppb()) and @has_measured()
-            or @frequency_ppb() == (old self).frequency_ppb()
-              and (result is not :used
-                or not @can_measure()
-                or @refutes_its_measurement()
-                or @holds_over()))
-      }
-    }
-  }
-
-  // It takes two wild exchanges to relock. The first is remembered until another one is used, is
-  // wild or contradicts it.
-  spec suspect = (old self).suspect()
-  spec given = Sample.of(exchange, old @settings)
-  spec is_refuted =
-    suspect is some(:this_boot(a)) and given is some(b) and contradicts(b, a, old @settings)
-  claim if result is :relocked { suspect is not none }
-  claim if result is :wild
-      and suspect is some(:this_boot(a))
-      and given is some(b)
-      and b.is_after(a) {
-    is_refuted
-  }
-
-  // One from an earlier boot is confirmed by any that doesn't have this boot begin before it.
-  claim if suspect is some(:earlier_boot(a)) {
-    (result is :relocked)
-      == (given is some(b)
-        and (old self).is_too_early(b)
-        and not (old self).begins_before(b, a.time - a.margin))
-  }
-
-  claim @suspect() == match result {
-    :wild => as_suspect(given)
-    :used | :relocked => none
-    :slow if is_refuted => none
-    else => suspect
-  }
-
-  // A boot is set by the first exchange that's used or relocks. It's only wild if it's too early.
-  claim if old @state is none {
-    (@state is not none) == (result is :used | :relocked)
-      and (result is :used) == (given is some(first) and not (old self).is_too_early(first))
-  }
-
-  // An exchange that's ignored doesn't steer the clock.
-  claim if result is not :used | :relocked and old @state is some(before) {
-    @state is some(after) and every tick: Tick {
-      after.timeline.correction_at(tick) == before.timeline.correction_at(tick)
-    }
-  }
-
-  // Only an exchange that's both false and believed can mislead it.
-  claim every truth: Truth {
-    every false_tick: Int {
-      if (old self).holds_but_for(false_tick, truth) {
-        @holds_but_for(false_tick, truth)
-          or result is :used | :relocked
-            and not truth.allows(exchange, @settings)
-            and Sample.of(exchange, @settings)?.tick != false_tick
-      }
-    }
-  }
-
-  // An honest one that steers it puts it right again.
-  claim every truth: Truth {
-    every false_tick: Int {
-      if (old self).holds_but_for(false_tick, truth) and truth.allows(exchange, @settings) {
-        result is not :used | :relocked or @estimate_holds(truth)
-      }
-    }
-  }
-
-  // A clock that hasn't been misled never takes an honest exchange for a false one.
-  claim every truth: Truth {
-    if (old self).holds(truth) and truth.allows(exchange, @settings) {
-      result is :used | :slow | :stale
-    }
-  }
-
-  // Once it's back on the true time, it takes another false exchange to put it off.
-  claim every truth: Truth {
-    every since: Int {
-      if (old self).holds_after(since, truth) {
-        @holds_after(since, truth) or result is :used | :relocked and not @estimate_holds(truth)
-      }
-    }
-  }
+  claim every truth: Truth, since: Int { call.stays_recovered(self, result, since, truth) }
+  claim every truth: Truth { call.accepts_an_honest_exchange(result, truth) }
 
   measured = Sample.of(exchange, @settings)
   prove every truth: Truth {

@@ -88,84 +88,7 @@ pub fn apply_calibration(
 }
 
 pub fn Tracker.record(edit self, sample: Sample, settings: Settings) -> Verdict {
-  claim if is_wild(sample, old @estimate) {
-    result is :wild | :relocked | :stale
-      and @estimate.frequency.rate == old @estimate.frequency.rate
-  }
-
-  // It takes two wild samples to change anything but the suspect.
-  claim if result is :relocked {
-    old @suspect is some(first) and first.sent_tick < sample.sent_tick
-  }
-
-  claim if result is not :used | :relocked {
-    identical(self, Tracker { ..old self, suspect: @suspect })
-  }
-
-  claim @suspect == match result {
-    :wild => some(sample)
-    :used | :relocked => none
-    :slow if old @suspect is some(first) and contradicts(sample, first, settings) => none
-    else => old @suspect
-  }
-
-  claim if result is :wild and old @suspect is some(first) and sample.is_after(first) {
-    contradicts(sample, first, settings)
-  }
-
-  claim if result is :used | :relocked { @estimate.anchor == sample }
-
-  claim every kept in @samples() { kept == sample or (old self).samples().has(kept) }
-
-  // The frequency never moves to a rate that the samples refute.
-  claim @estimate.frequency.rate == old @estimate.frequency.rate
-    or not @refutes(@estimate.frequency.rate, settings)
-
-  // A relock starts the measuring again. It carries over a rate that was measured, and keeps a
-  // calibration as one.
-  claim if result is :relocked {
-    @samples().size == 1
-      and @source == if old @source is :nominal | :calibrated { old @source } else { :carried_over }
-      and @estimate.frequency.margin == settings.max_drift_ppb + @estimate.frequency.rate.abs()
-  }
-
-  claim @source is :measured or @estimate.frequency.rate == old @estimate.frequency.rate
-  claim result is :relocked
-    or @source == old @source
-    or @source is :measured and result is :used and @samples().size >= 5
-    or @source is :carried_over
-      and old @source is :measured
-      and (old self).sees_a_change(sample, settings)
-
-  // Only a relock or a change leaves it with fewer samples.
-  claim @samples().size >= (old self).samples().size
-    or result is :relocked
-    or (old self).sees_a_change(sample, settings)
-
-  // An inherited margin doesn't grow, and it's only given up in a relock or for a measured rate.
-  claim if @is_inherited {
-    old @is_inherited and @estimate.frequency.margin <= old @estimate.frequency.margin
-  } else {
-    not old @is_inherited or result is :relocked or @source is :measured
-  }
-
-  // A rate that's carried over or calibrated stays until the samples rule it out, or are precise.
-  claim if old @source is :carried_over | :calibrated and @source != old @source {
-    rules_out(@samples(), old @estimate.frequency.rate, settings) or @is_precise(settings)
-  }
-
-  claim every truth: Truth {
-    if truth.keeps_to(settings)
-        and (old self).has_good_rate(truth, settings)
-        and sample.is_honest(truth, settings) {
-      @has_good_rate(truth, settings)
-    }
-  }
-
-  claim if result is :used and (old self).samples().size < 5 {
-    @samples() == (old self).samples() + [sample]
-      or not are_in_turn((old self).samples() + [sample])
-  }
+  // --- The verdict
 
   // A sample that's new and isn't wild is used, unless the estimate is already more precise.
   spec anchor = old @estimate.anchor
@@ -184,6 +107,107 @@ pub fn Tracker.record(edit self, sample: Sample, settings: Settings) -> Verdict 
     result == if is_better and not is_wild(sample, old @estimate) { :used } else { :stale }
   }
 
+  claim if result is :used | :relocked { @estimate.anchor == sample }
+
+  claim if result is not :used | :relocked {
+    identical(self, Tracker { ..old self, suspect: @suspect })
+  }
+
+  // --- Wild samples and the suspect
+
+  claim if is_wild(sample, old @estimate) {
+    result is :wild | :relocked | :stale
+      and @estimate.frequency.rate == old @estimate.frequency.rate
+  }
+
+  // It takes two wild samples to change anything but the suspect.
+  claim if result is :relocked {
+    old @suspect is some(first) and first.sent_tick < sample.sent_tick
+  }
+
+  claim @suspect == match result {
+    :wild => some(sample)
+    :used | :relocked => none
+    :slow if old @suspect is some(first) and contradicts(sample, first, settings) => none
+    else => old @suspect
+  }
+
+  claim if result is :wild and old @suspect is some(first) and sample.is_after(first) {
+    contradicts(sample, first, settings)
+  }
+
+  // --- The samples that it keeps
+
+  claim every kept in @samples() { kept == sample or (old self).samples().has(kept) }
+
+  claim if result is :used and (old self).samples().size < 5 {
+    @samples() == (old self).samples() + [sample]
+      or not are_in_turn((old self).samples() + [sample])
+  }
+
+  // Only a relock or a change leaves it with fewer samples.
+  claim @samples().size >= (old self).samples().size
+    or result is :relocked
+    or (old self).sees_a_change(sample, settings)
+
+  // --- The frequency
+
+  // The frequency never moves to a rate that the samples refute.
+  claim @estimate.frequency.rate == old @estimate.frequency.rate
+    or not @refutes(@estimate.frequency.rate, settings)
+
+  claim every consensus: Consensus {
+    every false_tick: Int {
+      if consensus.is_sound(settings) and (old self).rests_on(consensus, false_tick) {
+        (@rests_on(consensus, false_tick) or not consensus.admits(sample, false_tick))
+          and (consensus.has_rate(@estimate.frequency.rate) and @source is :measured
+            or @estimate.frequency.rate == old @estimate.frequency.rate
+              and (result is not :used
+                or not @can_measure(settings)
+                or @refutes_its_measurement(settings)
+                or @holds_over(settings)))
+      }
+    }
+  }
+
+  // A relock starts the measuring again. It carries over a rate that was measured, and keeps a
+  // calibration as one.
+  claim if result is :relocked {
+    @samples().size == 1
+      and @source == if old @source is :nominal | :calibrated { old @source } else { :carried_over }
+      and @estimate.frequency.margin == settings.max_drift_ppb + @estimate.frequency.rate.abs()
+  }
+
+  claim @source is :measured or @estimate.frequency.rate == old @estimate.frequency.rate
+  claim result is :relocked
+    or @source == old @source
+    or @source is :measured and result is :used and @samples().size >= 5
+    or @source is :carried_over
+      and old @source is :measured
+      and (old self).sees_a_change(sample, settings)
+
+  // A rate that's carried over or calibrated stays until the samples rule it out, or are precise.
+  claim if old @source is :carried_over | :calibrated and @source != old @source {
+    rules_out(@samples(), old @estimate.frequency.rate, settings) or @is_precise(settings)
+  }
+
+  // An inherited margin doesn't grow, and it's only given up in a relock or for a measured rate.
+  claim if @is_inherited {
+    old @is_inherited and @estimate.frequency.margin <= old @estimate.frequency.margin
+  } else {
+    not old @is_inherited or result is :relocked or @source is :measured
+  }
+
+  claim every truth: Truth {
+    if truth.keeps_to(settings)
+        and (old self).has_good_rate(truth, settings)
+        and sample.is_honest(truth, settings) {
+      @has_good_rate(truth, settings)
+    }
+  }
+
+  // --- The true time
+
   claim every truth: Truth {
     every false_tick: Int {
       if truth.keeps_to(settings)
@@ -197,20 +221,6 @@ pub fn Tracker.record(edit self, sample: Sample, settings: Settings) -> Verdict 
   claim every truth: Truth {
     if truth.keeps_to(settings) and (old @estimate).holds(truth) and sample.holds(truth) {
       result is :used | :slow | :stale
-    }
-  }
-
-  claim every consensus: Consensus {
-    every false_tick: Int {
-      if consensus.is_sound(settings) and (old self).rests_on(consensus, false_tick) {
-        (@rests_on(consensus, false_tick) or not consensus.admits(sample, false_tick))
-          and (consensus.has_rate(@estimate.frequency.rate) and @source is :measured
-            or @estimate.frequency.rate == old @estimate.frequency.rate
-              and (result is not :used
-                or not @can_measure(settings)
-                or @refutes_its_measurement(settings)
-                or @holds_over(settings)))
-      }
     }
   }
 
