@@ -107,7 +107,7 @@ pub type DriftClock {
   claim if @handover is some(left) and left.last_boot is none {
     left.frequency.margin >= @settings.max_drift_ppb
   }
-  // A past tick always converts to the same time, until the caller has it forgotten.
+  // Rule 2: a past tick always converts to the same time, until the caller has it forgotten.
   claim every pub method except [forget_before, forget_before_in_boot] {
     every boot: Boot {
       every tick: Tick {
@@ -117,7 +117,7 @@ pub type DriftClock {
       }
     }
   }
-  // So does the latest tick, even if it's too large to convert.
+  // Rule 2: so does the latest tick, even if it's too large to convert.
   claim every pub method except [restart] {
     every tick: Tick {
       if tick == (old self).latest() {

@@ -16,16 +16,8 @@ pub fn relock_keeps_a_good_frequency(
   proved require takes_no_calibration(clock, calls)
   claim result
 
-  spec settings = clock.settings
   if clock.record(relocking) is not :relocked { return proof_only(true) }
-  for call in calls {
-    invariant takes_no_calibration(clock, calls)
-    invariant clock.has_good_rate(truth)
-
-    _ = make(edit clock, call)
-  }
-
-  proof_only(truth.is_near(clock.frequency_ppb(), settings.max_wander_ppb))
+  good_frequency_stays_good(edit clock, calls, truth)
 }
 
 // A restart doesn't spoil a good frequency. If the oscillator does run at that rate, honest
@@ -42,14 +34,7 @@ pub fn restart_keeps_a_good_frequency(
   claim if succeeds { result }
 
   clock.restart()
-  for call in calls {
-    invariant clock.settings == old clock.settings and clock.has_good_rate(truth)
-    invariant takes_no_calibration(clock, calls)
-
-    _ = make(edit clock, call)
-  }
-
-  proof_only(truth.is_near(clock.frequency_ppb(), clock.settings.max_wander_ppb))
+  good_frequency_stays_good(edit clock, calls, truth)
 }
 
 // If a new clock is given a rate that the oscillator does run at, honest exchanges never take it
@@ -69,13 +54,28 @@ pub fn good_calibration_is_never_spoiled(
 
   var clock = DriftClock.new(settings)
   clock.calibrate(given)
+  good_frequency_stays_good(edit clock, calls, truth)
+}
+
+// What those three have in common, once each has left the clock with a good rate.
+fn good_frequency_stays_good(
+  edit clock: DriftClock,
+  calls: [Call],
+  truth: ProofOnly<Truth>,
+) -> ProofOnly<Bool> {
+  proved require truth.keeps_to(clock.settings) and clock.has_good_rate(truth)
+  proved require every call in calls { call.is_honest(clock.settings, truth) }
+  proved require takes_no_calibration(clock, calls)
+  claim result
+
   for call in calls {
-    invariant clock.settings == settings and clock.has_good_rate(truth)
+    invariant clock.settings == old clock.settings and clock.has_good_rate(truth)
+    invariant takes_no_calibration(clock, calls)
 
     _ = make(edit clock, call)
   }
 
-  proof_only(truth.is_near(clock.frequency_ppb(), settings.max_wander_ppb))
+  proof_only(truth.is_near(clock.frequency_ppb(), clock.settings.max_wander_ppb))
 }
 
 // Any calibration among the calls is refused.

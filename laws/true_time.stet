@@ -42,9 +42,9 @@ pub fn truth_survives_a_restart(
   proof_only(reading.holds(tick, clock.settings, after))
 }
 
-// Whatever calibration a clock is given, and whenever, it takes no honest exchange for a false one.
+// In any honest run, whatever calibrations it has, no exchange is called wild or impossible.
 // `truth_survives_a_restart` carries that over to later boots.
-pub fn no_calibration_makes_an_honest_exchange_wild(
+pub fn honest_exchanges_are_never_wild(
   settings: Settings,
   calls: [Call],
   next: Exchange,

@@ -16,10 +16,7 @@ pub fn wild_exchange_leaves_no_trace(
 
   var disturbed = clock, undisturbed = clock, was_lone = false
   if disturbed.record(wild) is not :wild { return true }
-  _ = undisturbed.now(wild.received_tick) catch :counter_went_back {
-    Reading { time_ns: 0, uncertainty_ns: 0 }
-  }
-
+  read_counter(edit undisturbed, wild.received_tick)
   for call in calls {
     invariant disturbed.is_same_but_for_suspect(undisturbed)
     invariant if was_lone { disturbed == undisturbed }
@@ -31,6 +28,31 @@ pub fn wild_exchange_leaves_no_trace(
   }
 
   observe(disturbed, tick) == observe(undisturbed, tick)
+}
+
+// A slow exchange makes it lone too, by contradicting it. The two clocks are then equal, if there
+// was no suspect to begin with.
+pub fn contradicted_exchange_leaves_no_trace(
+  clock: DriftClock,
+  wild: Exchange,
+  slow: Exchange,
+) -> Bool {
+  proved require clock.latest() >= 0 and clock.suspect() is none
+  proved require Sample.of(wild, clock.settings) is some(first)
+    and Sample.of(slow, clock.settings) is some(second)
+    and contradicts(second, first, clock.settings)
+  claim if succeeds { result } else { fails :out_of_range }
+
+  var disturbed = clock, undisturbed = clock
+  if disturbed.record(wild) is not :wild { return true }
+  read_counter(edit undisturbed, wild.received_tick)
+  prove disturbed.is_same_but_for_suspect(undisturbed)
+  (verdict, other) = record_both(edit undisturbed, edit disturbed, slow)
+  verdict is not some(:slow) or other == verdict and disturbed == undisturbed
+}
+
+fn read_counter(edit clock: DriftClock, tick: Tick) {
+  _ = clock.now(tick) catch :counter_went_back { return }
 }
 
 // A suspect makes no difference until there's another wild exchange.

@@ -387,24 +387,3 @@ fn Tracker.set_margin(edit self, margin: RateMargin) {
 fn trusting(sample: Sample, settings: Settings) -> Estimate {
   Estimate { anchor: sample, frequency: Frequency.unknown(settings) }
 }
-
-// Once a sample that's used, or that contradicts it, has followed a lone wild one, it's as if the
-// wild one had never come.
-pub fn wild_leaves_no_trace(
-  tracker: Tracker,
-  wild: Sample,
-  next: Sample,
-  settings: Settings,
-) -> Bool {
-  proved require tracker.suspect is none and is_wild(wild, tracker.estimate)
-  proved require next.is_after(tracker.estimate.anchor) and not is_wild(next, tracker.estimate)
-  proved require next.margin <= tracker.estimate.margin_at(next.tick)
-    or contradicts(next, wild, settings)
-  claim result
-
-  var disturbed = tracker, undisturbed = tracker
-  _ = disturbed.record(wild, settings)
-  _ = disturbed.record(next, settings)
-  _ = undisturbed.record(next, settings)
-  disturbed == undisturbed
-}
