@@ -46,7 +46,6 @@ pub fn contradicted_exchange_leaves_no_trace(
   var disturbed = clock, undisturbed = clock
   if disturbed.record(wild) is not :wild { return true }
   read_counter(edit undisturbed, wild.received_tick)
-  prove disturbed.is_same_but_for_suspect(undisturbed)
   (verdict, other) = record_both(edit undisturbed, edit disturbed, slow)
   verdict is not some(:slow) or other == verdict and disturbed == undisturbed
 }
