@@ -371,10 +371,6 @@ pub fn DriftClock.calibrate(edit self, frequency_ppb: Int) fails CalibrationErro
   }
 }
 
-internal fn DriftClock.frequency(self) -> Frequency {
-  @state?.tracker.estimate.frequency else @handover_or_new().frequency
-}
-
 internal fn DriftClock.source(self) -> tracker.Source {
   @state?.tracker.source else @handover_or_new().source
 }
@@ -505,7 +501,9 @@ pub fn DriftClock.time_in_boot(self, boot: Boot, tick: Tick) -> Reading fails Cl
 
 // How much longer than nominal a tick is estimated to be, in parts per billion. It's negative for
 // an oscillator that runs fast. Until it has been measured, it's the calibration, or else 0.
-pub fn DriftClock.frequency_ppb(self) -> Int { @frequency().rate }
+pub fn DriftClock.frequency_ppb(self) -> Int {
+  @state?.tracker.estimate.frequency.rate else @handover_or_new().frequency.rate
+}
 
 // How far the reference is estimated to be ahead of the clock, just after the latest tick. That's
 // what is still to be slewed away, and how far `accept_step` would jump.

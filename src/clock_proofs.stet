@@ -95,6 +95,10 @@ internal spec fn DriftClock.refutes_its_measurement(self) -> Bool {
 // In this boot or an earlier one.
 internal spec fn DriftClock.has_measured(self) -> Bool { @source() is :measured | :carried_over }
 
+internal spec fn DriftClock.frequency(self) -> Frequency {
+  @state?.tracker.estimate.frequency else @handover_or_new().frequency
+}
+
 // The last boot that was set, until the current one is.
 internal spec fn DriftClock.last_boot(self) -> LastBoot? { @handover_or_new().last_boot }
 
